@@ -1,0 +1,15 @@
+# Notes
+
+## Open questions
+- **Does a refused update renew the lease?** SPEC.md only drops a node that "stays silent", so it does here. A node whose updates are all refused stays listed, with the last summary that was accepted.
+- **What if a node removes a service that it never added?** The registry sees counters and no names, so it only notices if a counter would go below zero. Otherwise that node can hide its own services, and rule 3 relies on it not doing so.
+- **What if the budget is lowered, or the key is changed, while summaries are stored?** Rules 2 and 3 can't both hold then. The summaries that no longer fit are dropped at the start, and their nodes are told at their next update.
+
+## Rules that must always hold
+1. A delta that would take any counter below 0 or above 15 is refused whole, and my node's summary stays as it was.
+2. A summary whose estimated false-positive rate is over the budget is never stored.
+3. While my node's lease lasts, a query lists it for every service that it has added and not removed.
+4. A position computed from a service name is always below the filter's size.
+5. A node that stays silent past its lease is no longer listed.
+6. A datagram that's repeated or late never applies a delta twice, or replaces a newer summary.
+7. An update that the registry has accepted survives a crash or a restart.
