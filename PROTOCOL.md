@@ -1,0 +1,46 @@
+# The protocol
+Each request is one UDP datagram, and so is its reply. Send a request again if no reply comes.
+
+Numbers are unsigned and big-endian, and `u16` means 16 bits. A `text` is a `u8` length followed by that many bytes.
+
+Every datagram begins with the same 12 bytes:
+
+| Field | Size | |
+|-|-|-|
+| magic | 3 bytes | `CB1` |
+| kind | 1 byte | A letter, given below |
+| id | `u64` | A reply has the id of its request |
+
+The rest is the *body*. A datagram that has no body, or doesn't begin as a request does, gets no reply.
+
+## Updates
+An update's body begins with these fields:
+
+| Field | Size | |
+|-|-|-|
+| node | `text` | 1 to 64 ASCII characters, from `!` to `~` |
+| version | `u64` | Higher than that of any update that the node has sent before |
+
+To keep versions rising when a node restarts, begin from its clock, in microseconds. The last update that was accepted can be sent again, byte for byte. It's accepted again, and isn't applied twice.
+
+### `S`: a whole summary
+This adds the node, or replaces its summary.
+
+| Field | Size | |
+|-|-|-|
+| hash count | `u8` | How many positions each service takes, from 1 to 16 |
+| size | `u16` | How many counters there are, from 1 to 16,384 |
+| counters | 4 bits each | The first is in the high half of the first byte. If the size is odd, the last half is 0 |
+
+### `A`: accepted
+The update is on disk.
+
+## `R`: refused
+The body is a `u8` code, followed by a `u64` for each detail.
+
+| Code | Reason | Details | What to do |
+|-|-|-|-|
+| 1 | `malformed` | | Mend the request |
+| 2 | `unavailable` | | Send the same request later. The disk or memory is full or failing, or the server is stopping. Unlike with any other code, the update may have been applied |
+| 3 | `out_of_order` | the stored version | Send a whole summary, with a higher version |
+| 4 | `registry_full` | | Try later, or have `--max-nodes` raised |

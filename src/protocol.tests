@@ -1,0 +1,34 @@
+import ./wire
+
+fn parse_update(datagram: [u8]) -> Update {
+  read_update(read_request(datagram) else panic("that isn't a request"))
+}
+
+test "a summary reads back as it was written" (filter: Filter, version: u64) {
+  counters = filter.counters.map(counter => u8(counter))
+  update = parse_update(wire.summary("ann", version, counters, u8(filter.hash_count)))
+  expect update.node == "ann" and update.version == version and update.filter == filter
+}
+
+test "the largest summary is read, and a larger one is refused" {
+  name = "n".repeat(64)
+  _ = parse_update(wire.summary(name, 1, List.filled(16_384, u8(15)), 16))
+  expect parse_update(wire.summary(name, 1, List.filled(16_385, u8(15)), 16)) fails :malformed
+}
+
+test "a node's name is 1 to 64 visible ASCII characters" {
+  name = each("", "a b", "a\n", "é", "n".repeat(65)[..])
+  expect parse_update(wire.summary(name, 1, [0])) fails :malformed
+}
+
+test "a summary's fields have to be in range, and fill the datagram" {
+  change: List<u8> = each(
+    [0, 0, 2, 0],     // no hashes
+    [17, 0, 2, 0],    // too many hashes
+    [3, 0, 0],        // no counters
+    [3, 0, 3, 0],     // too few bytes
+    [3, 0, 2, 0, 0],  // too many bytes
+    [3, 0, 1, 1],     // a counter past the end
+  )
+  expect parse_update(wire.update('S', "ann", 1, change)) fails :malformed
+}

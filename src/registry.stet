@@ -1,0 +1,48 @@
+// Each node's current summary, and the rules for changing it. Nothing here waits or reads a clock,
+// so that running the logged commands again gives the same registry.
+must not panic
+
+import bytes { Bytes }
+import ./filter { Filter }
+
+pub const max_name_size = 64
+const name_characters = ascii_set_where(c => c is '!'..='~')
+
+pub type NodeName = Text
+  where 1 <= it.size <= max_name_size and it.bytes.all(c => name_characters.has(c))
+
+// A node gives each update a higher version than its last. A repeated datagram has the same id.
+pub data Update { node: NodeName, version: u64, id: u64, filter: Filter }
+
+pub type Refusal = out_of_order(current: u64) | registry_full
+
+pub data Settings { max_nodes: Size = 0 }
+
+// `version` and `update_id` are those of the last update that was accepted.
+pub data Entry { filter: Filter, version: u64, update_id: u64 }
+
+pub type Registry {
+  pub readonly settings: Settings = Settings {},
+  pub readonly entries: Map<NodeName, Entry> = Map(),
+}
+
+pub Registry is Bytes
+
+pub fn Registry.new() -> Registry { Registry {} }
+
+pub fn Registry.configure(edit self, settings: Settings) { @settings = settings }
+
+pub fn Registry.accept(edit self, update: Update) fails Refusal {
+  if @entries.get(update.node) is some(entry) {
+    if entry.version == update.version and entry.update_id == update.id { return }
+    if update.version <= entry.version { fail :out_of_order(entry.version) }
+  } else if @entries.size >= @settings.max_nodes {
+    fail :registry_full
+  }
+
+  @entries[update.node] = Entry {
+    filter: update.filter,
+    version: update.version,
+    update_id: update.id,
+  }
+}
