@@ -13,6 +13,13 @@ Every datagram begins with the same 12 bytes:
 
 The rest is the *body*. A datagram that has no body, or doesn't begin as a request does, gets no reply.
 
+## Positions
+The registry and its nodes share a 16-byte key. In a filter with a hash count of `k`, a service takes one position for each `i` from 0 to `k - 1`:
+
+    SipHash-2-4(key, the byte i followed by the service's name) mod size
+
+The hash is read as a 64-bit number, as SipHash defines it. Adding a service adds 1 to the counter at each of its positions, so a position that comes up twice gets 2. Removing it takes the same away.
+
 ## Updates
 An update's body begins with these fields:
 
@@ -34,6 +41,24 @@ This adds the node, or replaces its summary.
 
 ### `A`: accepted
 The update is on disk.
+
+## Queries
+### `Q`: which nodes may hold a service?
+A client chooses any id, and doesn't need the key.
+
+| Field | Size | |
+|-|-|-|
+| service | `text` | 1 to 255 bytes, compared exactly |
+| after | `text` | Empty for the first page, and then the last name of the page before |
+| padding | the rest | Zeros. The whole datagram has to be at least 78 bytes |
+
+The reply is never longer than the query, so that a forged query can't be used to flood someone else. Padding to 1,200 bytes suits most networks.
+
+### `N`: nodes
+| Field | Size | |
+|-|-|-|
+| more | `u8` | 1 if there's another page, and otherwise 0 |
+| nodes | the rest | A `text` for each candidate, in byte order |
 
 ## `R`: refused
 The body is a `u8` code, followed by a `u64` for each detail.

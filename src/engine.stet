@@ -2,12 +2,15 @@
 import bytes { Bytes }
 import error
 import server/state_machine
-import ./registry { Refusal, Registry, Settings, Update }
+import ./registry { Page, Query, Refusal, Registry, Settings, Update }
 
 type Command = configure(Settings) | accept(Update)
 Command is Bytes
 
-pub shared port Engine = state_machine.Machine<Registry, Command, (), (), Refusal, Settings>
+type Question = settings | candidates(Query)
+type Finding = settings(Settings) | page(Page)
+
+pub shared port Engine = state_machine.Machine<Registry, Command, Question, (), Refusal, Finding>
 
 fn execute(edit state: Registry, command: Command) fails Refusal {
   match command {
@@ -16,27 +19,33 @@ fn execute(edit state: Registry, command: Command) fails Refusal {
   }
 }
 
+fn look_up(state: Registry, question: Question) -> Finding {
+  match question {
+    :settings => :settings(state.settings)
+    :candidates(query) => :page(state.candidates(query))
+  }
+}
+
 // Loads the registry from `folder`, and keeps it for as long as `serve` runs.
 pub fn run(folder: Path, settings: Settings, serve: concurrent fn() fails error.Error) {
-  state_machine.run(
-    Engine,
-    folder,
-    Registry.new,
-    execute: execute,
-    look_up: (state, _) => state.settings,
-    serve: () => {
-      configure(settings)
-      serve()
-    },
-  )
+  state_machine.run(Engine, folder, Registry.new, execute: execute, look_up: look_up, serve: () => {
+    configure(settings)
+    serve()
+  })
 }
 
 // Writes nothing if the settings haven't changed, so that the server can start on a full disk.
 fn configure(settings: Settings) {
-  if state_machine.look_up(Engine, ()) == settings { return }
+  if state_machine.look_up(Engine, :settings) == :settings(settings) { return }
   state_machine.execute(Engine, :configure(settings)) catch Refusal(_) {
     panic("settings are never refused")
   }
 }
 
 pub fn accept(update: Update) { state_machine.execute(Engine, :accept(update)) }
+
+pub fn candidates(query: Query) -> Page {
+  :page(page) =
+    state_machine.look_up(Engine, :candidates(query)) else panic("a query is answered with a page")
+  page
+}

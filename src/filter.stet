@@ -13,3 +13,27 @@ pub type HashCount = Int where 1 <= it <= max_hash_count
 
 pub data Filter { hash_count: HashCount, counters: List<Counter> }
   where 1 <= counters.size <= max_size
+
+// A service's name, hashed under the registry's key. It has enough hashes for any filter.
+pub data Service { hashes: [u64; max_hash_count] }
+
+pub fn Service.position(self, index: Int, size: FilterSize) -> Int {
+  require 0 <= index < max_hash_count
+
+  // **Rule 4.** A position is always below the filter's size.
+  claim 0 <= result < size
+  claim result == @hashes[index] % size
+
+  Int(@hashes[index] % u64(size))
+}
+
+pub fn Filter.may_hold(self, service: Service) -> Bool {
+  claim result
+    == every index in 0..@hash_count { @counters[service.hashes[index] % @counters.size] > 0 }
+
+  for index in 0..@hash_count {
+    if @counters[service.position(index, @counters.size)] == 0 { return false }
+  }
+
+  true
+}

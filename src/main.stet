@@ -2,11 +2,13 @@
 import cli
 import net
 import serving
+import settings
 import system
 import tasks
 import server/config
 import server/state_machine
 import ./engine { Engine }
+import ./key { Key }
 import ./registry { Settings }
 import ./server
 
@@ -19,12 +21,17 @@ data Options is cli.Cli {
   max_nodes: NodeLimit = 10_000,  // how many nodes may be listed at once
 }
 
-fn listen(address: net.Address) {
+fn key_from_env() -> Key {
+  secret = settings.secret("REGISTRY_KEY") else fail config.invalid("REGISTRY_KEY", "it isn't set")
+  Key.from_hex(secret.expose()) else fail config.invalid("REGISTRY_KEY", "it isn't 32 hex digits")
+}
+
+fn listen(address: net.Address, key: Key) {
   socket = net.listen_udp(address.host, address.port)
   Console.line("listening on {address}")
   was_told_to_stop = tasks.cancel_when(
     () => {
-      server.serve(socket)
+      server.serve(socket, key)
       tasks.is_canceled()
     },
     () => { _ = Signal.wait_for_term() },
@@ -35,9 +42,10 @@ fn listen(address: net.Address) {
 fn main() {
   system.private_file_modes()  // so that this machine's other users can't read what it saves
   options = cli.read<Options>("registry")
+  key = key_from_env()
   folder: Path = options.data?.path() else "data"
   _serving = serving.begin()
   with Engine = state_machine.new() {
-    engine.run(folder, Settings { max_nodes: options.max_nodes }, () => listen(options.listen))
+    engine.run(folder, Settings { max_nodes: options.max_nodes }, () => listen(options.listen, key))
   }
 }

@@ -2,12 +2,13 @@
 import server/scenarios {
   checkpoint, kill, power_loss, send_sigterm, start, udp_connect_to, write_bytes,
 }
-import ./wire { summary }
+import ./wire { counters_of, query, summary }
 
 with scenarios
 
 fn with_server(options: [Str] = [], scenario: fn()) {
-  scenarios.run(main, settings: ["--listen", "127.0.0.1:8090"] + options, scenario)
+  key_setting = "REGISTRY_KEY={wire.key_in_hex}"
+  scenarios.run(main, settings: [key_setting[..], "--listen", "127.0.0.1:8090"] + options, scenario)
 }
 
 fn send(request: [u8], client: Str = "client") -> Text {
@@ -16,6 +17,36 @@ fn send(request: [u8], client: Str = "client") -> Text {
 }
 
 const empty = [u8(0); 64]
+
+test "a query lists the nodes that hold a service, whatever their filters' shapes" {
+  with_server(() => {
+    expect send(query("mail")) == "[]"
+    expect send(summary("bo", 1, counters_of(["mail", "dns"]))) == "accepted"
+    expect send(summary("ann", 1, counters_of(["mail", "web"], 1001, 16), 16)) == "accepted"
+    expect send(query("mail")) == "[ann, bo]"
+    expect send(query("dns")) == "[bo]"
+    expect send(query("time")) == "[]"
+
+    expect send(summary("bo", 2, counters_of(["time"]))) == "accepted"
+    expect send(query("mail")) == "[ann]"
+    expect send(query("time")) == "[bo]"
+  })
+}
+
+test "candidates come in pages, each no longer than its query" {
+  with_server(() => {
+    long = "a".repeat(64)
+    for node in [long[..], "bo", "cy"] { _ = send(summary(node, 1, counters_of(["mail"]))) }
+
+    expect send(query("mail", size: 77)) == "malformed"
+    expect send(query("mail", size: 78)) == "[{long}] and more"
+    expect send(query("mail", size: 83)) == "[{long}, bo] and more"
+    expect send(query("mail", size: 84)) == "[{long}, bo, cy]"
+    expect send(query("mail", after: long)) == "[bo, cy]"
+    expect send(query("mail", after: "c")) == "[cy]"
+    expect send(query("mail", after: "cy")) == "[]"
+  })
+}
 
 test "a summary is accepted again if it's repeated, but never replaces a newer one" {
   with_server(() => {
@@ -30,7 +61,7 @@ test "a summary is accepted again if it's repeated, but never replaces a newer o
 
 test "a summary outlasts a kill, a power failure and a shutdown" {
   with_server(() => {
-    expect send(summary("ann", 5, empty)) == "accepted"
+    expect send(summary("ann", 5, counters_of(["mail"]))) == "accepted"
     since = checkpoint()
     match each(0..3) {
       0 => kill()
@@ -42,6 +73,7 @@ test "a summary outlasts a kill, a power failure and a shutdown" {
     }
 
     start([])
+    expect send(query("mail")) == "[ann]"
     expect send(summary("ann", 4, empty)) == "out_of_order 5"
   })
 }
@@ -60,5 +92,13 @@ test "a malformed request is refused, and anything else gets no reply" {
     expect send(wire.datagram('R', 1, [1])) == "no reply"
     expect send(wire.datagram('S', 1, [])) == "no reply"
     expect send("GET / HTTP/1.1\r\n\r\n") == "no reply"
+  })
+}
+
+test "the server doesn't start without a key" {
+  key_setting = each("REGISTRY_KEY=", "REGISTRY_KEY=secret")
+  scenarios.run(main, autostart: false, settings: [key_setting], () => {
+    result = scenarios.run_command("--listen 127.0.0.1:8090")
+    expect result.exit_code == 2 and result.stderr.contains("REGISTRY_KEY")
   })
 }

@@ -3,13 +3,14 @@ must not panic
 
 import cursor { Cursor }
 import ./filter { Counter, Filter, FilterSize, HashCount }
-import ./registry { NodeName, Update }
+import ./key { Key }
+import ./registry { NodeName, Page, Query, Room, Update }
 
 const magic = "CB1"
 const header_size = 12
 pub const max_datagram_size = 65_535
 
-pub type RequestKind = summary
+pub type RequestKind = summary | query
 
 // A datagram whose header has been read. Its reply carries the same id.
 pub data Request { kind: RequestKind, id: u64, body: [u8] }
@@ -23,6 +24,7 @@ pub fn read_request(datagram: [u8]) -> Request? {
   if datagram.size <= header_size or not datagram.starts_with(magic) { return none }
   kind: RequestKind = match datagram[3] {
     'S' => :summary
+    'Q' => :query
     else => return none
   }
 
@@ -32,7 +34,7 @@ pub fn read_request(datagram: [u8]) -> Request? {
 pub fn read_update(request: Request) -> Update fails Problem {
   var input = cursor.new(request.body)
   update = {
-    node = read_node_name(edit input)
+    node = node_name(read_text(edit input))
     version = input.be64()
     Update { node, version, id: request.id, filter: read_filter(edit input) }
   } catch _ {
@@ -43,13 +45,27 @@ pub fn read_update(request: Request) -> Update fails Problem {
   update
 }
 
-fn read_text(edit input: Cursor) -> Text {
-  size = input.u8()
-  input.bytes(size).utf8() else fail Problem.malformed
+// Anyone can send a query, and can forge its sender's address. So its reply may only be as long as
+// it is, or the registry could be used to flood someone else. A client pads it to get more names.
+pub fn read_query(request: Request, key: Key) -> Query fails Problem {
+  var input = cursor.new(request.body)
+  service = read_text(edit input) catch _ { fail :malformed }
+  after = read_text(edit input) catch _ { fail :malformed }
+  if service.is_empty() or input.rest.any(byte => byte != 0) { fail :malformed }
+  Query {
+    service: key.service(service),
+    after: if after.is_empty() { none } else { node_name(after) },
+    room: Room.of(request.body.size - 1) else fail :malformed,
+  }
 }
 
-fn read_node_name(edit input: Cursor) -> NodeName {
-  NodeName.of(read_text(edit input)) else fail Problem.malformed
+fn read_text(edit input: Cursor) -> [u8] {
+  size = input.u8()
+  input.bytes(size)
+}
+
+fn node_name(text: [u8]) -> NodeName fails Problem {
+  NodeName.of(text.utf8() else fail :malformed) else fail :malformed
 }
 
 // Each byte holds two counters, with the earlier one in its high half.
@@ -70,6 +86,17 @@ fn unpack(packed: [u8], at: Int) -> Counter {
 fn header(kind: u8, id: u64) -> List<u8> { concat([magic, [kind], id.be_bytes()]) }
 
 pub fn accepted_reply(id: u64) -> List<u8> { header('A', id) }
+
+pub fn page_reply(id: u64, page: Page) -> List<u8> {
+  var reply = header('N', id)
+  reply.push(if page.has_more { 1 } else { 0 })
+  for node in page.nodes {
+    reply.push(u8(node.size))
+    reply.extend(node)
+  }
+
+  reply
+}
 
 pub fn problem_reply(id: u64, problem: Problem) -> List<u8> {
   var reply = header('R', id)

@@ -1,5 +1,7 @@
 import ./wire
 
+fn test_key() -> Key { Key.from_hex(wire.key_in_hex) else panic("that's a key") }
+
 fn parse_update(datagram: [u8]) -> Update {
   read_update(read_request(datagram) else panic("that isn't a request"))
 }
@@ -31,4 +33,10 @@ test "a summary's fields have to be in range, and fill the datagram" {
     [3, 0, 1, 1],     // a counter past the end
   )
   expect parse_update(wire.update('S', "ann", 1, change)) fails :malformed
+}
+
+test "a query has a service, a node's name or none, and then only zeros" {
+  datagram = each(wire.query(""), wire.query("mail", after: "a b"), wire.query("mail") + [1])
+  request = read_request(datagram) else panic("that's a request")
+  expect read_query(request, test_key()) fails :malformed
 }

@@ -3,7 +3,8 @@
 must not panic
 
 import bytes { Bytes }
-import ./filter { Filter }
+import sorted { SortedMap }
+import ./filter { Filter, Service }
 
 pub const max_name_size = 64
 const name_characters = ascii_set_where(c => c is '!'..='~')
@@ -23,8 +24,9 @@ pub data Entry { filter: Filter, version: u64, update_id: u64 }
 
 pub type Registry {
   pub readonly settings: Settings = Settings {},
-  pub readonly entries: Map<NodeName, Entry> = Map(),
+  pub readonly entries: SortedMap<NodeName, Entry> = SortedMap.new(),
 }
+  claim @entries.is_valid()
 
 pub Registry is Bytes
 
@@ -40,9 +42,32 @@ pub fn Registry.accept(edit self, update: Update) fails Refusal {
     fail :registry_full
   }
 
-  @entries[update.node] = Entry {
-    filter: update.filter,
-    version: update.version,
-    update_id: update.id,
+  entry = Entry { filter: update.filter, version: update.version, update_id: update.id }
+  _ = @entries.put(update.node, entry)
+}
+
+// How many bytes a page may take. Each name takes one more than its size, so any one name fits.
+pub type Room = Size where it > max_name_size
+
+// Asks for the candidates whose names sort after `after`, which is none for the first page.
+pub data Query { service: Service, after: NodeName?, room: Room }
+
+pub data Page { nodes: List<NodeName>, has_more: Bool }
+
+pub fn Registry.candidates(self, query: Query) -> Page {
+  var nodes = List<NodeName>(), room = Int(query.room)
+  rows = if query.after is some(name) {
+    @entries.iter().greater_than(name)
+  } else {
+    @entries.iter()
   }
+
+  for row in rows {
+    if not row.value.filter.may_hold(query.service) { continue }
+    if row.key.size >= room { return Page { nodes, has_more: true } }
+    room -= 1 + row.key.size
+    nodes.push(row.key)
+  }
+
+  Page { nodes, has_more: false }
 }

@@ -3,6 +3,7 @@ import error
 import net
 import tasks
 import ./engine
+import ./key { Key }
 import ./protocol { Problem, Request }
 import ./registry { Refusal }
 
@@ -12,14 +13,14 @@ const max_requests = 1024
 data Datagram { sender: net.Peer, bytes: List<u8> }
 
 // Returns when it's canceled, or if the socket fails.
-pub fn serve(socket: net.Socket) {
+pub fn serve(socket: net.Socket, key: Key) {
   tasks.workers<Datagram>(
     max_requests,
     tasks.request_limits,
     () => next_datagram(socket),
     datagram => {
       request = protocol.read_request(datagram.bytes) else return
-      reply = answer(request) catch problem { protocol.problem_reply(request.id, problem) }
+      reply = answer(request, key) catch problem { protocol.problem_reply(request.id, problem) }
 
       // A reply that can't be sent is like one that's lost: the sender asks again.
       _ = Udp.reply(socket, datagram.sender, reply)
@@ -36,7 +37,14 @@ fn next_datagram(socket: net.Socket) -> tasks.Next<Datagram> {
   }
 }
 
-fn answer(request: Request) -> List<u8> fails Problem {
+fn answer(request: Request, key: Key) -> List<u8> fails Problem {
+  match request.kind {
+    :summary => answer_update(request)
+    :query => answer_query(request, key)
+  }
+}
+
+fn answer_update(request: Request) -> List<u8> fails Problem {
   update = protocol.read_update(request)
   engine.accept(update) catch e {
     match e {
@@ -46,4 +54,10 @@ fn answer(request: Request) -> List<u8> fails Problem {
   }
 
   protocol.accepted_reply(request.id)
+}
+
+fn answer_query(request: Request, key: Key) -> List<u8> fails Problem {
+  query = protocol.read_query(request, key)
+  page = engine.candidates(query) catch _ { fail :unavailable }
+  protocol.page_reply(request.id, page)
 }

@@ -1,4 +1,21 @@
 // A node's side of the protocol, written from PROTOCOL.md. It calls none of the server's code.
+import siphash { siphash }
+
+pub const key_in_hex = "000102030405060708090a0b0c0d0e0f"
+const key: [u8; 16] = [0, 1, 2, 3, 4, 5, 6, 7, 8, 9, 10, 11, 12, 13, 14, 15]
+
+pub fn positions(service: Str, size: Int = 64, hash_count: Int = 3) -> List<Int> {
+  List.filled_by(hash_count, i => Int(siphash(key, concat([[u8(i)], service])) % u64(size)))
+}
+
+pub fn counters_of(services: [Str], size: Int = 64, hash_count: Int = 3) -> List<u8> {
+  var counters = List.filled(size, u8(0))
+  for service in services {
+    for position in positions(service, size, hash_count) { counters[position] += 1 }
+  }
+
+  counters
+}
 
 pub fn datagram(kind: u8, id: u64, body: [u8]) -> List<u8> {
   concat(["CB1", [kind], id.be_bytes(), body])
@@ -16,13 +33,23 @@ pub fn summary(node: Str, version: u64, counters: [u8], hash_count: u8 = 3) -> L
   update('S', node, version, concat([[hash_count], u16(counters.size).be_bytes(), packed]))
 }
 
+pub fn query(service: Str, after: Str = "", size: Size = 1200) -> List<u8> {
+  var request = datagram('Q', 7, text_field(service) + text_field(after))
+  request.grow_to(size, 0)
+  request
+}
+
 const reasons: List<Text> = ["malformed", "unavailable", "out_of_order", "registry_full"]
 
-// Puts a reply in words, such as "accepted" or "out_of_order 7".
+// Puts a reply in words, such as "accepted", "out_of_order 7" or "[ann, bo] and more".
 pub fn describe(request: [u8], reply: [u8]) -> Text {
   if reply.is_empty() { return "no reply" }
   expect reply.starts_with("CB1") and reply.be64(4) == request.be64(4)
   match reply[3] {
+    'N' => {
+      expect reply.size <= request.size
+      "[{names(reply[13..]).join(", ")}]{if reply[12] == 1 { " and more" } else { "" }}"
+    }
     'A' => "accepted"
     'R' => ([copy reasons[reply[12] - 1]] + numbers(reply[13..])).join(" ")
     else => panic("that isn't a reply")
@@ -31,4 +58,9 @@ pub fn describe(request: [u8], reply: [u8]) -> Text {
 
 fn numbers(bytes: [u8]) -> List<Text> {
   bytes.chunks(8).map(chunk => "{chunk.be64(0) else panic("a number is cut short")}")
+}
+
+fn names(bytes: [u8]) -> List<Text> {
+  size = Int(bytes.first() else return [])
+  [bytes[1..1 + size].utf8_lossy()] + names(bytes[1 + size..])
 }
