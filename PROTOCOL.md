@@ -20,6 +20,9 @@ The registry and its nodes share a 16-byte key. In a filter with a hash count of
 
 The hash is read as a 64-bit number, as SipHash defines it. Adding a service adds 1 to the counter at each of its positions, so a position that comes up twice gets 2. Removing it takes the same away.
 
+## The false-positive rate
+A summary's estimated rate is `(counters above zero / size) ^ k`. It's worked out in trillionths, rounding up after each multiplication. A rate that equals the budget is accepted.
+
 ## Updates
 An update's body begins with these fields:
 
@@ -69,3 +72,4 @@ The body is a `u8` code, followed by a `u64` for each detail.
 | 2 | `unavailable` | | Send the same request later. The disk or memory is full or failing, or the server is stopping. Unlike with any other code, the update may have been applied |
 | 3 | `out_of_order` | the stored version | Send a whole summary, with a higher version |
 | 4 | `registry_full` | | Try later, or have `--max-nodes` raised |
+| 5 | `over_budget` | the rate and the budget, in trillionths | Widen the filter, or split the services among several node names |

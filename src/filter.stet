@@ -37,3 +37,22 @@ pub fn Filter.may_hold(self, service: Service) -> Bool {
 
   true
 }
+
+// A probability, such as a false-positive rate.
+pub type Rate = Decimal(12) where 0 <= it <= 1
+const certain = 1_000_000_000_000  // A Rate of 1, in its units.
+
+// The chance that all of an absent service's positions are in use, which is the share of counters
+// in use to the power of the hash count. It's rounded up, so that no filter gets under a budget by
+// rounding.
+pub fn Filter.false_positive_rate(self) -> Rate {
+  used = @counters.count(counter => counter > 0)
+  var units = certain
+  for _ in 0..@hash_count {
+    invariant 0 <= units <= certain
+
+    units = (units * used).ceil_div(@counters.size)
+  }
+
+  Rate.units(units)
+}

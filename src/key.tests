@@ -11,3 +11,16 @@ test "a service's positions are those that a node computes" (name: Text, size: f
     expect key.service(name).position(index, size) == expected[index]
   }
 }
+
+test "the estimated rate is close to the rate that absent services really get" {
+  key = Key.from_hex(wire.key_in_hex) else panic("that's a key")
+  var counters = List.filled(256, filter.Counter(0))
+  for i in 0..50 {
+    for position in wire.positions("held-{i}", 256, 4) { counters[position] += 1 }
+  }
+
+  summary = filter.Filter { hash_count: 4, counters }
+  hits = List.filled_by(20_000, i => key.service("absent-{i}")).count(s => summary.may_hold(s))
+  expected = F64(summary.false_positive_rate().units) / 1e12 * 20_000.0
+  expect expected > 1000.0 and (F64(hits) - expected).abs() < 4.0 * expected.sqrt()
+}

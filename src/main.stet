@@ -8,6 +8,7 @@ import tasks
 import server/config
 import server/state_machine
 import ./engine { Engine }
+import ./filter { Rate }
 import ./key { Key }
 import ./registry { Settings }
 import ./server
@@ -18,8 +19,11 @@ type NodeLimit = Int where 1 <= it <= 1_000_000
 data Options is cli.Cli {
   listen: net.Address,            // where to receive datagrams
   data: cli.File?,                // the folder that holds the registry (data by default)
+  budget: Rate = 0.01,            // the highest false-positive rate that a summary may have
   max_nodes: NodeLimit = 10_000,  // how many nodes may be listed at once
 }
+
+fn Options.settings(self) -> Settings { Settings { budget: @budget, max_nodes: @max_nodes } }
 
 fn key_from_env() -> Key {
   secret = settings.secret("REGISTRY_KEY") else fail config.invalid("REGISTRY_KEY", "it isn't set")
@@ -46,6 +50,6 @@ fn main() {
   folder: Path = options.data?.path() else "data"
   _serving = serving.begin()
   with Engine = state_machine.new() {
-    engine.run(folder, Settings { max_nodes: options.max_nodes }, () => listen(options.listen, key))
+    engine.run(folder, options.settings(), () => listen(options.listen, key))
   }
 }

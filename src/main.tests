@@ -78,6 +78,33 @@ test "a summary outlasts a kill, a power failure and a shutdown" {
   })
 }
 
+// With two hashes, its rate is (used / 100) squared.
+fn percent_used(used: Int) -> List<u8> {
+  List.filled_by(100, at => if at < used { 1 } else { 0 })
+}
+
+test "a summary may meet the budget, and one that's over it is refused with both rates" {
+  with_server(() => {
+    expect send(summary("ann", 1, percent_used(10), 2)) == "accepted"
+    expect send(summary("ann", 2, percent_used(11), 2)) == "over_budget 12100000000 10000000000"
+    expect send(summary("ann", 0, empty)) == "out_of_order 1"
+
+    expect send(summary("bo", 1, [1], 1)) == "over_budget 1000000000000 10000000000"
+    expect send(query("mail")) == "[]"
+  })
+}
+
+test "a restart with a lower budget drops the summaries that are over it" {
+  with_server(["--budget", "1"], () => {
+    expect send(summary("ann", 1, [1], 1)) == "accepted"
+    expect send(summary("bo", 1, counters_of(["mail"]))) == "accepted"
+    expect send(query("mail")) == "[ann, bo]"
+    kill()
+    start(["--listen", "127.0.0.1:8090", "--budget", "0.5"])
+    expect send(query("mail")) == "[bo]"
+  })
+}
+
 test "a full registry refuses new nodes, and still serves the others" {
   with_server(["--max-nodes", "1"], () => {
     expect send(summary("ann", 1, empty)) == "accepted"

@@ -101,7 +101,8 @@ pub fn page_reply(id: u64, page: Page) -> List<u8> {
 pub fn problem_reply(id: u64, problem: Problem) -> List<u8> {
   var reply = header('R', id)
   reply.push(problem.code())
-  if problem is :refused(:out_of_order(current)) { reply.put_be64(current) }
+  for detail in problem.details() { reply.put_be64(detail) }
+
   reply
 }
 
@@ -111,5 +112,14 @@ fn Problem.code(self) -> u8 {
     :unavailable => 2
     :refused(:out_of_order(_)) => 3
     :refused(:registry_full) => 4
+    :refused(:over_budget(_, _)) => 5
+  }
+}
+
+fn Problem.details(self) -> List<u64> {
+  match self {
+    :refused(:out_of_order(current)) => [current]
+    :refused(:over_budget(rate, budget)) => [u64(rate.units), u64(budget.units)]
+    :malformed | :unavailable | :refused(:registry_full) => []
   }
 }

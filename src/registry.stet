@@ -4,7 +4,7 @@ must not panic
 
 import bytes { Bytes }
 import sorted { SortedMap }
-import ./filter { Filter, Service }
+import ./filter { Filter, Rate, Service }
 
 pub const max_name_size = 64
 const name_characters = ascii_set_where(c => c is '!'..='~')
@@ -15,9 +15,12 @@ pub type NodeName = Text
 // A node gives each update a higher version than its last. A repeated datagram has the same id.
 pub data Update { node: NodeName, version: u64, id: u64, filter: Filter }
 
-pub type Refusal = out_of_order(current: u64) | registry_full
+pub type Refusal =
+  | out_of_order(current: u64)
+  | registry_full
+  | over_budget(rate: Rate, budget: Rate)
 
-pub data Settings { max_nodes: Size = 0 }
+pub data Settings { budget: Rate = 0, max_nodes: Size = 0 }
 
 // `version` and `update_id` are those of the last update that was accepted.
 pub data Entry { filter: Filter, version: u64, update_id: u64 }
@@ -28,11 +31,20 @@ pub type Registry {
 }
   claim @entries.is_valid()
 
+  // **Rule 2.** No stored summary is over the budget.
+  claim every row in @entries.entries() {
+    row.value.filter.false_positive_rate() <= @settings.budget
+  }
+
 pub Registry is Bytes
 
 pub fn Registry.new() -> Registry { Registry {} }
 
-pub fn Registry.configure(edit self, settings: Settings) { @settings = settings }
+// Drops the summaries that the new settings rule out.
+pub fn Registry.configure(edit self, settings: Settings) {
+  @entries.retain((_, entry) => entry.filter.false_positive_rate() <= settings.budget)
+  @settings = settings
+}
 
 pub fn Registry.accept(edit self, update: Update) fails Refusal {
   if @entries.get(update.node) is some(entry) {
@@ -42,6 +54,8 @@ pub fn Registry.accept(edit self, update: Update) fails Refusal {
     fail :registry_full
   }
 
+  rate = update.filter.false_positive_rate()
+  if rate > @settings.budget { fail :over_budget(rate, @settings.budget) }
   entry = Entry { filter: update.filter, version: update.version, update_id: update.id }
   _ = @entries.put(update.node, entry)
 }

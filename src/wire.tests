@@ -39,7 +39,9 @@ pub fn query(service: Str, after: Str = "", size: Size = 1200) -> List<u8> {
   request
 }
 
-const reasons: List<Text> = ["malformed", "unavailable", "out_of_order", "registry_full"]
+const reasons: List<Text> = [
+  "malformed", "unavailable", "out_of_order", "registry_full", "over_budget",
+]
 
 // Puts a reply in words, such as "accepted", "out_of_order 7" or "[ann, bo] and more".
 pub fn describe(request: [u8], reply: [u8]) -> Text {
