@@ -42,6 +42,15 @@ This adds the node, or replaces its summary.
 | size | `u16` | How many counters there are, from 1 to 16,384 |
 | counters | 4 bits each | The first is in the high half of the first byte. If the size is odd, the last half is 0 |
 
+### `D`: a delta
+| Field | Size | |
+|-|-|-|
+| base | `u64` | The version of the node's last accepted update |
+| increments | a `u16` count, and that many `u16`s | Positions to raise by 1 |
+| decrements | the same | Positions to lower by 1 |
+
+A position may be listed more than once, and in both lists. Only each counter's net change has to keep it from 0 to 15. Wait for a delta's reply before sending the next. Remove only services that the summary holds, or others may stop being listed.
+
 ### `A`: accepted
 The update is on disk.
 
@@ -73,3 +82,7 @@ The body is a `u8` code, followed by a `u64` for each detail.
 | 3 | `out_of_order` | the stored version | Send a whole summary, with a higher version |
 | 4 | `registry_full` | | Try later, or have `--max-nodes` raised |
 | 5 | `over_budget` | the rate and the budget, in trillionths | Widen the filter, or split the services among several node names |
+| 6 | `unknown_node` | | Send a whole summary |
+| 7 | `bad_position` | the position | Keep positions below the filter's size |
+| 8 | `underflow` | the position | Send a whole summary, since the node's own count is wrong |
+| 9 | `overflow` | the position | Send a whole summary with a wider filter |

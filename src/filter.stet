@@ -56,3 +56,38 @@ pub fn Filter.false_positive_rate(self) -> Rate {
 
   Rate.units(units)
 }
+
+// The positions to change by one. A position may be listed many times, and in both lists.
+pub data Delta { increments: List<u16>, decrements: List<u16> }
+
+pub type DeltaFault =
+  | bad_position(position: u16)
+  | underflow(position: u16)
+  | overflow(position: u16)
+
+// Returns the filter that a delta leads to. Only each counter's net change matters, so a node can
+// swap one service for another where a counter is full.
+pub fn Filter.after(self, delta: Delta) -> Filter fails DeltaFault {
+  ups = tally(delta.increments, @counters.size)
+  downs = tally(delta.decrements, @counters.size)
+  var counters = List<Counter>()
+  for at, counter in @counters {
+    count = counter + ups[at] - downs[at]
+    if count < 0 { fail :underflow(u16(at)) }
+    if count > max_count { fail :overflow(u16(at)) }
+    counters.push(u8(count))
+  }
+
+  Filter { hash_count: @hash_count, counters }
+}
+
+// Counts how often each of a filter's positions is listed.
+fn tally(positions: [u16], size: FilterSize) -> List<Size> fails DeltaFault {
+  var counts = List.filled(size, Size(0))
+  for position in positions {
+    if position >= size { fail :bad_position(position) }
+    counts[position] += 1
+  }
+
+  counts
+}

@@ -14,3 +14,17 @@ test "the rate is the share in use, to the power of the hash count" (filter: Fil
   exact = (1.0 - F64(unused) / F64(filter.counters.size)).powi(filter.hash_count) * 1e12
   expect exact - 0.01 <= F64(filter.false_positive_rate().units) <= exact + 16.0
 }
+
+fn changed(counters: List<Counter>, increments: List<u16>, decrements: List<u16>) -> List<Counter> {
+  Filter { hash_count: 1, counters }.after(Delta { increments, decrements }).counters
+}
+
+expect changed([0, 14, 2], [1, 0], [2, 2]) == [1, 15, 0]
+expect changed([0, 15], [0, 1], [0, 1]) == [0, 15]
+expect changed([0, 14], [0, 1, 1], []) fails :overflow(1)
+expect changed([1, 1], [], [0, 1, 1]) fails :underflow(1)
+expect changed([1, 1], [2], []) fails :bad_position(2)
+expect changed([1, 1], [], [65_535]) fails :bad_position(65_535)
+
+// A count that was kept in a byte would come back to where it began.
+expect changed([1], List.filled(256, u16(0)), []) fails :overflow(0)

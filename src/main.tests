@@ -2,7 +2,7 @@
 import server/scenarios {
   checkpoint, kill, power_loss, send_sigterm, start, udp_connect_to, write_bytes,
 }
-import ./wire { counters_of, query, summary }
+import ./wire { counters_of, delta, positions, query, summary }
 
 with scenarios
 
@@ -75,6 +75,51 @@ test "a summary outlasts a kill, a power failure and a shutdown" {
     start([])
     expect send(query("mail")) == "[ann]"
     expect send(summary("ann", 4, empty)) == "out_of_order 5"
+  })
+}
+
+test "deltas add and remove services, and a repeated one is applied once" {
+  with_server(() => {
+    mail = positions("mail")
+    expect send(delta("ann", 2, base: 1, up: mail)) == "unknown_node"
+    expect send(summary("ann", 1, counters_of(["dns"]))) == "accepted"
+    for _ in 0..2 {
+      expect send(delta("ann", 2, base: 1, up: mail)) == "accepted"
+    }
+
+    expect send(query("mail")) == "[ann]"
+    expect send(delta("ann", 3, base: 2, down: mail)) == "accepted"
+    expect send(delta("ann", 2, base: 1, up: mail)) == "out_of_order 3"
+    expect send(query("mail")) == "[]"
+    expect send(query("dns")) == "[ann]"
+  })
+}
+
+test "a delta is refused if the one before it was lost" {
+  with_server(() => {
+    expect send(summary("ann", 1, counters_of(["mail"]))) == "accepted"
+
+    // Version 2 added mail a second time.
+    expect send(delta("ann", 3, base: 2, down: positions("mail"))) == "out_of_order 1"
+    expect send(query("mail")) == "[ann]"
+  })
+}
+
+test "no part of a refused delta is applied" {
+  with_server(() => {
+    mail = positions("mail")
+    dns = positions("dns")
+    expect send(summary("ann", 1, counters_of(["mail"]))) == "accepted"
+
+    expect send(delta("ann", 2, 1, up: dns, down: mail + [63])) == "underflow 63"
+    expect send(delta("ann", 3, 1, up: dns + [63; 16], down: mail)) == "overflow 63"
+    expect send(delta("ann", 4, 1, up: dns + [64], down: mail)) == "bad_position 64"
+    everywhere = List.filled_by(64, at => at)
+    expect send(delta("ann", 5, 1, up: everywhere)) == "over_budget 1000000000000 10000000000"
+
+    expect send(query("mail")) == "[ann]"
+    expect send(query("dns")) == "[]"
+    expect send(delta("ann", 6, 1, up: [63; 15])) == "accepted"
   })
 }
 

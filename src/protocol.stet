@@ -2,15 +2,15 @@
 must not panic
 
 import cursor { Cursor }
-import ./filter { Counter, Filter, FilterSize, HashCount }
+import ./filter { Counter, Delta, Filter, FilterSize, HashCount }
 import ./key { Key }
-import ./registry { NodeName, Page, Query, Room, Update }
+import ./registry { Change, NodeName, Page, Query, Room, Update }
 
 const magic = "CB1"
 const header_size = 12
 pub const max_datagram_size = 65_535
 
-pub type RequestKind = summary | query
+pub type RequestKind = summary | delta | query
 
 // A datagram whose header has been read. Its reply carries the same id.
 pub data Request { kind: RequestKind, id: u64, body: [u8] }
@@ -24,6 +24,7 @@ pub fn read_request(datagram: [u8]) -> Request? {
   if datagram.size <= header_size or not datagram.starts_with(magic) { return none }
   kind: RequestKind = match datagram[3] {
     'S' => :summary
+    'D' => :delta
     'Q' => :query
     else => return none
   }
@@ -36,7 +37,13 @@ pub fn read_update(request: Request) -> Update fails Problem {
   update = {
     node = node_name(read_text(edit input))
     version = input.be64()
-    Update { node, version, id: request.id, filter: read_filter(edit input) }
+    change = if request.kind is :delta {
+      read_delta(edit input)
+    } else {
+      :whole(read_filter(edit input))
+    }
+
+    Update { node, version, id: request.id, change }
   } catch _ {
     fail :malformed
   }
@@ -66,6 +73,19 @@ fn read_text(edit input: Cursor) -> [u8] {
 
 fn node_name(text: [u8]) -> NodeName fails Problem {
   NodeName.of(text.utf8() else fail :malformed) else fail :malformed
+}
+
+fn read_delta(edit input: Cursor) -> Change {
+  base = input.be64()
+  increments = read_positions(edit input)
+  :delta(base, Delta { increments, decrements: read_positions(edit input) })
+}
+
+fn read_positions(edit input: Cursor) -> List<u16> {
+  var positions = List<u16>()
+  for _ in 0..input.be16() { positions.push(input.be16()) }
+
+  positions
 }
 
 // Each byte holds two counters, with the earlier one in its high half.
@@ -113,6 +133,10 @@ fn Problem.code(self) -> u8 {
     :refused(:out_of_order(_)) => 3
     :refused(:registry_full) => 4
     :refused(:over_budget(_, _)) => 5
+    :refused(:unknown_node) => 6
+    :refused(:bad_delta(:bad_position(_))) => 7
+    :refused(:bad_delta(:underflow(_))) => 8
+    :refused(:bad_delta(:overflow(_))) => 9
   }
 }
 
@@ -120,6 +144,7 @@ fn Problem.details(self) -> List<u64> {
   match self {
     :refused(:out_of_order(current)) => [current]
     :refused(:over_budget(rate, budget)) => [u64(rate.units), u64(budget.units)]
-    :malformed | :unavailable | :refused(:registry_full) => []
+    :refused(:bad_delta(:bad_position(at) | :underflow(at) | :overflow(at))) => [u64(at)]
+    :malformed | :unavailable | :refused(:registry_full | :unknown_node) => []
   }
 }

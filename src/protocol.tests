@@ -9,7 +9,28 @@ fn parse_update(datagram: [u8]) -> Update {
 test "a summary reads back as it was written" (filter: Filter, version: u64) {
   counters = filter.counters.map(counter => u8(counter))
   update = parse_update(wire.summary("ann", version, counters, u8(filter.hash_count)))
-  expect update.node == "ann" and update.version == version and update.filter == filter
+  expect update.node == "ann" and update.version == version and update.change == :whole(filter)
+}
+
+test "a delta reads back as it was written" (delta: Delta, version: u64, base: u64) {
+  up = delta.increments.map(position => Int(position))
+  down = delta.decrements.map(position => Int(position))
+  datagram = wire.delta("ann", version, base, up, down)
+  expect parse_update(datagram).change == :delta(base, delta)
+}
+
+test "an update that's cut short is refused" {
+  kind: u8 = each('S', 'D')
+  whole: List<u8> = if kind == 'S' {
+    [3, 0, 3, 0, 0]
+  } else {
+    [0, 0, 0, 0, 0, 0, 0, 1, 0, 1, 0, 5, 0, 1, 0, 6]
+  }
+
+  _ = parse_update(wire.update(kind, "ann", 2, whole))
+  for size in 0..whole.size {
+    expect parse_update(wire.update(kind, "ann", 2, whole[..size])) fails :malformed
+  }
 }
 
 test "the largest summary is read, and a larger one is refused" {

@@ -4,7 +4,7 @@ must not panic
 
 import bytes { Bytes }
 import sorted { SortedMap }
-import ./filter { Filter, Rate, Service }
+import ./filter { Delta, DeltaFault, Filter, Rate, Service }
 
 pub const max_name_size = 64
 const name_characters = ascii_set_where(c => c is '!'..='~')
@@ -12,13 +12,18 @@ const name_characters = ascii_set_where(c => c is '!'..='~')
 pub type NodeName = Text
   where 1 <= it.size <= max_name_size and it.bytes.all(c => name_characters.has(c))
 
+// A delta only applies to the summary whose version is its `base`.
+pub type Change = whole(Filter) | delta(base: u64, Delta)
+
 // A node gives each update a higher version than its last. A repeated datagram has the same id.
-pub data Update { node: NodeName, version: u64, id: u64, filter: Filter }
+pub data Update { node: NodeName, version: u64, id: u64, change: Change }
 
 pub type Refusal =
   | out_of_order(current: u64)
   | registry_full
   | over_budget(rate: Rate, budget: Rate)
+  | unknown_node
+  | bad_delta(DeltaFault)
 
 pub data Settings { budget: Rate = 0, max_nodes: Size = 0 }
 
@@ -47,17 +52,33 @@ pub fn Registry.configure(edit self, settings: Settings) {
 }
 
 pub fn Registry.accept(edit self, update: Update) fails Refusal {
-  if @entries.get(update.node) is some(entry) {
-    if entry.version == update.version and entry.update_id == update.id { return }
-    if update.version <= entry.version { fail :out_of_order(entry.version) }
-  } else if @entries.size >= @settings.max_nodes {
-    fail :registry_full
+  if @entries.get(update.node) is some(entry) and entry.was_made_by(update) { return }
+  filter = @proposed_filter(update)
+  rate = filter.false_positive_rate()
+  if rate > @settings.budget { fail :over_budget(rate, @settings.budget) }
+  _ = @entries.put(update.node, Entry { filter, version: update.version, update_id: update.id })
+}
+
+fn Entry.was_made_by(self, update: Update) -> Bool {
+  @version == update.version and @update_id == update.id
+}
+
+// Returns the summary that an update asks for.
+fn Registry.proposed_filter(self, update: Update) -> Filter fails Refusal {
+  entry = @entries.get(update.node) else {
+    :whole(filter) = update.change else fail :unknown_node
+    if @entries.size >= @settings.max_nodes { fail :registry_full }
+    return filter
   }
 
-  rate = update.filter.false_positive_rate()
-  if rate > @settings.budget { fail :over_budget(rate, @settings.budget) }
-  entry = Entry { filter: update.filter, version: update.version, update_id: update.id }
-  _ = @entries.put(update.node, entry)
+  if update.version <= entry.version { fail :out_of_order(entry.version) }
+  match update.change {
+    :whole(filter) => filter
+    :delta(base, delta) => {
+      if base != entry.version { fail :out_of_order(entry.version) }
+      entry.filter.after(delta) catch fault { fail :bad_delta(fault) }
+    }
+  }
 }
 
 // How many bytes a page may take. Each name takes one more than its size, so any one name fits.

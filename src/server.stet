@@ -39,7 +39,7 @@ fn next_datagram(socket: net.Socket) -> tasks.Next<Datagram> {
 
 fn answer(request: Request, key: Key) -> List<u8> fails Problem {
   match request.kind {
-    :summary => answer_update(request)
+    :summary | :delta => answer_update(request)
     :query => answer_query(request, key)
   }
 }

@@ -33,6 +33,17 @@ pub fn summary(node: Str, version: u64, counters: [u8], hash_count: u8 = 3) -> L
   update('S', node, version, concat([[hash_count], u16(counters.size).be_bytes(), packed]))
 }
 
+pub fn delta(node: Str, version: u64, base: u64, up: [Int] = [], down: [Int] = []) -> List<u8> {
+  var change = List<u8>()
+  change.put_be64(base)
+  for list in [up, down] {
+    change.put_be16(u16(list.size))
+    for position in list { change.put_be16(u16(position)) }
+  }
+
+  update('D', node, version, change)
+}
+
 pub fn query(service: Str, after: Str = "", size: Size = 1200) -> List<u8> {
   var request = datagram('Q', 7, text_field(service) + text_field(after))
   request.grow_to(size, 0)
@@ -40,7 +51,8 @@ pub fn query(service: Str, after: Str = "", size: Size = 1200) -> List<u8> {
 }
 
 const reasons: List<Text> = [
-  "malformed", "unavailable", "out_of_order", "registry_full", "over_budget",
+  "malformed", "unavailable", "out_of_order", "registry_full", "over_budget", "unknown_node",
+  "bad_position", "underflow", "overflow",
 ]
 
 // Puts a reply in words, such as "accepted", "out_of_order 7" or "[ann, bo] and more".
