@@ -52,7 +52,9 @@ This adds the node, or replaces its summary.
 A position may be listed more than once, and in both lists. Only each counter's net change has to keep it from 0 to 15. Wait for a delta's reply before sending the next. Remove only services that the summary holds, or others may stop being listed.
 
 ### `A`: accepted
-The update is on disk.
+The update is on disk. The body is a `u32`, the lease in milliseconds.
+
+Any update that the registry can read renews the lease, even if it's then refused, unless the reason is `unavailable`. A delta with no positions does just that, so send one a few times in each lease.
 
 ## Queries
 ### `Q`: which nodes may hold a service?

@@ -1,37 +1,51 @@
 // Keeps the registry across restarts, by logging each command before it's answered.
 import bytes { Bytes }
 import error
+import tasks
 import server/state_machine
 import ./registry { Page, Query, Refusal, Registry, Settings, Update }
 
-type Command = configure(Settings) | accept(Update)
+type Command = configure(Settings) | accept(Update, Moment) | forget_expired(Moment)
 Command is Bytes
 
-type Question = settings | candidates(Query)
-type Finding = settings(Settings) | page(Page)
+type Question = settings | candidates(Query, Moment) | has_expired(Moment)
+type Finding = settings(Settings) | page(Page) | has_expired(Bool)
 
 pub shared port Engine = state_machine.Machine<Registry, Command, Question, (), Refusal, Finding>
 
 fn execute(edit state: Registry, command: Command) fails Refusal {
   match command {
     :configure(settings) => state.configure(settings)
-    :accept(update) => state.accept(update)
+    :accept(update, now) => state.accept(update, now)
+    :forget_expired(now) => state.forget_expired(now)
   }
 }
 
 fn look_up(state: Registry, question: Question) -> Finding {
   match question {
     :settings => :settings(state.settings)
-    :candidates(query) => :page(state.candidates(query))
+    :candidates(query, now) => :page(state.candidates(query, now))
+    :has_expired(now) => :has_expired(state.has_expired(now))
   }
 }
 
+// When memory is short, the nodes that are listed can still send deltas and renew their leases.
+fn may_grow(command: Command) -> Bool { command is :accept(Update { change: :whole(_), .. }, _) }
+
 // Loads the registry from `folder`, and keeps it for as long as `serve` runs.
 pub fn run(folder: Path, settings: Settings, serve: concurrent fn() fails error.Error) {
-  state_machine.run(Engine, folder, Registry.new, execute: execute, look_up: look_up, serve: () => {
-    configure(settings)
-    serve()
-  })
+  state_machine.run(
+    Engine,
+    folder,
+    Registry.new,
+    config: state_machine.Config<Command> { may_grow },
+    execute: execute,
+    look_up: look_up,
+    serve: () => {
+      configure(settings)
+      tasks.cancel_when(serve, forget_expired_nodes)
+    },
+  )
 }
 
 // Writes nothing if the settings haven't changed, so that the server can start on a full disk.
@@ -42,10 +56,24 @@ fn configure(settings: Settings) {
   }
 }
 
-pub fn accept(update: Update) { state_machine.execute(Engine, :accept(update)) }
+fn forget_expired_nodes() {
+  while tasks.sleep(1s) is :woke {
+    // The engine logs a failing disk itself, and the next round tries again.
+    forget_expired(Clock.now()) catch _ {}
+  }
+}
+
+// It asks first, so that an idle server writes nothing.
+fn forget_expired(now: Moment) {
+  if state_machine.look_up(Engine, :has_expired(now)) is :has_expired(true) {
+    state_machine.execute(Engine, :forget_expired(now))
+  }
+}
+
+pub fn accept(update: Update) { state_machine.execute(Engine, :accept(update, Clock.now())) }
 
 pub fn candidates(query: Query) -> Page {
-  :page(page) =
-    state_machine.look_up(Engine, :candidates(query)) else panic("a query is answered with a page")
+  :page(page) = state_machine.look_up(Engine, :candidates(query, Clock.now()))
+    else panic("a query is answered with a page")
   page
 }

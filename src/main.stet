@@ -10,7 +10,7 @@ import server/state_machine
 import ./engine { Engine }
 import ./filter { Rate }
 import ./key { Key }
-import ./registry { Settings }
+import ./registry { Lease, Settings }
 import ./server
 
 type NodeLimit = Int where 1 <= it <= 1_000_000
@@ -20,22 +20,25 @@ data Options is cli.Cli {
   listen: net.Address,            // where to receive datagrams
   data: cli.File?,                // the folder that holds the registry (data by default)
   budget: Rate = 0.01,            // the highest false-positive rate that a summary may have
+  lease: Lease = 30s,             // how long a silent node stays listed
   max_nodes: NodeLimit = 10_000,  // how many nodes may be listed at once
 }
 
-fn Options.settings(self) -> Settings { Settings { budget: @budget, max_nodes: @max_nodes } }
+fn Options.settings(self) -> Settings {
+  Settings { budget: @budget, lease: @lease, max_nodes: @max_nodes }
+}
 
 fn key_from_env() -> Key {
   secret = settings.secret("REGISTRY_KEY") else fail config.invalid("REGISTRY_KEY", "it isn't set")
   Key.from_hex(secret.expose()) else fail config.invalid("REGISTRY_KEY", "it isn't 32 hex digits")
 }
 
-fn listen(address: net.Address, key: Key) {
+fn listen(address: net.Address, key: Key, lease: Lease) {
   socket = net.listen_udp(address.host, address.port)
   Console.line("listening on {address}")
   was_told_to_stop = tasks.cancel_when(
     () => {
-      server.serve(socket, key)
+      server.serve(socket, key, lease)
       tasks.is_canceled()
     },
     () => { _ = Signal.wait_for_term() },
@@ -50,6 +53,6 @@ fn main() {
   folder: Path = options.data?.path() else "data"
   _serving = serving.begin()
   with Engine = state_machine.new() {
-    engine.run(folder, options.settings(), () => listen(options.listen, key))
+    engine.run(folder, options.settings(), () => listen(options.listen, key, options.lease))
   }
 }

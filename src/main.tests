@@ -1,6 +1,6 @@
 // These tests run the real main on a simulated network, disk and clock.
 import server/scenarios {
-  checkpoint, kill, power_loss, send_sigterm, start, udp_connect_to, write_bytes,
+  checkpoint, kill, power_loss, send_sigterm, start, udp_connect_to, wait, write_bytes,
 }
 import ./wire { counters_of, delta, positions, query, summary }
 
@@ -150,11 +150,55 @@ test "a restart with a lower budget drops the summaries that are over it" {
   })
 }
 
-test "a full registry refuses new nodes, and still serves the others" {
+test "a node drops out once it has been silent past its lease" {
+  with_server(["--lease", "10s"], () => {
+    udp_connect_to("ann", 8090)
+    reply = write_bytes("ann", summary("ann", 7, counters_of(["mail"])), 1s)
+    expect reply.bytes().size == 16 and reply.bytes().be32(12) == 10_000
+
+    wait(9s)
+    expect send(query("mail")) == "[ann]"
+    wait(1s)
+    expect send(query("mail")) == "[]"
+    expect send(delta("ann", 8, base: 7)) == "unknown_node"
+    expect send(summary("ann", 1, counters_of(["mail"]))) == "accepted"
+  })
+}
+
+test "any update renews the lease, even one that's refused" {
+  with_server(() => {
+    first = summary("ann", 1, counters_of(["mail"]))
+    expect send(first) == "accepted"
+    wait(20s)
+    _ = send(each(first, delta("ann", 2, base: 1), delta("ann", 2, base: 1, down: [63])))
+    wait(29s)
+    expect send(query("mail")) == "[ann]"
+    wait(1s)
+    expect send(query("mail")) == "[]"
+  })
+}
+
+test "a restart neither shortens nor renews a lease" {
+  with_server(() => {
+    expect send(summary("ann", 1, counters_of(["mail"]))) == "accepted"
+    wait(10s)
+    if each(true, false) { kill() } else { send_sigterm() }
+    wait(10s)
+    start(["--listen", "127.0.0.1:8090", "--lease", "5s"])
+    wait(8s)
+    expect send(query("mail")) == "[ann]"
+    wait(2s)
+    expect send(query("mail")) == "[]"
+  })
+}
+
+test "a full registry refuses new nodes until one drops out, and still serves the others" {
   with_server(["--max-nodes", "1"], () => {
     expect send(summary("ann", 1, empty)) == "accepted"
     expect send(summary("bo", 1, empty)) == "registry_full"
     expect send(summary("ann", 2, empty)) == "accepted"
+    wait(32s)
+    expect send(summary("bo", 2, empty)) == "accepted"
   })
 }
 

@@ -4,7 +4,7 @@ must not panic
 import cursor { Cursor }
 import ./filter { Counter, Delta, Filter, FilterSize, HashCount }
 import ./key { Key }
-import ./registry { Change, NodeName, Page, Query, Room, Update }
+import ./registry { Change, Lease, NodeName, Page, Query, Room, Update }
 
 const magic = "CB1"
 const header_size = 12
@@ -105,7 +105,11 @@ fn unpack(packed: [u8], at: Int) -> Counter {
 
 fn header(kind: u8, id: u64) -> List<u8> { concat([magic, [kind], id.be_bytes()]) }
 
-pub fn accepted_reply(id: u64) -> List<u8> { header('A', id) }
+pub fn accepted_reply(id: u64, lease: Lease) -> List<u8> {
+  var reply = header('A', id)
+  reply.put_be32(u32(lease.ms()))
+  reply
+}
 
 pub fn page_reply(id: u64, page: Page) -> List<u8> {
   var reply = header('N', id)

@@ -25,10 +25,14 @@ pub type Refusal =
   | unknown_node
   | bad_delta(DeltaFault)
 
-pub data Settings { budget: Rate = 0, max_nodes: Size = 0 }
+pub type Lease = Duration where 1s <= it <= 720h
+
+pub data Settings { budget: Rate = 0, lease: Lease = 1s, max_nodes: Size = 0 }
 
 // `version` and `update_id` are those of the last update that was accepted.
-pub data Entry { filter: Filter, version: u64, update_id: u64 }
+pub data Entry { filter: Filter, version: u64, update_id: u64, lease_ends: Moment }
+
+pub fn Entry.is_live(self, now: Moment) -> Bool { now <= @lease_ends }
 
 pub type Registry {
   pub readonly settings: Settings = Settings {},
@@ -51,12 +55,29 @@ pub fn Registry.configure(edit self, settings: Settings) {
   @settings = settings
 }
 
-pub fn Registry.accept(edit self, update: Update) fails Refusal {
+// Even a refused update renews the node's lease, since the node isn't silent.
+pub fn Registry.accept(edit self, update: Update, now: Moment) fails Refusal {
+  @hear_from(update.node, now)
   if @entries.get(update.node) is some(entry) and entry.was_made_by(update) { return }
   filter = @proposed_filter(update)
   rate = filter.false_positive_rate()
   if rate > @settings.budget { fail :over_budget(rate, @settings.budget) }
-  _ = @entries.put(update.node, Entry { filter, version: update.version, update_id: update.id })
+  _ = @entries.put(update.node, Entry {
+    filter,
+    version: update.version,
+    update_id: update.id,
+    lease_ends: now + @settings.lease,
+  })
+}
+
+// Renews a node's lease, or forgets the node if it's too late for that.
+fn Registry.hear_from(edit self, node: NodeName, now: Moment) {
+  edit entry = @entries.get(node) else return
+  if entry.is_live(now) {
+    entry.lease_ends = now + @settings.lease
+  } else {
+    _ = @entries.remove(node)
+  }
 }
 
 fn Entry.was_made_by(self, update: Update) -> Bool {
@@ -81,6 +102,15 @@ fn Registry.proposed_filter(self, update: Update) -> Filter fails Refusal {
   }
 }
 
+pub fn Registry.has_expired(self, now: Moment) -> Bool {
+  @entries.iter().any((_, entry) => not entry.is_live(now))
+}
+
+// Frees the places of the nodes that have dropped out. Queries don't rely on it.
+pub fn Registry.forget_expired(edit self, now: Moment) {
+  @entries.retain((_, entry) => entry.is_live(now))
+}
+
 // How many bytes a page may take. Each name takes one more than its size, so any one name fits.
 pub type Room = Size where it > max_name_size
 
@@ -89,7 +119,7 @@ pub data Query { service: Service, after: NodeName?, room: Room }
 
 pub data Page { nodes: List<NodeName>, has_more: Bool }
 
-pub fn Registry.candidates(self, query: Query) -> Page {
+pub fn Registry.candidates(self, query: Query, now: Moment) -> Page {
   var nodes = List<NodeName>(), room = Int(query.room)
   rows = if query.after is some(name) {
     @entries.iter().greater_than(name)
@@ -98,7 +128,7 @@ pub fn Registry.candidates(self, query: Query) -> Page {
   }
 
   for row in rows {
-    if not row.value.filter.may_hold(query.service) { continue }
+    if not (row.value.is_live(now) and row.value.filter.may_hold(query.service)) { continue }
     if row.key.size >= room { return Page { nodes, has_more: true } }
     room -= 1 + row.key.size
     nodes.push(row.key)

@@ -5,7 +5,7 @@ import tasks
 import ./engine
 import ./key { Key }
 import ./protocol { Problem, Request }
-import ./registry { Refusal }
+import ./registry { Lease, Refusal }
 
 // While this many requests wait for the disk, others wait in the socket's buffer or are lost.
 const max_requests = 1024
@@ -13,14 +13,16 @@ const max_requests = 1024
 data Datagram { sender: net.Peer, bytes: List<u8> }
 
 // Returns when it's canceled, or if the socket fails.
-pub fn serve(socket: net.Socket, key: Key) {
+pub fn serve(socket: net.Socket, key: Key, lease: Lease) {
   tasks.workers<Datagram>(
     max_requests,
     tasks.request_limits,
     () => next_datagram(socket),
     datagram => {
       request = protocol.read_request(datagram.bytes) else return
-      reply = answer(request, key) catch problem { protocol.problem_reply(request.id, problem) }
+      reply = answer(request, key, lease) catch problem {
+        protocol.problem_reply(request.id, problem)
+      }
 
       // A reply that can't be sent is like one that's lost: the sender asks again.
       _ = Udp.reply(socket, datagram.sender, reply)
@@ -37,14 +39,14 @@ fn next_datagram(socket: net.Socket) -> tasks.Next<Datagram> {
   }
 }
 
-fn answer(request: Request, key: Key) -> List<u8> fails Problem {
+fn answer(request: Request, key: Key, lease: Lease) -> List<u8> fails Problem {
   match request.kind {
-    :summary | :delta => answer_update(request)
+    :summary | :delta => answer_update(request, lease)
     :query => answer_query(request, key)
   }
 }
 
-fn answer_update(request: Request) -> List<u8> fails Problem {
+fn answer_update(request: Request, lease: Lease) -> List<u8> fails Problem {
   update = protocol.read_update(request)
   engine.accept(update) catch e {
     match e {
@@ -53,7 +55,7 @@ fn answer_update(request: Request) -> List<u8> fails Problem {
     }
   }
 
-  protocol.accepted_reply(request.id)
+  protocol.accepted_reply(request.id, lease)
 }
 
 fn answer_query(request: Request, key: Key) -> List<u8> fails Problem {
