@@ -24,7 +24,7 @@ The hash is read as a 64-bit number, as SipHash defines it. Adding a service add
 A summary's estimated rate is `(counters above zero / size) ^ k`. It's worked out in trillionths, rounding up after each multiplication. A rate that equals the budget is accepted.
 
 ## Updates
-An update's body begins with these fields:
+An update's id is its signature, which is `SipHash-2-4(key, the kind followed by the body)`. Its body begins with these fields:
 
 | Field | Size | |
 |-|-|-|
@@ -54,7 +54,7 @@ A position may be listed more than once, and in both lists. Only each counter's 
 ### `A`: accepted
 The update is on disk. The body is a `u32`, the lease in milliseconds.
 
-Any update that the registry can read renews the lease, even if it's then refused, unless the reason is `unavailable`. A delta with no positions does just that, so send one a few times in each lease.
+Any signed update that the registry can read renews the lease, even if it's then refused, unless the reason is `unavailable`. A delta with no positions does just that, so send one a few times in each lease.
 
 ## Queries
 ### `Q`: which nodes may hold a service?
@@ -88,3 +88,4 @@ The body is a `u8` code, followed by a `u64` for each detail.
 | 7 | `bad_position` | the position | Keep positions below the filter's size |
 | 8 | `underflow` | the position | Send a whole summary, since the node's own count is wrong |
 | 9 | `overflow` | the position | Send a whole summary with a wider filter |
+| 10 | `bad_signature` | | Use the registry's key |

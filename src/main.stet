@@ -24,8 +24,13 @@ data Options is cli.Cli {
   max_nodes: NodeLimit = 10_000,  // how many nodes may be listed at once
 }
 
-fn Options.settings(self) -> Settings {
-  Settings { budget: @budget, lease: @lease, max_nodes: @max_nodes }
+fn Options.settings(self, key: Key) -> Settings {
+  Settings {
+    key_fingerprint: key.fingerprint(),
+    budget: @budget,
+    lease: @lease,
+    max_nodes: @max_nodes,
+  }
 }
 
 fn key_from_env() -> Key {
@@ -53,6 +58,6 @@ fn main() {
   folder: Path = options.data?.path() else "data"
   _serving = serving.begin()
   with Engine = state_machine.new() {
-    engine.run(folder, options.settings(), () => listen(options.listen, key, options.lease))
+    engine.run(folder, options.settings(key), () => listen(options.listen, key, options.lease))
   }
 }

@@ -211,6 +211,18 @@ test "a malformed request is refused, and anything else gets no reply" {
   })
 }
 
+test "a new key drops every summary, and refuses a node that still has the old one" {
+  with_server(() => {
+    expect send(summary("ann", 1, counters_of(["mail"]))) == "accepted"
+    kill()
+    start(["REGISTRY_KEY={"ab".repeat(16)}"])
+    expect send(summary("ann", 2, counters_of(["mail"]))) == "bad_signature"
+    kill()
+    start(["REGISTRY_KEY={wire.key_in_hex}"])
+    expect send(query("mail")) == "[]"
+  })
+}
+
 test "the server doesn't start without a key" {
   key_setting = each("REGISTRY_KEY=", "REGISTRY_KEY=secret")
   scenarios.run(main, autostart: false, settings: [key_setting], () => {

@@ -10,29 +10,30 @@ const magic = "CB1"
 const header_size = 12
 pub const max_datagram_size = 65_535
 
-pub type RequestKind = summary | delta | query
+pub table RequestKind | letter: u8 {
+  summary             | 'S'
+  delta               | 'D'
+  query               | 'Q'
+}
 
 // A datagram whose header has been read. Its reply carries the same id.
 pub data Request { kind: RequestKind, id: u64, body: [u8] }
 
 // Why a request wasn't carried out.
-pub type Problem = malformed | unavailable | refused(registry.Refusal)
+pub type Problem = malformed | unavailable | bad_signature | refused(registry.Refusal)
 
 // Returns none for a datagram that gets no reply. That includes any reply, since two servers that
 // answered each other's refusals would never stop.
 pub fn read_request(datagram: [u8]) -> Request? {
   if datagram.size <= header_size or not datagram.starts_with(magic) { return none }
-  kind: RequestKind = match datagram[3] {
-    'S' => :summary
-    'D' => :delta
-    'Q' => :query
-    else => return none
-  }
-
+  kind = try RequestKind.all.first_where(each => each.letter == datagram[3])
   Request { kind, id: try datagram.be64(4), body: datagram[header_size..] }
 }
 
-pub fn read_update(request: Request) -> Update fails Problem {
+// An update's id is its signature. That keeps out strangers, and also a node with the wrong key,
+// whose services would be at the wrong positions and never be found.
+pub fn read_update(request: Request, key: Key) -> Update fails Problem {
+  if request.id != key.signature(request.kind.letter, request.body) { fail :bad_signature }
   var input = cursor.new(request.body)
   update = {
     node = node_name(read_text(edit input))
@@ -141,6 +142,7 @@ fn Problem.code(self) -> u8 {
     :refused(:bad_delta(:bad_position(_))) => 7
     :refused(:bad_delta(:underflow(_))) => 8
     :refused(:bad_delta(:overflow(_))) => 9
+    :bad_signature => 10
   }
 }
 
@@ -149,6 +151,6 @@ fn Problem.details(self) -> List<u64> {
     :refused(:out_of_order(current)) => [current]
     :refused(:over_budget(rate, budget)) => [u64(rate.units), u64(budget.units)]
     :refused(:bad_delta(:bad_position(at) | :underflow(at) | :overflow(at))) => [u64(at)]
-    :malformed | :unavailable | :refused(:registry_full | :unknown_node) => []
+    :malformed | :unavailable | :bad_signature | :refused(:registry_full | :unknown_node) => []
   }
 }

@@ -3,7 +3,7 @@ import ./wire
 fn test_key() -> Key { Key.from_hex(wire.key_in_hex) else panic("that's a key") }
 
 fn parse_update(datagram: [u8]) -> Update {
-  read_update(read_request(datagram) else panic("that isn't a request"))
+  read_update(read_request(datagram) else panic("that isn't a request"), test_key())
 }
 
 test "a summary reads back as it was written" (filter: Filter, version: u64) {
@@ -60,4 +60,22 @@ test "a query has a service, a node's name or none, and then only zeros" {
   datagram = each(wire.query(""), wire.query("mail", after: "a b"), wire.query("mail") + [1])
   request = read_request(datagram) else panic("that's a request")
   expect read_query(request, test_key()) fails :malformed
+}
+
+test "an update is refused if any bit of its signature or its body is changed" {
+  signed = wire.delta("ann", 2, 1, up: [5])
+  for at in 4..signed.size {
+    for bit in 0..8 {
+      var forged = copy signed
+      forged[at] ^= u8(1 << bit)
+      expect parse_update(forged) fails :bad_signature
+    }
+  }
+}
+
+test "no request causes a panic, even a signed one" (kind: RequestKind, rest: List<u8>) {
+  datagram = wire.update(kind.letter, "ann", 1, rest)
+  request = read_request(datagram) else panic("that's a request")
+  _ = read_update(request, test_key()) catch _ {}
+  _ = read_query(Request { ..request, body: rest }, test_key()) catch _ {}
 }

@@ -27,7 +27,12 @@ pub type Refusal =
 
 pub type Lease = Duration where 1s <= it <= 720h
 
-pub data Settings { budget: Rate = 0, lease: Lease = 1s, max_nodes: Size = 0 }
+pub data Settings {
+  key_fingerprint: u64 = 0,
+  budget: Rate = 0,
+  lease: Lease = 1s,
+  max_nodes: Size = 0,
+}
 
 // `version` and `update_id` are those of the last update that was accepted.
 pub data Entry { filter: Filter, version: u64, update_id: u64, lease_ends: Moment }
@@ -49,8 +54,9 @@ pub Registry is Bytes
 
 pub fn Registry.new() -> Registry { Registry {} }
 
-// Drops the summaries that the new settings rule out.
+// Drops the summaries that are over a new budget, or were made under another key.
 pub fn Registry.configure(edit self, settings: Settings) {
+  if settings.key_fingerprint != @settings.key_fingerprint { @entries.clear() }
   @entries.retain((_, entry) => entry.filter.false_positive_rate() <= settings.budget)
   @settings = settings
 }

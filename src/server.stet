@@ -41,13 +41,13 @@ fn next_datagram(socket: net.Socket) -> tasks.Next<Datagram> {
 
 fn answer(request: Request, key: Key, lease: Lease) -> List<u8> fails Problem {
   match request.kind {
-    :summary | :delta => answer_update(request, lease)
+    :summary | :delta => answer_update(request, key, lease)
     :query => answer_query(request, key)
   }
 }
 
-fn answer_update(request: Request, lease: Lease) -> List<u8> fails Problem {
-  update = protocol.read_update(request)
+fn answer_update(request: Request, key: Key, lease: Lease) -> List<u8> fails Problem {
+  update = protocol.read_update(request, key)
   engine.accept(update) catch e {
     match e {
       Refusal(refusal) => fail :refused(refusal)

@@ -25,7 +25,7 @@ pub fn text_field(text: Str) -> List<u8> { concat([[u8(text.size)], text]) }
 
 pub fn update(kind: u8, node: Str, version: u64, change: [u8]) -> List<u8> {
   body = concat([text_field(node), version.be_bytes(), change])
-  datagram(kind, body.sum(byte => u64(byte)), body)
+  datagram(kind, siphash(key, concat([[kind], body])), body)
 }
 
 pub fn summary(node: Str, version: u64, counters: [u8], hash_count: u8 = 3) -> List<u8> {
@@ -52,7 +52,7 @@ pub fn query(service: Str, after: Str = "", size: Size = 1200) -> List<u8> {
 
 const reasons: List<Text> = [
   "malformed", "unavailable", "out_of_order", "registry_full", "over_budget", "unknown_node",
-  "bad_position", "underflow", "overflow",
+  "bad_position", "underflow", "overflow", "bad_signature",
 ]
 
 // Puts a reply in words, such as "accepted", "out_of_order 7" or "[ann, bo] and more".
