@@ -65,6 +65,12 @@ pub type DeltaFault =
   | underflow(position: u16)
   | overflow(position: u16)
 
+pub fn DeltaFault.position(self) -> u16 {
+  match self {
+    :bad_position(position) | :underflow(position) | :overflow(position) => position
+  }
+}
+
 // Returns the filter that a delta leads to. Only each counter's net change matters, so a node can
 // swap one service for another where a counter is full.
 pub fn Filter.after(self, delta: Delta) -> Filter fails DeltaFault {

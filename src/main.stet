@@ -10,6 +10,7 @@ import server/state_machine
 import ./engine { Engine }
 import ./filter { Rate }
 import ./key { Key }
+import ./refusal_log { Allowance, UnsignedLines }
 import ./registry { Lease, Settings }
 import ./server
 
@@ -57,7 +58,7 @@ fn main() {
   key = key_from_env()
   folder: Path = options.data?.path() else "data"
   _serving = serving.begin()
-  with Engine = state_machine.new() {
+  with Engine = state_machine.new(), UnsignedLines = Allowance.new() {
     engine.run(folder, options.settings(key), () => listen(options.listen, key, options.lease))
   }
 }

@@ -211,6 +211,42 @@ test "a malformed request is refused, and anything else gets no reply" {
   })
 }
 
+fn refusals_logged(since: scenarios.Checkpoint) -> List<Text> {
+  since.log_lines().filter_map(line => copy (try line.cut_text("refused an update ").1))
+}
+
+test "each refused update is logged with its node and reason" {
+  with_server(() => {
+    since = checkpoint()
+    _ = send(summary("ann", 1, empty))
+    _ = send(summary("bo", 1, percent_used(11), 2))
+    _ = send(delta("ann", 2, 1, down: [9]))
+    _ = send(delta("ann", 3, 2))
+    _ = send(summary("cy", 1, []))
+    _ = send(summary("no name", 1, empty))
+    _ = send(summary("di", 1, empty) + [0])
+    _ = send(query(""))
+    expect refusals_logged(since) == [
+      `node="bo" kind=summary reason=over_budget rate=0.012100000000 budget=0.010000000000`,
+      `node="ann" kind=delta reason=underflow position=9`,
+      `node="ann" kind=delta reason=out_of_order stored_version=1`,
+      `node="cy" kind=summary reason=malformed`,
+      `node="" kind=summary reason=malformed`,
+      `node="di" kind=summary reason=bad_signature`,
+    ]
+  })
+}
+
+test "a stranger can't flood the log, or crowd a node's refusals out of it" {
+  with_server(() => {
+    since = checkpoint()
+    _ = tasks.map_index(40, i => send(summary("ann", 1, empty) + [0], client: "stranger-{i}"))
+    expect refusals_logged(since).size == 10
+    _ = tasks.map_index(40, i => send(delta("node-{i}", 2, 1), client: "node-{i}"))
+    expect refusals_logged(since).size == 50
+  })
+}
+
 test "a new key drops every summary, and refuses a node that still has the old one" {
   with_server(() => {
     expect send(summary("ann", 1, counters_of(["mail"]))) == "accepted"

@@ -53,6 +53,12 @@ pub fn read_update(request: Request, key: Key) -> Update fails Problem {
   update
 }
 
+// The node that an update names, for the log. It may be forged.
+pub fn named_node(request: Request) -> NodeName? {
+  var input = cursor.new(request.body)
+  node_name(read_text(edit input)) catch _ { return none }
+}
+
 // Anyone can send a query, and can forge its sender's address. So its reply may only be as long as
 // it is, or the registry could be used to flood someone else. A client pads it to get more names.
 pub fn read_query(request: Request, key: Key) -> Query fails Problem {
@@ -125,24 +131,37 @@ pub fn page_reply(id: u64, page: Page) -> List<u8> {
 
 pub fn problem_reply(id: u64, problem: Problem) -> List<u8> {
   var reply = header('R', id)
-  reply.push(problem.code())
+  reply.push(problem.reason().code)
   for detail in problem.details() { reply.put_be64(detail) }
 
   reply
 }
 
-fn Problem.code(self) -> u8 {
+pub table Reason | code: u8 {
+  malformed      | 1
+  unavailable    | 2
+  out_of_order   | 3
+  registry_full  | 4
+  over_budget    | 5
+  unknown_node   | 6
+  bad_position   | 7
+  underflow      | 8
+  overflow       | 9
+  bad_signature  | 10
+}
+
+pub fn Problem.reason(self) -> Reason {
   match self {
-    :malformed => 1
-    :unavailable => 2
-    :refused(:out_of_order(_)) => 3
-    :refused(:registry_full) => 4
-    :refused(:over_budget(_, _)) => 5
-    :refused(:unknown_node) => 6
-    :refused(:bad_delta(:bad_position(_))) => 7
-    :refused(:bad_delta(:underflow(_))) => 8
-    :refused(:bad_delta(:overflow(_))) => 9
-    :bad_signature => 10
+    :malformed => :malformed
+    :unavailable => :unavailable
+    :bad_signature => :bad_signature
+    :refused(:out_of_order(_)) => :out_of_order
+    :refused(:registry_full) => :registry_full
+    :refused(:over_budget(_, _)) => :over_budget
+    :refused(:unknown_node) => :unknown_node
+    :refused(:bad_delta(:bad_position(_))) => :bad_position
+    :refused(:bad_delta(:underflow(_))) => :underflow
+    :refused(:bad_delta(:overflow(_))) => :overflow
   }
 }
 
@@ -150,7 +169,7 @@ fn Problem.details(self) -> List<u64> {
   match self {
     :refused(:out_of_order(current)) => [current]
     :refused(:over_budget(rate, budget)) => [u64(rate.units), u64(budget.units)]
-    :refused(:bad_delta(:bad_position(at) | :underflow(at) | :overflow(at))) => [u64(at)]
+    :refused(:bad_delta(fault)) => [u64(fault.position())]
     :malformed | :unavailable | :bad_signature | :refused(:registry_full | :unknown_node) => []
   }
 }

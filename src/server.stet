@@ -5,6 +5,7 @@ import tasks
 import ./engine
 import ./key { Key }
 import ./protocol { Problem, Request }
+import ./refusal_log
 import ./registry { Lease, Refusal }
 
 // While this many requests wait for the disk, others wait in the socket's buffer or are lost.
@@ -21,6 +22,7 @@ pub fn serve(socket: net.Socket, key: Key, lease: Lease) {
     datagram => {
       request = protocol.read_request(datagram.bytes) else return
       reply = answer(request, key, lease) catch problem {
+        if request.kind is not :query { refusal_log.record(request, problem) }
         protocol.problem_reply(request.id, problem)
       }
 
