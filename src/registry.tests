@@ -1,0 +1,137 @@
+// Compares the registry with a plain model, which keeps each node's services by name.
+import ./filter { Counter }
+import ./key { Key }
+import ./wire
+
+// The filters are tiny, so that services share counters, and a few of them are over the budget.
+const size = 8
+const hash_count = 2
+const lease_seconds = 30
+
+type Node = ann | bo
+type Name = mail | dns | web | time
+type Copies = Int where 0 <= it <= 16
+type Pause = Int where 0 <= it <= 31
+type Listing = List<Name> where it.size <= 4
+
+type Step =
+  | send_whole(Node, Listing)
+  | add(Node, Name, Copies)
+  | remove(Node, Name)
+  | wait(Pause)
+  | sweep
+
+data Member { services: List<Name>, version: u64, last_heard: Int }
+
+fn positions(services: [Name]) -> List<u16> {
+  services.flat_map(service => wire.positions(service.name, size, hash_count)).map(at => u16(at))
+}
+
+fn counts(services: [Name]) -> List<Int> {
+  List.filled_by(size, at => positions(services).count(position => position == at))
+}
+
+// With two hashes, a budget of 25% allows half of the counters to be in use.
+fn fits(services: [Name]) -> Bool {
+  counts(services).all(count => count <= 15) and counts(services).count(count => count > 0) <= 4
+}
+
+data Trial {
+  registry: Registry,
+  members: Map<Node, Member> = Map(),
+  seconds: Int = 0,
+  last_version: u64 = 0,
+}
+
+fn Trial.now(self) -> Moment { Moment.from_seconds(@seconds) }
+
+// Sends a change, after which the node would hold `services`.
+fn Trial.send(edit self, node: Node, take change: Change, services: [Name]) {
+  is_expected = fits(services) and (change is :whole(_) or @members.has(node))
+  @last_version += 1
+  update = Update { node: node.name, version: @last_version, id: @last_version, change }
+  var is_accepted = true
+  @registry.accept(update, @now()) catch _ { is_accepted = false }
+
+  expect is_accepted == is_expected
+  if is_expected {
+    @members[node] = Member { services, version: @last_version, last_heard: @seconds }
+  } else if edit @members.get(node) is some(member) {
+    member.last_heard = @seconds
+  }
+}
+
+fn Trial.send_delta(edit self, node: Node, added: [Name], removed: Name?) {
+  var services = (@members.get(node)?.services else []) + added
+  var decrements = List<u16>()
+  if removed is some(name) and services.find(name) is some(at) {
+    decrements = positions([services.remove(at)])
+  }
+
+  base = @members.get(node)?.version else 0
+  @send(node, :delta(base, Delta { increments: positions(added), decrements }), services)
+}
+
+fn Trial.take_step(edit self, step: Step) {
+  match step {
+    :send_whole(node, services) => {
+      counters = counts(services).map(count => Counter(count))
+      @send(node, :whole(Filter { hash_count, counters }), services)
+    }
+    :add(node, name, copies) => @send_delta(node, List.filled(copies, name), none)
+    :remove(node, name) => @send_delta(node, [], name)
+    :wait(pause) => {
+      @seconds += pause
+      @members.retain((_, member) => @seconds - member.last_heard <= lease_seconds)
+    }
+    :sweep => {
+      @registry.forget_expired(@now())
+      expect @registry.entries.size == @members.size
+    }
+  }
+}
+
+fn Trial.check_queries(self) {
+  key = Key.from_hex(wire.key_in_hex) else panic("that's a key")
+  for name in Name.all {
+    query = Query { service: key.service(name.name), after: none, room: 100 }
+    listed = @registry.candidates(query, @now()).nodes
+    for node in Node.all {
+      services = @members.get(node)?.services else []
+      if services.has(name) { expect listed.has(node.name) }
+      is_covered = positions([name]).all(position => positions(services).has(position))
+      expect listed.has(node.name) == is_covered
+    }
+  }
+}
+
+fn new_trial() -> Trial {
+  var registry = Registry.new()
+  registry.configure(Settings { budget: 0.25, lease: 1s * lease_seconds, max_nodes: 2 })
+  Trial { registry }
+}
+
+test "the registry agrees with a plain list of each node's services" (steps: List<Step>) {
+  var trial = new_trial()
+  for step in steps {
+    trial.take_step(step)
+    trial.check_queries()
+  }
+}
+
+test "the model's services are enough to go over the budget" { expect not fits(Name.all) }
+
+test "a lease includes its last instant" {
+  var trial = new_trial()
+  steps: List<Step> = [
+    :send_whole(:ann, [:mail]),
+    :wait(30),
+    :sweep,
+    :add(:ann, :mail, 1),
+    :wait(31),
+  ]
+  for step in steps {
+    trial.take_step(step)
+    trial.check_queries()
+  }
+}
