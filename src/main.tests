@@ -1,6 +1,7 @@
 // These tests run the real main on a simulated network, disk and clock.
 import server/scenarios {
-  checkpoint, kill, power_loss, send_sigterm, start, udp_connect_to, wait, write_bytes,
+  becomes_true, checkpoint, kill, power_loss, send_sigterm, set_disk_fault, start, udp_connect_to,
+  wait, write_bytes,
 }
 import ./wire { counters_of, delta, positions, query, summary }
 
@@ -264,5 +265,63 @@ test "the server doesn't start without a key" {
   scenarios.run(main, autostart: false, settings: [key_setting], () => {
     result = scenarios.run_command("--listen 127.0.0.1:8090")
     expect result.exit_code == 2 and result.stderr.contains("REGISTRY_KEY")
+  })
+}
+
+test "of several deltas that race from one version, exactly one is applied" {
+  with_server(() => {
+    services = ["mail", "dns", "web"]
+    expect send(summary("ann", 1, empty)) == "accepted"
+    replies = simulate(only: [], () => tasks.map_index(3, i => {
+      send(delta("ann", u64(2 + i), 1, up: positions(services[i])), client: services[i])
+    }))
+
+    winner = replies.find("accepted") else panic("no delta was accepted")
+    for i, service in services {
+      expect replies[i] == if i == winner { "accepted" } else { "out_of_order {2 + winner}" }
+      expect send(query(service)) == if i == winner { "[ann]" } else { "[]" }
+    }
+  })
+}
+
+test "whatever fails, an accepted delta is kept, and one that's sent again is applied once" {
+  with_server(["--lease", "720h"], () => {
+    nodes = ["ann", "bo"]
+    mail = positions("mail")
+    for node in nodes { expect send(summary(node, 1, empty)) == "accepted" }
+
+    replies = simulate(() => tasks.map_index(2, i => {
+      send(delta(nodes[i], 2, 1, up: mail), client: nodes[i])
+    }))
+
+    for i, node in nodes {
+      if replies[i] == "accepted" { expect send(query("mail")).contains(node) }
+      expect send(delta(node, 2, 1, up: mail)) == "accepted"
+    }
+
+    power_loss()
+    start([])
+    expect send(query("mail")) == "[ann, bo]"
+    for node in nodes { expect send(delta(node, 3, 2, down: mail)) == "accepted" }
+
+    expect send(query("mail")) == "[]"
+  })
+}
+
+test "on a full disk, updates are refused and queries go on, even after a restart" {
+  with_server(() => {
+    expect send(summary("ann", 1, counters_of(["mail"]))) == "accepted"
+    removal = delta("ann", 2, 1, down: positions("mail"))
+    set_disk_fault(:full)
+    if each(false, true) {
+      kill()
+      start([])
+    }
+
+    expect send(removal) == "unavailable"
+    expect send(query("mail")) == "[ann]"
+    set_disk_fault(:ok)
+    expect becomes_true(10s, () => send(removal) == "accepted")
+    expect send(query("mail")) == "[]"
   })
 }
