@@ -1,0 +1,118 @@
+"""A small client for the registry, written from PROTOCOL.md. It needs only Python's own library."""
+import os
+import socket
+import struct
+import time
+
+REASONS = [None, "malformed", "unavailable", "out_of_order", "registry_full", "over_budget",
+           "unknown_node", "bad_position", "underflow", "overflow", "bad_signature"]
+MASK = (1 << 64) - 1
+
+
+class Refused(Exception):
+    def __init__(self, reason, *details):
+        super().__init__(reason, *details)
+        self.reason, self.details = reason, details
+
+
+def siphash(key, data):
+    """Returns SipHash-2-4 of the data."""
+    k0, k1 = struct.unpack("<QQ", key)
+    v = [k0 ^ 0x736F6D6570736575, k1 ^ 0x646F72616E646F6D,
+         k0 ^ 0x6C7967656E657261, k1 ^ 0x7465646279746573]
+
+    def rotate(x, bits):
+        return (x << bits | x >> 64 - bits) & MASK
+
+    def mix(rounds):
+        for _ in range(rounds):
+            for a, b, bits, swaps in (0, 1, 13, True), (2, 3, 16, False), (0, 3, 21, False), (2, 1, 17, True):
+                v[a] = (v[a] + v[b]) & MASK
+                v[b] = rotate(v[b], bits) ^ v[a]
+                if swaps:
+                    v[a] = rotate(v[a], 32)
+
+    padded = data + bytes(7 - len(data) % 8) + bytes([len(data) % 256])
+    for (word,) in struct.iter_unpack("<Q", padded):
+        v[3] ^= word
+        mix(2)
+        v[0] ^= word
+    v[2] ^= 0xFF
+    mix(4)
+    return v[0] ^ v[1] ^ v[2] ^ v[3]
+
+
+def text_field(text):
+    encoded = text.encode()
+    return bytes([len(encoded)]) + encoded
+
+
+def exchange(address, kind, request_id, body, attempts=5):
+    """Sends a request until it's answered, and returns the reply's body."""
+    with socket.socket(socket.AF_INET, socket.SOCK_DGRAM) as connection:
+        connection.settimeout(1)
+        connection.connect(address)
+        for _ in range(attempts):
+            connection.send(b"CB1" + kind + request_id + body)
+            try:
+                reply = connection.recv(65535)
+            except socket.timeout:
+                continue
+            if reply[4:12] != request_id:
+                continue
+            if reply[3:4] == b"R":
+                raise Refused(REASONS[reply[12]], *(n for (n,) in struct.iter_unpack(">Q", reply[13:])))
+            return reply[12:]
+    raise TimeoutError("the registry didn't answer")
+
+
+def query(address, service, datagram_size=1200):
+    """Returns the names of all the nodes that may hold the service."""
+    nodes = []
+    while True:
+        body = text_field(service) + text_field(nodes[-1] if nodes else "")
+        page = exchange(address, b"Q", os.urandom(8), body.ljust(datagram_size - 12, b"\0"))
+        at = 1
+        while at < len(page):
+            nodes.append(page[at + 1:at + 1 + page[at]].decode())
+            at += 1 + page[at]
+        if not page[0]:
+            return nodes
+
+
+class Node:
+    """Advertises a node's services. Each update returns the lease, in seconds."""
+
+    def __init__(self, address, key, name, size=1024, hash_count=7):
+        self.address, self.key, self.name = address, key, name
+        self.size, self.hash_count = size, hash_count
+        self.version = time.time_ns() // 1000
+        self.accepted_version = 0
+
+    def positions(self, services):
+        return [siphash(self.key, bytes([i]) + service.encode()) % self.size
+                for service in services for i in range(self.hash_count)]
+
+    def send_summary(self, services):
+        counters = [0] * (self.size + self.size % 2)
+        for position in self.positions(services):
+            counters[position] += 1
+        if max(counters) > 15:
+            raise ValueError("a counter would pass 15, so widen the filter")
+        packed = bytes(high << 4 | low for high, low in zip(counters[::2], counters[1::2]))
+        return self.send_update(b"S", struct.pack(">BH", self.hash_count, self.size) + packed)
+
+    def send_delta(self, added=(), removed=()):
+        """With no arguments, this only renews the lease."""
+        change = struct.pack(">Q", self.accepted_version)
+        for positions in self.positions(added), self.positions(removed):
+            change += struct.pack(f">H{len(positions)}H", len(positions), *positions)
+        return self.send_update(b"D", change)
+
+    def send_update(self, kind, change):
+        self.version += 1
+        body = text_field(self.name) + struct.pack(">Q", self.version) + change
+        signature = struct.pack(">Q", siphash(self.key, kind + body))
+        lease = exchange(self.address, kind, signature, body)
+        self.accepted_version = self.version
+        return int.from_bytes(lease, "big") / 1000

@@ -1,0 +1,86 @@
+#!/usr/bin/env python3
+"""Runs the built server on real sockets, with the Python client, up to its largest sizes."""
+import contextlib
+import os
+import signal
+import struct
+import subprocess
+import sys
+import time
+from concurrent.futures import ThreadPoolExecutor
+
+sys.dont_write_bytecode = True
+sys.path.insert(0, os.path.join(os.path.dirname(os.path.realpath(__file__)), "..", "client"))
+from bloom_client import Node, Refused, query, siphash
+
+KEY = bytes(range(16))
+ADDRESS = ("127.0.0.1", int(os.environ["PORT"]))
+
+
+@contextlib.contextmanager
+def server(*options, stop=signal.SIGTERM):
+    command = [os.environ["PROGRAM"], "--listen", "%s:%d" % ADDRESS, *options]
+    environment = {**os.environ, "REGISTRY_KEY": KEY.hex()}
+    process = subprocess.Popen(command, env=environment, stdout=subprocess.PIPE)
+    try:
+        assert process.stdout.readline().startswith(b"listening")
+        yield
+        process.send_signal(stop)
+        assert process.wait(60) == (0 if stop == signal.SIGTERM else -stop)
+    finally:
+        process.kill()
+
+
+def refusal(send):
+    try:
+        send()
+    except Refused as refused:
+        return refused.reason
+
+
+def check_one_node():
+    ann = Node(ADDRESS, KEY, "ann")
+    with server("--data", "small", "--lease", "10m", stop=signal.SIGKILL):
+        assert ann.send_summary(["mail", "dns"]) == 600
+        ann.send_delta(added=["web"], removed=["dns"])
+        assert refusal(lambda: ann.send_delta(removed=["mail", "time"])) == "underflow"
+        assert refusal(lambda: ann.send_summary(map(str, range(300)))) == "over_budget"
+        assert refusal(lambda: Node(ADDRESS, bytes(16), "ann").send_summary([])) == "bad_signature"
+
+    with server("--data", "small", "--lease", "1s"):
+        assert [query(ADDRESS, name) for name in ("mail", "web", "dns")] == [["ann"], ["ann"], []]
+        ann.send_delta()
+        time.sleep(1.5)
+        assert query(ADDRESS, "mail") == []
+
+
+def check_largest_datagrams():
+    node = Node(ADDRESS, KEY, "n" * 64, size=16384, hash_count=16)
+    services = [str(i).rjust(255, "s") for i in range(200)]
+    with server("--data", "large", "--lease", "10m"):
+        node.send_summary(services)
+        positions = struct.pack(">H", 16352) + struct.pack(">16352H", *range(16352))
+        node.send_update(b"D", struct.pack(">Q", node.accepted_version) + positions * 2)
+        assert all(query(ADDRESS, service, 65507) == [node.name] for service in services)
+
+
+def check_full_fleet():
+    names = [str(i).rjust(64, "0") for i in range(10_000)]
+
+    def join(name):
+        Node(ADDRESS, KEY, name, size=32, hash_count=2).send_summary(["mail"])
+
+    with server("--data", "fleet", "--lease", "10m", stop=signal.SIGKILL):
+        with ThreadPoolExecutor(32) as pool:
+            list(pool.map(join, names))
+        assert refusal(lambda: join("one-more")) == "registry_full"
+
+    with server("--data", "fleet", "--lease", "10m"):
+        assert query(ADDRESS, "mail") == names
+        assert query(ADDRESS, "mail", 65507) == names
+
+
+assert siphash(KEY, bytes(range(15))) == 0xA129CA6149BE45E5  # from the SipHash paper
+check_one_node()
+check_largest_datagrams()
+check_full_fleet()
