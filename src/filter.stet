@@ -42,16 +42,45 @@ pub fn Filter.may_hold(self, service: Service) -> Bool {
 pub type Rate = Decimal(12) where 0 <= it <= 1
 const certain = 1_000_000_000_000  // A Rate of 1, in its units.
 
+spec fn power(base: Int, exponent: Int) -> Int {
+  claim if base >= 0 { result >= 0 }
+
+  if exponent <= 0 { 1 } else { base * power(base, exponent - 1) }
+}
+
+proof fn rounding_adds_at_most_one(units: Int, next: Int, used: Int, size: Int, done: Int) {
+  require 0 <= used <= size and done >= 0
+  require (next - 1) * size <= units * used
+  require (units - done) * power(size, done) <= certain * power(used, done)
+  claim (next - done - 1) * power(size, done + 1) <= certain * power(used, done + 1)
+
+  prove (next - done - 1) * size <= (units - done) * used
+  prove (next - done - 1) * size * power(size, done) <= (units - done) * used * power(size, done)
+  prove (units - done) * power(size, done) * used <= certain * power(used, done) * used
+}
+
 // The chance that all of an absent service's positions are in use, which is the share of counters
 // in use to the power of the hash count. It's rounded up, so that no filter gets under a budget by
 // rounding.
 pub fn Filter.false_positive_rate(self) -> Rate {
-  used = @counters.count(counter => counter > 0)
-  var units = certain
-  for _ in 0..@hash_count {
-    invariant 0 <= units <= certain
+  spec in_use = @counters.count(counter => counter != 0)
+  spec numerator = certain * power(in_use, @hash_count)
+  spec denominator = power(@counters.size, @hash_count)
 
-    units = (units * used).ceil_div(@counters.size)
+  // It's never below the exact rate, and is above it by at most a trillionth for each hash.
+  claim result.units * denominator >= numerator
+  claim (result.units - @hash_count) * denominator <= numerator
+
+  used = @counters.count(counter => counter != 0)
+  var units = certain
+  for done in 0..@hash_count {
+    invariant 0 <= units <= certain
+    invariant units * power(@counters.size, done) >= certain * power(used, done)
+    invariant (units - done) * power(@counters.size, done) <= certain * power(used, done)
+
+    next = (units * used).ceil_div(@counters.size)
+    proof rounding_adds_at_most_one(units, next, used, @counters.size, done)
+    units = next
   }
 
   Rate.units(units)
@@ -71,13 +100,41 @@ pub fn DeltaFault.position(self) -> u16 {
   }
 }
 
+spec fn times_listed(positions: [u16], at: Int) -> Int {
+  positions.count(position => position == at)
+}
+
+// What a counter would come to, if it had no bounds.
+spec fn Delta.total_at(self, before: Filter, at: Int) -> Int {
+  before.counters[at] + times_listed(@increments, at) - times_listed(@decrements, at)
+}
+
+pub spec fn Delta.fits(self, before: Filter) -> Bool {
+  (every position in @increments { position < before.counters.size })
+    and (every position in @decrements { position < before.counters.size })
+    and every at in 0..before.counters.size { 0 <= @total_at(before, at) <= 15 }
+}
+
+pub spec fn Delta.turns(self, before: Filter, after: Filter) -> Bool {
+  after.hash_count == before.hash_count
+    and after.counters.size == before.counters.size
+    and every at in 0..before.counters.size { after.counters[at] == @total_at(before, at) }
+}
+
 // Returns the filter that a delta leads to. Only each counter's net change matters, so a node can
 // swap one service for another where a counter is full.
 pub fn Filter.after(self, delta: Delta) -> Filter fails DeltaFault {
+  // **Rule 1.** A delta is refused exactly if it doesn't fit, and is otherwise applied in full.
+  claim succeeds == delta.fits(self)
+  claim if succeeds { delta.turns(self, result) }
+
   ups = tally(delta.increments, @counters.size)
   downs = tally(delta.decrements, @counters.size)
   var counters = List<Counter>()
   for at, counter in @counters {
+    invariant counters.size == at
+    invariant every done in 0..at { counters[done] == delta.total_at(self, done) }
+
     count = counter + ups[at] - downs[at]
     if count < 0 { fail :underflow(u16(at)) }
     if count > max_count { fail :overflow(u16(at)) }
@@ -89,8 +146,16 @@ pub fn Filter.after(self, delta: Delta) -> Filter fails DeltaFault {
 
 // Counts how often each of a filter's positions is listed.
 fn tally(positions: [u16], size: FilterSize) -> List<Size> fails DeltaFault {
+  claim succeeds == every position in positions { position < size }
+  claim if succeeds {
+    result.size == size and every at in 0..size { result[at] == times_listed(positions, at) }
+  }
+
   var counts = List.filled(size, Size(0))
-  for position in positions {
+  for done, position in positions {
+    invariant counts.size == size
+    invariant every at in 0..size { counts[at] == times_listed(positions[..done], at) }
+
     if position >= size { fail :bad_position(position) }
     counts[position] += 1
   }

@@ -1,5 +1,5 @@
 // Reads requests from datagrams, and writes replies. PROTOCOL.md has the layouts.
-must not panic
+must only panic explicitly
 
 import cursor { Cursor }
 import ./filter { Counter, Delta, Filter, FilterSize, HashCount }

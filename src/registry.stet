@@ -1,9 +1,10 @@
 // Each node's current summary, and the rules for changing it. Nothing here waits or reads a clock,
 // so that running the logged commands again gives the same registry.
-must not panic
+must only panic explicitly
 
 import bytes { Bytes }
 import sorted { SortedMap }
+import server/state_machine
 import ./filter { Delta, DeltaFault, Filter, Rate, Service }
 
 pub const max_name_size = 64
@@ -49,8 +50,6 @@ pub type Registry {
   claim every row in @entries.entries() {
     row.value.filter.false_positive_rate() <= @settings.budget
   }
-
-pub Registry is Bytes
 
 pub fn Registry.new() -> Registry { Registry {} }
 
@@ -141,4 +140,28 @@ pub fn Registry.candidates(self, query: Query, now: Moment) -> Page {
   }
 
   Page { nodes, has_more: false }
+}
+
+// A snapshot has the settings, and then a row for each node.
+pub type SavedRow = settings(Settings) | node(NodeName, Entry)
+pub SavedRow is Bytes
+
+pub Registry is state_machine.InRows {
+  Row = SavedRow
+
+  fn each_row(self, save: fn(take SavedRow)) {
+    save(:settings(@settings))
+    for row in @entries.iter() { save(:node(row.key, row.value)) }
+  }
+
+  fn restore(edit self, row: SavedRow) {
+    match row {
+      :settings(settings) => @configure(settings)
+
+      // A row can only be over the budget if the build that saved it had another estimate.
+      :node(name, entry) => {
+        if entry.filter.false_positive_rate() <= @settings.budget { _ = @entries.put(name, entry) }
+      }
+    }
+  }
 }
