@@ -60,8 +60,53 @@ pub fn Registry.configure(edit self, settings: Settings) {
   @settings = settings
 }
 
+spec fn Registry.live_entry(self, node: NodeName, now: Moment) -> Entry? {
+  entry = try @entries.value_of(node)
+  if now <= entry.lease_ends { entry } else { none }
+}
+
+// Whether an update comes in its turn, and asks for exactly this summary.
+spec fn Update.asks_for(self, before: Entry?, filter: Filter) -> Bool {
+  match @change {
+    :whole(whole) => filter == whole and (if before is some(entry) { entry.version < @version })
+    :delta(base, delta) => before is some(entry)
+      and base == entry.version < @version
+      and delta.turns(entry.filter, filter)
+  }
+}
+
 // Even a refused update renews the node's lease, since the node isn't silent.
 pub fn Registry.accept(edit self, update: Update, now: Moment) fails Refusal {
+  spec before = (old self).live_entry(update.node, now)
+  spec is_repeat =
+    before is some(last) and last.version == update.version and last.update_id == update.id
+
+  // **Rules 1 and 6.** A refused or repeated update changes nothing but the lease.
+  claim if fails or is_repeat {
+    after = @entries.value_of(update.node)
+    if before is some(entry) {
+      after == Entry { ..entry, lease_ends: now + @settings.lease }
+    } else {
+      after is none
+    }
+  }
+
+  // **Rules 3 and 6.** Any other is stored as it was asked for, with a new lease.
+  claim if succeeds and not is_repeat {
+    @entries.value_of(update.node) is some(entry)
+      and update.asks_for(before, entry.filter)
+      and entry.version == update.version
+      and entry.update_id == update.id
+      and entry.lease_ends == now + @settings.lease
+  }
+
+  // One node's update never touches another node.
+  claim every other: NodeName {
+    other == update.node or @entries.value_of(other) == (old @entries).value_of(other)
+  }
+
+  claim @settings == old @settings
+
   @hear_from(update.node, now)
   if @entries.get(update.node) is some(entry) and entry.was_made_by(update) { return }
   filter = @proposed_filter(update)
@@ -113,6 +158,9 @@ pub fn Registry.has_expired(self, now: Moment) -> Bool {
 
 // Frees the places of the nodes that have dropped out. Queries don't rely on it.
 pub fn Registry.forget_expired(edit self, now: Moment) {
+  // **Rules 3 and 5.** It removes the nodes whose leases have ended, and no others.
+  claim every node: NodeName { @entries.value_of(node) == (old self).live_entry(node, now) }
+
   @entries.retain((_, entry) => entry.is_live(now))
 }
 
@@ -124,22 +172,87 @@ pub data Query { service: Service, after: NodeName?, room: Room }
 
 pub data Page { nodes: List<NodeName>, has_more: Bool }
 
+spec fn Query.matches(self, node: NodeName, entry: Entry, now: Moment) -> Bool {
+  now <= entry.lease_ends
+    and entry.filter.may_hold(@service)
+    and (if @after is some(after) { after < node })
+}
+
 pub fn Registry.candidates(self, query: Query, now: Moment) -> Page {
-  var nodes = List<NodeName>(), room = Int(query.room)
+  // **Rule 3.** A node that matches is on this page, or is left for a later one.
+  claim every row in @entries.entries() {
+    if query.matches(row.key, row.value, now) {
+      result.nodes.has(row.key)
+        or (result.has_more and every listed in result.nodes { listed < row.key })
+    }
+  }
+
+  claim if result.has_more { not result.nodes.is_empty() }
+
+  // **Rule 5.** Only a node that matches is listed, so none whose lease has ended.
+  claim every node in result.nodes {
+    @entries.value_of(node) is some(entry) and query.matches(node, entry, now)
+  }
+
+  claim result.nodes.sum(node => 1 + node.size) <= query.room
+
   rows = if query.after is some(name) {
     @entries.iter().greater_than(name)
   } else {
     @entries.iter()
   }
 
+  proof rows.is_ascending_when_valid()
+  fill_page(rows, query, now)
+}
+
+fn fill_page(rows: sorted.Iter<NodeName, Entry>, query: Query, now: Moment) -> Page {
+  spec all = rows.entries()
+  proved require rows.is_valid() and not rows.is_reversed()
+  proved require every j in 0..all.size {
+    every i in 0..j { all[i].key < all[j].key }
+  }
+
+  claim every row in all {
+    if row.value.offers(query.service, now) {
+      result.nodes.has(row.key)
+        or (result.has_more and every listed in result.nodes { listed < row.key })
+    }
+  }
+
+  claim if result.has_more { not result.nodes.is_empty() }
+  claim every node in result.nodes {
+    any row in all { row.key == node and row.value.offers(query.service, now) }
+  }
+
+  claim result.nodes.sum(node => 1 + node.size) <= query.room
+
+  var nodes = List<NodeName>(), room = Int(query.room)
+  spec var done = 0
   for row in rows {
-    if not (row.value.is_live(now) and row.value.filter.may_hold(query.service)) { continue }
+    invariant 0 <= done <= all.size and identical(_rest.entries(), all[done..])
+    invariant every i in 0..done {
+      if all[i].value.offers(query.service, now) { nodes.has(all[i].key) }
+    }
+
+    invariant every node in nodes {
+      any i in 0..done {
+        all[i].key == node and all[i].value.offers(query.service, now)
+      }
+    }
+
+    spec done += 1
+    if not row.value.offers(query.service, now) { continue }
     if row.key.size >= room { return Page { nodes, has_more: true } }
     room -= 1 + row.key.size
     nodes.push(row.key)
   }
 
   Page { nodes, has_more: false }
+}
+
+fn Entry.offers(self, service: Service, now: Moment) -> Bool {
+  @is_live(now) and @filter.may_hold(service)
 }
 
 // A snapshot has the settings, and then a row for each node.
