@@ -162,3 +162,58 @@ fn tally(positions: [u16], size: FilterSize) -> List<Size> fails DeltaFault {
 
   counts
 }
+
+// ## Why a service that's held is always found
+// These link a filter to the services that its node holds, which the registry never sees.
+
+// What these services add to one counter of a filter with this shape.
+spec fn Filter.load(self, services: [Service], at: Int) -> Int {
+  services.sum(service => share(service, @hash_count, @counters.size, at))
+}
+
+spec fn share(service: Service, hash_count: HashCount, size: FilterSize, at: Int) -> Int {
+  range_list(0, hash_count).count(index => service.hashes[index] % size == at)
+}
+
+pub spec fn Filter.summarizes(self, services: [Service]) -> Bool {
+  every at in 0..@counters.size { @counters[at] == @load(services, at) }
+}
+
+// **Rule 3.** A summary never hides one of its services.
+pub proof fn held_service_is_found(filter: Filter, held: [Service], service: Service) {
+  require filter.summarizes(held) and held.has(service)
+  claim filter.may_hold(service)
+}
+
+// **Rule 3.** It's still a summary of what the node holds after any services come and go, even
+// those that share counters with the ones that are kept.
+pub proof fn delta_keeps_the_summary(
+  before: Filter,
+  delta: Delta,
+  after: Filter,
+  held: [Service],
+  kept: [Service],
+  added: [Service],
+  removed: [Service],
+) {
+  require before.summarizes(held) and is_permutation(held, kept + removed)
+  require every at in 0..before.counters.size {
+    times_listed(delta.increments, at) == before.load(added, at)
+      and times_listed(delta.decrements, at) == before.load(removed, at)
+  }
+
+  require delta.turns(before, after)
+  claim after.summarizes(kept + added)
+
+  prove every at in 0..after.counters.size {
+    after.counters[at] == after.load(kept + added, at)
+  } by {
+    permutation_sum(
+      held,
+      kept + removed,
+      service => share(service, before.hash_count, before.counters.size, at),
+    )
+    prove before.load(held, at) == before.load(kept, at) + before.load(removed, at)
+    prove after.load(kept + added, at) == before.load(kept, at) + before.load(added, at)
+  }
+}

@@ -55,6 +55,15 @@ pub fn Registry.new() -> Registry { Registry {} }
 
 // Drops the summaries that are over a new budget, or were made under another key.
 pub fn Registry.configure(edit self, settings: Settings) {
+  claim @settings == settings
+  claim every node: NodeName {
+    before = (old @entries).value_of(node)
+    is_kept = settings.key_fingerprint == old @settings.key_fingerprint
+      and before is some(entry)
+      and entry.filter.false_positive_rate() <= settings.budget
+    @entries.value_of(node) == if is_kept { before } else { none }
+  }
+
   if settings.key_fingerprint != @settings.key_fingerprint { @entries.clear() }
   @entries.retain((_, entry) => entry.filter.false_positive_rate() <= settings.budget)
   @settings = settings
@@ -71,6 +80,7 @@ spec fn Update.asks_for(self, before: Entry?, filter: Filter) -> Bool {
     :whole(whole) => filter == whole and (if before is some(entry) { entry.version < @version })
     :delta(base, delta) => before is some(entry)
       and base == entry.version < @version
+      and delta.fits(entry.filter)
       and delta.turns(entry.filter, filter)
   }
 }
@@ -98,6 +108,17 @@ pub fn Registry.accept(edit self, update: Update, now: Moment) fails Refusal {
       and entry.version == update.version
       and entry.update_id == update.id
       and entry.lease_ends == now + @settings.lease
+  }
+
+  // An update is never refused without cause.
+  claim if is_repeat { succeeds }
+  claim every wanted: Filter {
+    has_place = before is not none or old @entries.size < @settings.max_nodes
+    if has_place
+        and update.asks_for(before, wanted)
+        and wanted.false_positive_rate() <= @settings.budget {
+      succeeds
+    }
   }
 
   // One node's update never touches another node.
