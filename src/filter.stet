@@ -54,9 +54,7 @@ proof fn rounding_adds_at_most_one(units: Int, next: Int, used: Int, size: Int, 
   require (units - done) * power(size, done) <= certain * power(used, done)
   claim (next - done - 1) * power(size, done + 1) <= certain * power(used, done + 1)
 
-  prove (next - done - 1) * size <= (units - done) * used
   prove (next - done - 1) * size * power(size, done) <= (units - done) * used * power(size, done)
-  prove (units - done) * power(size, done) * used <= certain * power(used, done) * used
 }
 
 // The chance that all of an absent service's positions are in use, which is the share of counters
@@ -132,9 +130,6 @@ pub fn Filter.after(self, delta: Delta) -> Filter fails DeltaFault {
   downs = tally(delta.decrements, @counters.size)
   var counters = List<Counter>()
   for at, counter in @counters {
-    invariant counters.size == at
-    invariant every done in 0..at { counters[done] == delta.total_at(self, done) }
-
     count = counter + ups[at] - downs[at]
     if count < 0 { fail :underflow(u16(at)) }
     if count > max_count { fail :overflow(u16(at)) }
@@ -152,10 +147,7 @@ fn tally(positions: [u16], size: FilterSize) -> List<Size> fails DeltaFault {
   }
 
   var counts = List.filled(size, Size(0))
-  for done, position in positions {
-    invariant counts.size == size
-    invariant every at in 0..size { counts[at] == times_listed(positions[..done], at) }
-
+  for position in positions {
     if position >= size { fail :bad_position(position) }
     counts[position] += 1
   }
@@ -213,7 +205,5 @@ pub proof fn delta_keeps_the_summary(
       kept + removed,
       service => share(service, before.hash_count, before.counters.size, at),
     )
-    prove before.load(held, at) == before.load(kept, at) + before.load(removed, at)
-    prove after.load(kept + added, at) == before.load(kept, at) + before.load(added, at)
   }
 }

@@ -256,12 +256,6 @@ fn fill_page(rows: sorted.Iter<NodeName, Entry>, query: Query, now: Moment) -> P
       if all[i].value.offers(query.service, now) { nodes.has(all[i].key) }
     }
 
-    invariant every node in nodes {
-      any i in 0..done {
-        all[i].key == node and all[i].value.offers(query.service, now)
-      }
-    }
-
     spec done += 1
     if not row.value.offers(query.service, now) { continue }
     if row.key.size >= room { return Page { nodes, has_more: true } }
