@@ -1,16 +1,19 @@
 // The secret that the registry shares with its nodes, and all that's derived from it.
 must not panic
 
-import arrays
 import codec
 import siphash { siphash }
-import ./filter { Service }
+import ./filter { Service, max_hash_count }
 
 pub type Key { bytes: [u8; 16] }
 
 pub fn Key.from_hex(text: Str) -> Key? {
-  bytes = try codec.from_hex(text)
-  if bytes.size == 16 { Key { bytes: arrays.filled_by(at => bytes[at]) } } else { none }
+  decoded = try codec.from_hex(text)
+  if decoded.size != 16 { return none }
+  var bytes = [u8(0); 16]
+  for at, byte in decoded { bytes[at] = byte }
+
+  Key { bytes }
 }
 
 // The first byte keeps the key's uses apart. It's a position's index, which is below 16, or a
@@ -20,7 +23,10 @@ fn Key.hash(self, first: u8, rest: [u8]) -> u64 { siphash(@bytes, concat([[first
 // Each position has a hash of its own. Stepping through the filter from just two hashes would be
 // cheaper, but gives a small filter more false positives than its estimate says.
 pub fn Key.service(self, name: [u8]) -> Service {
-  Service { hashes: arrays.filled_by(index => @hash(u8(index), name)) }
+  var hashes = [u64(0); max_hash_count]
+  for index in 0..max_hash_count { hashes[index] = @hash(u8(index), name) }
+
+  Service { hashes }
 }
 
 // `kind` is the letter in the update's header.
