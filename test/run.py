@@ -75,9 +75,11 @@ def check_full_fleet():
             list(pool.map(join, names))
         assert refusal(lambda: join("one-more")) == "registry_full"
 
-    with server("--data", "fleet", "--lease", "10m"):
-        assert query(ADDRESS, "mail") == names
-        assert query(ADDRESS, "mail", 65507) == names
+    # The first start replays the log, and the second loads the snapshot that the first left.
+    for _ in range(2):
+        with server("--data", "fleet", "--lease", "10m"):
+            assert query(ADDRESS, "mail") == names
+            assert query(ADDRESS, "mail", 65507) == names
 
 
 assert siphash(KEY, bytes(range(15))) == 0xA129CA6149BE45E5  # from the SipHash paper
