@@ -11,5 +11,14 @@
 3. While my node's lease lasts, a query lists it for every service that it has added and not removed.
 4. A position computed from a service name is always below the filter's size.
 5. A node that stays silent past its lease is no longer listed.
-6. A datagram that's repeated or late never applies a delta twice, or replaces a newer summary.
+6. A datagram that's repeated or late never applies a delta twice, or replaces a listed node's newer summary.
 7. An update that the registry has accepted survives a crash or a restart.
+
+## Other rules
+- Leases follow the wall clock, and keep running while the server is down or can't write to its disk. After an outage that's longer than the lease, nodes are told `unknown_node`, and have to send whole summaries.
+- A node is still listed at the very instant that its lease ends. Its place in a full registry is freed within about a second after that.
+- A new `--lease` applies to each node from its next update. A lower `--max-nodes` drops nobody, and only keeps new nodes out.
+- A node's version is forgotten when it drops out. So a late or replayed summary can list it again for one lease, and a node whose stored version is too high can recover by staying silent for a lease.
+- Anyone who has the key can send updates in any node's name.
+- Updates with a bad signature are logged at most ten times a second, and the node that they name may be forged. Every other refused update is logged, and refused queries aren't.
+- When memory is short, whole summaries are refused as `unavailable`, and deltas are still taken.
