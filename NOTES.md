@@ -1,7 +1,7 @@
 # Notes
 
 ## Open questions
-- **Does a refused update renew the lease?** SPEC.md only drops a node that "stays silent", so it does here. A node whose updates are all refused stays listed, with the last summary that was accepted.
+- **Does a refused update renew the lease?** SPEC.md only drops a node that "stays silent", so it does here. A node whose updates are all refused stays listed, with the last summary that was accepted. A service in a refused update doesn't count as added.
 - **What if a node removes a service that it never added?** The registry sees counters and no names, so it only notices if a counter would go below zero. Otherwise that node can hide its own services, and rule 3 relies on it not doing so.
 - **What if the budget is lowered, or the key is changed, while summaries are stored?** Rules 2 and 3 can't both hold then. The summaries that no longer fit are dropped at the start, and their nodes are told at their next update.
 
