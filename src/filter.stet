@@ -128,7 +128,10 @@ pub fn Filter.after(self, delta: Delta) -> Filter fails DeltaFault {
 
   ups = tally(delta.increments, @counters.size)
   downs = tally(delta.decrements, @counters.size)
+
+  // This has no spare room, since deltas are still taken when memory is short.
   var counters = List<Counter>()
+  counters.reserve_exact(@counters.size)
   for at, counter in @counters {
     count = counter + ups[at] - downs[at]
     if count < 0 { fail :underflow(u16(at)) }

@@ -1,41 +1,17 @@
 #!/usr/bin/env python3
 """Runs the built server on real sockets, with the Python client, up to its largest sizes."""
-import contextlib
 import os
 import signal
 import struct
-import subprocess
 import sys
 import time
 from concurrent.futures import ThreadPoolExecutor
 
 sys.dont_write_bytecode = True
-sys.path.insert(0, os.path.join(os.path.dirname(os.path.realpath(__file__)), "..", "client"))
-from bloom_client import Node, Refused, query, siphash
-
-KEY = bytes(range(16))
-ADDRESS = ("127.0.0.1", int(os.environ["PORT"]))
-
-
-@contextlib.contextmanager
-def server(*options, stop=signal.SIGTERM):
-    command = [os.environ["PROGRAM"], "--listen", "%s:%d" % ADDRESS, *options]
-    environment = {**os.environ, "REGISTRY_KEY": KEY.hex()}
-    process = subprocess.Popen(command, env=environment, stdout=subprocess.PIPE)
-    try:
-        assert process.stdout.readline().startswith(b"listening")
-        yield
-        process.send_signal(stop)
-        assert process.wait(60) == (0 if stop == signal.SIGTERM else -stop)
-    finally:
-        process.kill()
-
-
-def refusal(send):
-    try:
-        send()
-    except Refused as refused:
-        return refused.reason
+HERE = os.path.dirname(os.path.realpath(__file__))
+sys.path[:0] = [os.path.join(HERE, "helpers"), os.path.join(HERE, "..", "client")]
+from bloom_client import Node, query, siphash
+from built_server import ADDRESS, KEY, refusal, server
 
 
 def check_one_node():

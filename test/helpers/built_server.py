@@ -1,0 +1,31 @@
+"""Starts and stops the built server, for the scripts in test/."""
+import contextlib
+import os
+import signal
+import subprocess
+
+from bloom_client import Refused
+
+KEY = bytes(range(16))
+ADDRESS = ("127.0.0.1", int(os.environ["PORT"]))
+
+
+@contextlib.contextmanager
+def server(*options, environment={}, stop=signal.SIGTERM):
+    command = [os.environ["PROGRAM"], "--listen", "%s:%d" % ADDRESS, *options]
+    environment = {**os.environ, **environment, "REGISTRY_KEY": KEY.hex()}
+    process = subprocess.Popen(command, env=environment, stdout=subprocess.PIPE)
+    try:
+        assert process.stdout.readline().startswith(b"listening")
+        yield
+        process.send_signal(stop)
+        assert process.wait(60) == (0 if stop == signal.SIGTERM else -stop)
+    finally:
+        process.kill()
+
+
+def refusal(send):
+    try:
+        send()
+    except Refused as refused:
+        return refused.reason
