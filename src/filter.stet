@@ -119,12 +119,22 @@ pub spec fn Delta.turns(self, before: Filter, after: Filter) -> Bool {
     and every at in 0..before.counters.size { after.counters[at] == @total_at(before, at) }
 }
 
+// Whether a fault names something that's really wrong with this delta.
+pub spec fn Delta.has_fault(self, before: Filter, fault: DeltaFault) -> Bool {
+  match fault {
+    :bad_position(at) => at >= before.counters.size and (@increments.has(at) or @decrements.has(at))
+    :underflow(at) => at < before.counters.size and @total_at(before, at) < 0
+    :overflow(at) => at < before.counters.size and @total_at(before, at) > 15
+  }
+}
+
 // Returns the filter that a delta leads to. Only each counter's net change matters, so a node can
 // swap one service for another where a counter is full.
 pub fn Filter.after(self, delta: Delta) -> Filter fails DeltaFault {
   // **Rule 1.** A delta is refused exactly if it doesn't fit, and is otherwise applied in full.
   claim succeeds == delta.fits(self)
   claim if succeeds { delta.turns(self, result) }
+  claim if fails fault { delta.has_fault(self, fault) }
 
   ups = tally(delta.increments, @counters.size)
   downs = tally(delta.decrements, @counters.size)
@@ -147,6 +157,10 @@ fn tally(positions: [u16], size: FilterSize) -> List<Size> fails DeltaFault {
   claim succeeds == every position in positions { position < size }
   claim if succeeds {
     result.size == size and every at in 0..size { result[at] == times_listed(positions, at) }
+  }
+
+  claim if fails fault {
+    fault is :bad_position(at) and at >= size and positions.has(at)
   }
 
   var counts = List.filled(size, Size(0))

@@ -85,11 +85,38 @@ spec fn Update.asks_for(self, before: Entry?, filter: Filter) -> Bool {
   }
 }
 
+// Whether a refusal and its details are true. `others` is how many other nodes have a place.
+spec fn Refusal.is_true_of(
+  self,
+  update: Update,
+  before: Entry?,
+  others: Int,
+  settings: Settings,
+) -> Bool {
+  match self {
+    :out_of_order(current) => before is some(entry)
+      and current == entry.version
+      and (update.version <= current or (update.change is :delta(base, _) and base != current))
+    :registry_full => before is none and update.change is :whole(_) and others >= settings.max_nodes
+    :over_budget(rate, budget) => budget == settings.budget
+      and rate > budget
+      and any wanted: Filter {
+        update.asks_for(before, wanted) and wanted.false_positive_rate() == rate
+      }
+    :unknown_node => before is none and update.change is :delta(_, _)
+    :bad_delta(fault) => before is some(entry)
+      and update.change is :delta(base, delta)
+      and base == entry.version < update.version
+      and delta.has_fault(entry.filter, fault)
+  }
+}
+
 // Even a refused update renews the node's lease, since the node isn't silent.
 pub fn Registry.accept(edit self, update: Update, now: Moment) fails Refusal {
   spec before = (old self).live_entry(update.node, now)
   spec is_repeat =
     before is some(last) and last.version == update.version and last.update_id == update.id
+  spec others = old @entries.size - if (old @entries).has(update.node) { 1 } else { 0 }
 
   // **Rules 1 and 6.** A refused or repeated update changes nothing but the lease.
   claim if fails or is_repeat {
@@ -113,13 +140,19 @@ pub fn Registry.accept(edit self, update: Update, now: Moment) fails Refusal {
   // An update is never refused without cause.
   claim if is_repeat { succeeds }
   claim every wanted: Filter {
-    has_place = before is not none or old @entries.size < @settings.max_nodes
+    has_place = before is not none or others < @settings.max_nodes
     if has_place
         and update.asks_for(before, wanted)
         and wanted.false_positive_rate() <= @settings.budget {
       succeeds
     }
   }
+
+  // Nodes act on the reason and its details.
+  claim if fails refusal { refusal.is_true_of(update, before, others, @settings) }
+
+  // A full registry takes no new node.
+  claim if succeeds and before is none { others < @settings.max_nodes }
 
   // One node's update never touches another node.
   claim every other: NodeName {
