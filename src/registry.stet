@@ -207,6 +207,8 @@ fn Registry.proposed_filter(self, update: Update) -> Filter fails Refusal {
 }
 
 pub fn Registry.has_expired(self, now: Moment) -> Bool {
+  claim result == any row in @entries.entries() { row.value.lease_ends < now }
+
   @entries.iter().any((_, entry) => not entry.is_live(now))
 }
 
@@ -226,10 +228,27 @@ pub data Query { service: Service, after: NodeName?, room: Room }
 
 pub data Page { nodes: List<NodeName>, has_more: Bool }
 
+pub spec fn Page.size_in_bytes(self) -> Int { @nodes.sum(node => 1 + node.size) }
+
+// Whether this name comes after all of the page's, and is too long for the room that they leave.
+spec fn Page.has_no_room_for(self, node: NodeName, room: Room) -> Bool {
+  (every listed in @nodes { listed < node }) and @size_in_bytes() + 1 + node.size > room
+}
+
+pub spec fn is_ascending(nodes: [NodeName]) -> Bool {
+  every j in 0..nodes.size {
+    every i in 0..j { nodes[i] < nodes[j] }
+  }
+}
+
 spec fn Query.matches(self, node: NodeName, entry: Entry, now: Moment) -> Bool {
   now <= entry.lease_ends
     and entry.filter.may_hold(@service)
     and (if @after is some(after) { after < node })
+}
+
+pub spec fn Registry.is_candidate(self, node: NodeName, service: Service, now: Moment) -> Bool {
+  @live_entry(node, now) is some(entry) and entry.filter.may_hold(service)
 }
 
 pub fn Registry.candidates(self, query: Query, now: Moment) -> Page {
@@ -248,7 +267,17 @@ pub fn Registry.candidates(self, query: Query, now: Moment) -> Page {
     @entries.value_of(node) is some(entry) and query.matches(node, entry, now)
   }
 
-  claim result.nodes.sum(node => 1 + node.size) <= query.room
+  // A client asks for its next page by the last name, so they're in byte order, each once.
+  claim is_ascending(result.nodes)
+
+  // A page only stops short if another candidate is left, and its name wouldn't fit.
+  claim if result.has_more {
+    any row in @entries.entries() {
+      query.matches(row.key, row.value, now) and result.has_no_room_for(row.key, query.room)
+    }
+  }
+
+  claim result.size_in_bytes() <= query.room
 
   rows = if query.after is some(name) {
     @entries.iter().greater_than(name)
@@ -279,7 +308,14 @@ fn fill_page(rows: sorted.Iter<NodeName, Entry>, query: Query, now: Moment) -> P
     any row in all { row.key == node and row.value.offers(query.service, now) }
   }
 
-  claim result.nodes.sum(node => 1 + node.size) <= query.room
+  claim is_ascending(result.nodes)
+  claim if result.has_more {
+    any row in all {
+      row.value.offers(query.service, now) and result.has_no_room_for(row.key, query.room)
+    }
+  }
+
+  claim result.size_in_bytes() <= query.room
 
   var nodes = List<NodeName>(), room = Int(query.room)
   spec var done = 0
@@ -287,6 +323,11 @@ fn fill_page(rows: sorted.Iter<NodeName, Entry>, query: Query, now: Moment) -> P
     invariant 0 <= done <= all.size and identical(_rest.entries(), all[done..])
     invariant every i in 0..done {
       if all[i].value.offers(query.service, now) { nodes.has(all[i].key) }
+    }
+
+    // The next name always goes at the end. Saying so saves the prover a long search.
+    invariant is_ascending(nodes) and every listed in nodes {
+      every i in done..all.size { listed < all[i].key }
     }
 
     spec done += 1
