@@ -1,7 +1,7 @@
 // These tests run the real main on a simulated network, disk and clock.
 import server/scenarios {
-  becomes_true, checkpoint, kill, power_loss, send_sigterm, set_disk_fault, start, udp_connect_to,
-  wait, write_bytes,
+  becomes_true, checkpoint, kill, power_loss, send_sigterm, set_disk_fault, start, start_build,
+  udp_connect_to, wait, write_bytes,
 }
 import ./wire { counters_of, delta, positions, query, summary }
 
@@ -76,6 +76,21 @@ test "a summary outlasts a kill, a power failure and a shutdown" {
     start([])
     expect send(query("mail")) == "[ann]"
     expect send(summary("ann", 4, empty)) == "out_of_order 5"
+  })
+}
+
+test "a new build goes on from a snapshot, with each node's counters, version and last update" {
+  with_server(() => {
+    last = delta("ann", 6, base: 5, up: [9, 9, 9])
+    expect send(summary("ann", 5, empty)) == "accepted"
+    expect send(last) == "accepted"
+
+    // It won't replay another build's log, so all that it knows comes from the snapshot.
+    start_build(1, [])
+    expect send(last) == "accepted"
+    expect send(delta("ann", 6, base: 5, up: [9])) == "out_of_order 6"
+    expect send(delta("ann", 7, base: 6, down: [9; 4])) == "underflow 9"
+    expect send(delta("ann", 8, base: 6, down: [9; 3])) == "accepted"
   })
 }
 

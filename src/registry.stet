@@ -367,3 +367,29 @@ pub Registry is state_machine.InRows {
     }
   }
 }
+
+// What a restart makes of a snapshot. Only proofs and tests call this, since the engine has a loop
+// of its own, which puts the rows on disk in between.
+pub fn Registry.through_snapshot(self) -> Registry {
+  spec all = @entries.entries()
+
+  // **Rule 7.** Every node comes back with its counters, version, update id and lease.
+  claim result.settings == @settings
+  claim every node: NodeName { result.entries.value_of(node) == @entries.value_of(node) }
+
+  var restored = Registry.new()
+  spec var done = 0
+  @each_row(row => {
+    invariant 0 <= done <= all.size + 1
+    invariant if done > 0 { restored.settings == @settings }
+    invariant every i in 0..done - 1 { restored.entries.value_of(all[i].key) == all[i].value }
+    invariant every kept in restored.entries.entries() { @entries.value_of(kept.key) == kept.value }
+
+    spec done += 1
+    restored.restore(row)
+  })
+
+  prove done == all.size + 1
+  prove every row in all { restored.entries.value_of(row.key) == row.value }
+  restored
+}

@@ -20,6 +20,7 @@ type Step =
   | remove(Node, Name)
   | wait(Pause)
   | sweep
+  | restart
 
 data Member { services: List<Name>, version: u64, last_heard: Int }
 
@@ -34,6 +35,16 @@ fn counts(services: [Name]) -> List<Int> {
 // With two hashes, a budget of 25% allows half of the counters to be in use.
 fn fits(services: [Name]) -> Bool {
   counts(services).all(count => count <= 15) and counts(services).count(count => count > 0) <= 4
+}
+
+// Unlike `through_snapshot`, this turns each row into bytes and back.
+fn reloaded(registry: Registry) -> Registry {
+  var restored = Registry.new()
+  registry.each_row(row => {
+    restored.restore(bytes.try_decode<SavedRow>(bytes.encode(row)) else panic("a row reads back"))
+  })
+
+  restored
 }
 
 data Trial {
@@ -88,6 +99,7 @@ fn Trial.take_step(edit self, step: Step) {
       @registry.forget_expired(@now())
       expect @registry.entries.size == @members.size
     }
+    :restart => { @registry = reloaded(@registry) }
   }
 }
 
@@ -134,4 +146,34 @@ test "a lease includes its last instant" {
     trial.take_step(step)
     trial.check_queries()
   }
+}
+
+test "a snapshot's bytes give back every setting and entry" (
+  settings: Settings,
+  rows: List<(NodeName, Entry)>,
+) {
+  var registry = Registry.new()
+  registry.configure(Settings { ..settings, budget: 1 })
+  for (node, entry) in rows { _ = registry.entries.put(node, entry) }
+
+  restored = reloaded(registry)
+  expect restored.settings == registry.settings
+  expect restored.entries.keys() == registry.entries.keys()
+  expect restored.entries.values() == registry.entries.values()
+}
+
+test "a saved row that's over the budget isn't restored" {
+  var registry = Registry.new()
+  registry.restore(:settings(Settings { budget: 0.5 }))
+  for node in ["full", "half"] {
+    filter = Filter { hash_count: 1, counters: [1, if node == "full" { 1 } else { 0 }] }
+    registry.restore(:node(node, Entry {
+      filter,
+      version: 1,
+      update_id: 1,
+      lease_ends: Moment.epoch(),
+    }))
+  }
+
+  expect registry.entries.keys() == ["half"]
 }
