@@ -5,7 +5,7 @@ import tasks
 import server/state_machine
 import ./registry { Page, Query, Refusal, Registry, Settings, Update }
 
-type Command = configure(Settings) | accept(Update, Moment) | forget_expired(Moment)
+pub type Command = configure(Settings) | accept(Update, Moment) | forget_expired(Moment)
 Command is Bytes
 
 type Question = settings | candidates(Query, Moment) | has_expired(Moment)
@@ -13,7 +13,7 @@ type Finding = settings(Settings) | page(Page) | has_expired(Bool)
 
 pub shared port Engine = state_machine.Machine<Registry, Command, Question, (), Refusal, Finding>
 
-fn execute(edit state: Registry, command: Command) fails Refusal {
+pub fn execute(edit state: Registry, command: Command) fails Refusal {
   match command {
     :configure(settings) => state.configure(settings)
     :accept(update, now) => state.accept(update, now)

@@ -174,23 +174,52 @@ fn tally(positions: [u16], size: FilterSize) -> List<Size> fails DeltaFault {
 
 // ## Why a service that's held is always found
 // These link a filter to the services that its node holds, which the registry never sees.
+// src/history.stet carries them through to a query's answer.
+
+// What a node holds as of one of its updates, and its filter's shape. `added` and `removed` are the
+// change since the version that a delta builds on, and don't matter to a whole summary.
+pub data Holding {
+  hash_count: HashCount,
+  size: FilterSize,
+  kept: List<Service>,
+  added: List<Service>,
+  removed: List<Service>,
+}
+
+pub spec fn Holding.services(self) -> [Service] { @kept + @added }
 
 // What these services add to one counter of a filter with this shape.
-spec fn Filter.load(self, services: [Service], at: Int) -> Int {
-  services.sum(service => share(service, @hash_count, @counters.size, at))
+spec fn load(services: [Service], hash_count: HashCount, size: FilterSize, at: Int) -> Int {
+  services.sum(service => share(service, hash_count, size, at))
 }
 
 spec fn share(service: Service, hash_count: HashCount, size: FilterSize, at: Int) -> Int {
   range_list(0, hash_count).count(index => service.hashes[index] % size == at)
 }
 
-pub spec fn Filter.summarizes(self, services: [Service]) -> Bool {
-  every at in 0..@counters.size { @counters[at] == @load(services, at) }
+pub spec fn Filter.summarizes(self, holding: Holding) -> Bool {
+  @hash_count == holding.hash_count
+    and @counters.size == holding.size
+    and every at in 0..holding.size {
+      @counters[at] == load(holding.services(), holding.hash_count, holding.size, at)
+    }
+}
+
+// Whether a delta lists the positions of the services that came and went, and removes only
+// services that were held.
+pub spec fn Delta.describes(self, before: Holding, after: Holding) -> Bool {
+  after.hash_count == before.hash_count
+    and after.size == before.size
+    and is_permutation(before.services(), after.kept + after.removed)
+    and every at in 0..after.size {
+      times_listed(@increments, at) == load(after.added, after.hash_count, after.size, at)
+        and times_listed(@decrements, at) == load(after.removed, after.hash_count, after.size, at)
+    }
 }
 
 // **Rule 3.** A summary never hides one of its services.
-pub proof fn held_service_is_found(filter: Filter, held: [Service], service: Service) {
-  require filter.summarizes(held) and held.has(service)
+pub proof fn held_service_is_found(filter: Filter, holding: Holding, service: Service) {
+  require filter.summarizes(holding) and holding.services().has(service)
   claim filter.may_hold(service)
 }
 
@@ -200,27 +229,19 @@ pub proof fn delta_keeps_the_summary(
   before: Filter,
   delta: Delta,
   after: Filter,
-  held: [Service],
-  kept: [Service],
-  added: [Service],
-  removed: [Service],
+  held: Holding,
+  next: Holding,
 ) {
-  require before.summarizes(held) and is_permutation(held, kept + removed)
-  require every at in 0..before.counters.size {
-    times_listed(delta.increments, at) == before.load(added, at)
-      and times_listed(delta.decrements, at) == before.load(removed, at)
-  }
+  require before.summarizes(held) and delta.describes(held, next) and delta.turns(before, after)
+  claim after.summarizes(next)
 
-  require delta.turns(before, after)
-  claim after.summarizes(kept + added)
-
-  prove every at in 0..after.counters.size {
-    after.counters[at] == after.load(kept + added, at)
+  prove every at in 0..next.size {
+    after.counters[at] == load(next.services(), next.hash_count, next.size, at)
   } by {
     permutation_sum(
-      held,
-      kept + removed,
-      service => share(service, before.hash_count, before.counters.size, at),
+      held.services(),
+      next.kept + next.removed,
+      service => share(service, next.hash_count, next.size, at),
     )
   }
 }

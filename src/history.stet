@@ -1,0 +1,177 @@
+// Proves rule 3 from a node's updates to a client's answer, for any history of the engine's
+// commands. The server doesn't call this module.
+import ./engine { Command }
+import ./filter { Holding, Service }
+import ./registry { NodeName, Query, Refusal, Registry, Room, Settings, Update }
+
+// `next_page` is the client that's looking for a service, asking for its next page.
+pub type Event = command(Command) | restart_from_snapshot | next_page(Room, Moment)
+
+// One node, and what it really holds as of each of its versions.
+pub data Node { name: NodeName, holdings: Map<u64, Holding> }
+
+// Whether an update in this node's name is built from its holdings as PROTOCOL.md says. Nothing is
+// asked of other nodes, or of the order in which updates arrive, or of how often.
+spec fn Node.is_truthful_in(self, event: Event) -> Bool {
+  :command(:accept(update, _)) = event else return true
+  if update.node != @name { return true }
+  holding = @holdings.get(update.version) else return false
+  match update.change {
+    :whole(filter) => filter.summarizes(holding)
+    :delta(base, delta) => @holdings.get(base) is some(before) and delta.describes(before, holding)
+  }
+}
+
+spec fn Node.holds(self, service: Service, version: u64) -> Bool {
+  @holdings.get(version) is some(holding) and holding.services().has(service)
+}
+
+// What a node may count on, once the update with this version has been accepted.
+data Promise { service: Service, version: u64, accepted_at: Moment, settings: Settings }
+
+spec fn Promise.ends(self) -> Moment { @accepted_at + @settings.lease }
+
+// Whether a later event leaves the promise standing. It doesn't if the node removes the service,
+// the clock is outside the lease, or the operator changes the key or the budget or cuts the lease.
+spec fn Promise.outlasts(self, node: Node, event: Event) -> Bool {
+  match event {
+    :command(:accept(update, now)) => update.node != node.name
+      or (@accepted_at <= now <= @ends()
+        and (update.version <= @version or node.holds(@service, update.version)))
+    :command(:configure(settings)) => settings.key_fingerprint == @settings.key_fingerprint
+      and settings.budget == @settings.budget
+      and settings.lease >= @settings.lease
+    :command(:forget_expired(now)) | :next_page(_, now) => now <= @ends()
+    :restart_from_snapshot => true
+  }
+}
+
+// Runs the `earlier` events on a new registry, then the update, and then the `later` events.
+// Returns the names that the client collects, or none if it doesn't get to the last page.
+pub fn names_after(
+  node: Node,
+  earlier: [Event],
+  update: Update,
+  now: Moment,
+  later: [Event],
+  service: Service,
+) -> List<NodeName>? fails Refusal {
+  spec promise = Promise {
+    service,
+    version: update.version,
+    accepted_at: now,
+    settings: replay(node, earlier).settings,
+  }
+
+  spec is_owed = update.node == node.name
+    and node.holds(service, update.version)
+    and node.is_truthful_in(:command(:accept(update, now)))
+    and (every event in earlier { node.is_truthful_in(event) })
+    and every event in later { node.is_truthful_in(event) and promise.outlasts(node, event) }
+
+  // **Rule 3.** A service that a node has added and not removed always makes a query list it.
+  claim if is_owed and succeeds and result is some(names) { names.has(node.name) }
+
+  var registry = replay(node, earlier)
+  run_command(edit registry, node, :accept(update, now))
+  var names = List<NodeName>()
+  for event in later {
+    invariant if is_owed {
+      node.is_summarized_in(registry) and promise.is_kept_in(node, registry)
+    }
+
+    invariant if is_owed {
+      names.has(node.name) or (if names.last() is some(last) { last < node.name })
+    }
+
+    if event is :next_page(room, asked_at) {
+      prove if is_owed { registry.is_candidate(node.name, service, asked_at) } by {
+        kept_promise_is_found(node, promise, registry, asked_at)
+      }
+
+      page = registry.candidates(Query { service, after: names.last(), room }, asked_at)
+      names.append(page.nodes)
+      if not page.has_more { return names }
+    }
+
+    run_event(edit registry, node, event)
+  }
+
+  none
+}
+
+// ## The steps of that proof
+
+// Whatever summary is stored for the node is that of what it held at the stored version.
+spec fn Node.is_summarized_in(self, registry: Registry) -> Bool {
+  entry = registry.entries.value_of(@name) else return true
+  @holdings.get(entry.version) is some(holding) and entry.filter.summarizes(holding)
+}
+
+spec fn Promise.is_kept_in(self, node: Node, registry: Registry) -> Bool {
+  registry.entries.value_of(node.name) is some(entry)
+    and entry.version >= @version
+    and node.holds(@service, entry.version)
+    and entry.lease_ends >= @ends()
+    and registry.settings.key_fingerprint == @settings.key_fingerprint
+    and registry.settings.budget == @settings.budget
+    and registry.settings.lease >= @settings.lease
+}
+
+proof fn kept_promise_is_found(node: Node, promise: Promise, registry: Registry, now: Moment) {
+  require node.is_summarized_in(registry) and promise.is_kept_in(node, registry)
+  require now <= promise.ends()
+  claim registry.is_candidate(node.name, promise.service, now)
+
+  if registry.entries.value_of(node.name) is some(entry)
+      and node.holdings.get(entry.version) is some(holding) {
+    filter.held_service_is_found(entry.filter, holding, promise.service)
+  }
+}
+
+fn replay(node: Node, events: [Event]) -> Registry {
+  claim if every event in events { node.is_truthful_in(event) } { node.is_summarized_in(result) }
+
+  var registry = Registry.new()
+  for event in events { run_event(edit registry, node, event) }
+
+  registry
+}
+
+fn run_event(edit registry: Registry, node: Node, event: Event) {
+  claim if node.is_summarized_in(old registry) and node.is_truthful_in(event) {
+    node.is_summarized_in(registry)
+  }
+
+  claim every promise: Promise {
+    if promise.is_kept_in(node, old registry) and promise.outlasts(node, event) {
+      promise.is_kept_in(node, registry)
+    }
+  }
+
+  match event {
+    :command(command) => run_command(edit registry, node, command) catch _ {}
+    :restart_from_snapshot => { registry = registry.through_snapshot() }
+    :next_page(_, _) => {}
+  }
+}
+
+fn run_command(edit registry: Registry, node: Node, command: Command) fails Refusal {
+  spec is_honest = node.is_summarized_in(old registry) and node.is_truthful_in(:command(command))
+  claim if is_honest { node.is_summarized_in(registry) }
+
+  spec stored = registry.entries.value_of(node.name)
+  engine.execute(edit registry, command)
+  prove if is_honest { node.is_summarized_in(registry) } by {
+    if command is :accept(Update { change: :delta(base, delta), version, .. }, _)
+        and stored is some(before)
+        and registry.entries.value_of(node.name) is some(after)
+        and node.holdings.get(base) is some(held)
+        and node.holdings.get(version) is some(next)
+        and before.filter.summarizes(held)
+        and delta.describes(held, next)
+        and delta.turns(before.filter, after.filter) {
+      filter.delta_keeps_the_summary(before.filter, delta, after.filter, held, next)
+    }
+  }
+}

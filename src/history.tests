@@ -1,0 +1,30 @@
+import ./filter { Delta, Filter }
+
+// The claim is about the clients that get to the last page. This shows that one does, in a history
+// that has every kind of event.
+test "a client collects a node's name while the registry changes between its pages" {
+  now = Moment.epoch()
+  settings = Settings { budget: 1, lease: 30s, max_nodes: 2 }
+  long = "a".repeat(64)
+  full = Filter { hash_count: 1, counters: [1] }
+  heartbeat = Delta { increments: [], decrements: [] }
+  earlier: List<Event> = [
+    :command(:configure(settings)),
+    :command(:accept(Update { node: long, version: 1, id: 1, change: :whole(full) }, now)),
+  ]
+  later: List<Event> = [
+    :next_page(65, now),
+    :command(:accept(Update { node: "bo", version: 2, id: 2, change: :delta(1, heartbeat) }, now)),
+    :command(:forget_expired(now + 30s)),
+    :restart_from_snapshot,
+    :next_page(65, now + 30s),
+  ]
+
+  service = Service { hashes: [0; 16] }
+  first = Holding { hash_count: 1, size: 1, kept: [service], added: [], removed: [] }
+  node = Node { name: "bo", holdings: Map.of_pairs([(u64(1), first), (u64(2), first)]) }
+  update = Update { node: "bo", version: 1, id: 1, change: :whole(full) }
+  expect names_after(node, earlier, update, now, later[..4], service) is none
+  expect names_after(node, earlier, update, now, later, service) is some(names)
+    and names == [long[..], "bo"]
+}
