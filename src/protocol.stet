@@ -4,7 +4,7 @@ must only panic explicitly
 import cursor { Cursor }
 import ./filter { Counter, Delta, Filter, FilterSize, HashCount }
 import ./key { Key }
-import ./registry { Change, Lease, NodeName, Page, Query, Room, Update }
+import ./registry { Change, Lease, NodeName, Page, Query, Registry, Room, Update }
 
 const magic = "CB1"
 const header_size = 12
@@ -33,6 +33,10 @@ pub fn read_request(datagram: [u8]) -> Request? {
 // An update's id is its signature. That keeps out strangers, and also a node with the wrong key,
 // whose services would be at the wrong positions and never be found.
 pub fn read_update(request: Request, key: Key) -> Update fails Problem {
+  claim if succeeds {
+    result.id == request.id == key.signature(request.kind.letter, request.body)
+  }
+
   if request.id != key.signature(request.kind.letter, request.body) { fail :bad_signature }
   var input = cursor.new(request.body)
   update = {
@@ -62,6 +66,8 @@ pub fn named_node(request: Request) -> NodeName? {
 // Anyone can send a query, and can forge its sender's address. So its reply may only be as long as
 // it is, or the registry could be used to flood someone else. A client pads it to get more names.
 pub fn read_query(request: Request, key: Key) -> Query fails Problem {
+  claim if succeeds { result.room == request.body.size - 1 }
+
   var input = cursor.new(request.body)
   service = read_text(edit input) catch _ { fail :malformed }
   after = read_text(edit input) catch _ { fail :malformed }
@@ -110,15 +116,47 @@ fn unpack(packed: [u8], at: Int) -> Counter {
   if at % 2 == 0 { packed[at / 2] / 16 } else { packed[at / 2] % 16 }
 }
 
+// ## Replies
+// Their claims give PROTOCOL.md's layouts, and share no helper with the code that writes them.
+
+spec fn is_reply(reply: [u8], kind: u8, id: u64, body: [u8]) -> Bool {
+  reply == ['C', 'B', '1', kind] + big_endian_bytes(id, 8) + body
+}
+
+spec fn refusal_body(problem: Problem) -> [u8] {
+  match problem {
+    :malformed => [1]
+    :unavailable => [2]
+    :refused(:out_of_order(current)) => [3] + big_endian_bytes(current, 8)
+    :refused(:registry_full) => [4]
+    :refused(:over_budget(rate, budget)) =>
+      [5] + big_endian_bytes(rate.units, 8) + big_endian_bytes(budget.units, 8)
+    :refused(:unknown_node) => [6]
+    :refused(:bad_delta(:bad_position(at))) => [7] + big_endian_bytes(at, 8)
+    :refused(:bad_delta(:underflow(at))) => [8] + big_endian_bytes(at, 8)
+    :refused(:bad_delta(:overflow(at))) => [9] + big_endian_bytes(at, 8)
+    :bad_signature => [10]
+  }
+}
+
+spec fn text_fields(nodes: [NodeName]) -> [u8] {
+  nodes.flat_map(node => [u8(node.size)] + node.bytes)
+}
+
 fn header(kind: u8, id: u64) -> List<u8> { concat([magic, [kind], id.be_bytes()]) }
 
 pub fn accepted_reply(id: u64, lease: Lease) -> List<u8> {
+  claim is_reply(result, 'A', id, big_endian_bytes(lease.ms(), 4))
+
   var reply = header('A', id)
   reply.put_be32(u32(lease.ms()))
   reply
 }
 
 pub fn page_reply(id: u64, page: Page) -> List<u8> {
+  claim is_reply(result, 'N', id, [if page.has_more { 1 } else { 0 }] + text_fields(page.nodes))
+  claim result.size == 13 + page.size_in_bytes()
+
   var reply = header('N', id)
   reply.push(if page.has_more { 1 } else { 0 })
   for node in page.nodes {
@@ -130,6 +168,8 @@ pub fn page_reply(id: u64, page: Page) -> List<u8> {
 }
 
 pub fn problem_reply(id: u64, problem: Problem) -> List<u8> {
+  claim is_reply(result, 'R', id, refusal_body(problem))
+
   var reply = header('R', id)
   reply.push(problem.reason().code)
   for detail in problem.details() { reply.put_be64(detail) }
@@ -166,10 +206,24 @@ pub fn Problem.reason(self) -> Reason {
 }
 
 fn Problem.details(self) -> List<u64> {
+  claim [@reason().code] + result.flat_map(detail => big_endian_bytes(detail, 8))
+    == refusal_body(self)
+
   match self {
     :refused(:out_of_order(current)) => [current]
     :refused(:over_budget(rate, budget)) => [u64(rate.units), u64(budget.units)]
     :refused(:bad_delta(fault)) => [u64(fault.position())]
     :malformed | :unavailable | :bad_signature | :refused(:registry_full | :unknown_node) => []
+  }
+}
+
+// No page is longer than the datagram that asked for it, and nor is a refusal of a query.
+pub proof fn a_query_is_never_amplified(datagram: [u8], key: Key, state: Registry, now: Moment) {
+  claim if read_request(datagram) is some(request) {
+    problem_reply(request.id, :malformed).size <= datagram.size
+      and problem_reply(request.id, :unavailable).size <= datagram.size
+      and if read_query(request, key) returns query {
+        page_reply(request.id, state.candidates(query, now)).size <= datagram.size
+      }
   }
 }
