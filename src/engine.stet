@@ -70,7 +70,12 @@ fn forget_expired(now: Moment) {
   }
 }
 
-pub fn accept(update: Update) { state_machine.execute(Engine, :accept(update, Clock.now())) }
+pub fn accept(update: Update) {
+  // **Rule 7.** `execute` only returns once the command is on disk.
+  claim if succeeds { state_machine.execute returned _ }
+
+  state_machine.execute(Engine, :accept(update, Clock.now()))
+}
 
 pub fn candidates(query: Query) -> Page {
   :page(page) = state_machine.look_up(Engine, :candidates(query, Clock.now()))

@@ -13,6 +13,14 @@ import ./key { Key }
 import ./refusal_log { Allowance, UnsignedLines }
 import ./registry { Lease, Settings }
 import ./server
+import ./protocol
+
+// **Rule 7.** A node is only told `accepted` once the engine has taken the update that it signed.
+claim before protocol.accepted_reply(_, _) inside server.answer { engine.accept returned _ }
+
+claim before engine.accept(sent) inside server.answer {
+  last protocol.read_update returned signed and signed == sent
+}
 
 type NodeLimit = Int where 1 <= it <= 1_000_000
 
