@@ -299,6 +299,92 @@ test "of several deltas that race from one version, exactly one is applied" {
   })
 }
 
+// Three senders change one node's two counters, and each appends its own digit to the version that
+// it builds on. So version 131 is the first sender's delta, the third's, and the first's again, and
+// any version that the server reports says what its counters have to be.
+const first_count = 7
+const racing_changes: List<[Int; 2]> = [[5, 1], [1, -4], [-4, 5]]
+
+// These are Ints, so they'd go out of bounds if a delta were wrongly accepted.
+fn total_after(version: u64, at: Int) -> Int {
+  if version == 0 { return first_count }
+  total_after(version / 10, at) + racing_changes[Int(version % 10) - 1][at]
+}
+
+fn builds_on(version: u64, earlier: u64) -> Bool {
+  version == earlier or (version > earlier and builds_on(version / 10, earlier))
+}
+
+type Reports { versions: Set<u64> = Set() }
+
+fn Reports.add(edit self, version: u64) { _ = @versions.add(version) }
+
+shared port Reported = Reports { add, are_one_bounded_history }
+
+// A fork would mean that two deltas were applied to one base, or that an accepted one was lost.
+fn Reports.are_one_bounded_history(self) -> Bool {
+  latest = @versions.keys().max() else 0
+  @versions.all(version => {
+    builds_on(latest, version) and [0, 1].all(at => 0 <= total_after(version, at) <= 15)
+  })
+}
+
+fn stored_version(reply: Str) -> u64? { (try reply.strip_prefix("out_of_order ")).to_u64() }
+
+// Keeps sending one sender's delta, each time on top of the latest version that it has heard of.
+fn keep_racing(sender: Int, tries: Int) {
+  changes = racing_changes[sender]
+  up = [0, 1].flat_map(at => List.filled(max(changes[at], 0), at))
+  down = [0, 1].flat_map(at => List.filled(max(-changes[at], 0), at))
+  var base = u64(0)
+  for attempt in 0..tries {
+    version = base * 10 + u64(sender + 1)
+
+    // Each try has a socket of its own, where no earlier try's late reply can arrive.
+    reply = send(delta("ann", version, base, up, down), client: "sender-{sender}-{attempt}")
+    match reply.words().list() {
+      ["accepted"] => base = version
+      ["out_of_order", stored] => base = stored.to_u64() else panic("that's a version")
+      ["underflow", at] =>
+        expect total_after(version, at.to_int() else panic("that's a position")) < 0
+      ["overflow", at] =>
+        expect total_after(version, at.to_int() else panic("that's a position")) > 15
+      else => expect reply is "unavailable" | "no reply"
+    }
+
+    Reported.add(base)
+  }
+}
+
+test "the server's counters stay in bounds throughout concurrent deltas, whatever fails"
+    with Reported = Reports {} {
+  with_server(["--budget", "1", "--lease", "720h"], () => {
+    expect send(summary("ann", 0, [first_count, first_count], 1)) == "accepted"
+    always(
+      () => Reported.are_one_bounded_history(),
+      () => {
+        simulate(() => { _ = tasks.map_index(3, sender => keep_racing(sender, 4)) })
+
+        // Whatever the faults left, this takes a counter as far as it can go.
+        keep_racing(0, 5)
+      },
+    )
+
+    stored = stored_version(send(delta("ann", 0, base: 0))) else panic("ann isn't listed")
+    Reported.add(stored)
+    expect stored > 0 and Reported.are_one_bounded_history()
+
+    // The counters are exactly the totals, since one step past either bound is refused.
+    for at in 0..2 {
+      total = total_after(stored, at)
+      expect send(delta("ann", stored + 1, stored, down: List.filled(total + 1, at)))
+        == "underflow {at}"
+      expect send(delta("ann", stored + 1, stored, up: List.filled(16 - total, at)))
+        == "overflow {at}"
+    }
+  })
+}
+
 test "whatever fails, an accepted delta is kept, and one that's sent again is applied once" {
   with_server(["--lease", "720h"], () => {
     nodes = ["ann", "bo"]
