@@ -1,7 +1,7 @@
 // These tests run the real main on a simulated network, disk and clock.
 import server/scenarios {
-  becomes_true, checkpoint, kill, power_loss, send_sigterm, set_disk_fault, start, start_build,
-  udp_connect_to, wait, write_bytes,
+  becomes_true, checkpoint, kill, move_clock, power_loss, send_sigterm, set_disk_fault, start,
+  start_build, udp_connect_to, wait, write_bytes,
 }
 import ./wire { counters_of, delta, positions, query, summary }
 
@@ -194,6 +194,51 @@ test "any update renews the lease, even one that's refused" {
   })
 }
 
+test "a forged, malformed or unsaved update doesn't renew the lease" {
+  with_server(() => {
+    expect send(summary("ann", 1, counters_of(["mail"]))) == "accepted"
+    wait(20s)
+    match each(0..3) {
+      0 => expect send(delta("ann", 2, base: 1) + [0]) == "bad_signature"
+      1 => expect send(summary("ann", 2, [])) == "malformed"
+      else => {
+        set_disk_fault(:full)
+        expect send(delta("ann", 2, base: 1)) == "unavailable"
+      }
+    }
+
+    expect send(query("mail")) == "[ann]"
+    wait(10s)
+    expect send(query("mail")) == "[]"
+  })
+}
+
+test "leases follow the wall clock, forward and back" {
+  with_server(() => {
+    expect send(summary("ann", 1, counters_of(["mail"]))) == "accepted"
+    move_clock(-1m)
+    wait(89s)
+    expect send(query("mail")) == "[ann]"
+    move_clock(1s)
+    expect send(query("mail")) == "[]"
+  })
+}
+
+test "a new lease applies to each node from its next update" {
+  with_server(() => {
+    for node in ["ann", "bo"] {
+      expect send(summary(node, 1, counters_of(["mail"]))) == "accepted"
+    }
+
+    start(["--listen", "127.0.0.1:8090", "--lease", "5s"])
+    expect send(delta("bo", 2, base: 1)) == "accepted"
+    wait(4s)
+    expect send(query("mail")) == "[ann, bo]"
+    wait(1s)
+    expect send(query("mail")) == "[ann]"
+  })
+}
+
 test "a restart neither shortens nor renews a lease" {
   with_server(() => {
     expect send(summary("ann", 1, counters_of(["mail"]))) == "accepted"
@@ -214,6 +259,22 @@ test "a full registry refuses new nodes until one drops out, and still serves th
     expect send(summary("bo", 1, empty)) == "registry_full"
     expect send(summary("ann", 2, empty)) == "accepted"
     wait(32s)
+    expect send(summary("bo", 2, empty)) == "accepted"
+  })
+}
+
+test "a lower limit on nodes drops nobody, even from a snapshot, and keeps new nodes out" {
+  with_server(() => {
+    for node in ["ann", "bo"] {
+      expect send(summary(node, 1, counters_of(["mail"]))) == "accepted"
+    }
+
+    for _ in 0..2 {
+      start(["--listen", "127.0.0.1:8090", "--max-nodes", "1"])
+      expect send(query("mail")) == "[ann, bo]"
+      expect send(summary("cy", 1, empty)) == "registry_full"
+    }
+
     expect send(summary("bo", 2, empty)) == "accepted"
   })
 }

@@ -44,6 +44,16 @@ test "a node's name is 1 to 64 visible ASCII characters" {
   expect parse_update(wire.summary(name, 1, [0])) fails :malformed
 }
 
+test "a name that isn't UTF-8 is refused" {
+  request = Request {
+    kind: :query,
+    id: 7,
+    body: concat([wire.text_field("mail"), [1, 0xff], [0; 80]]),
+  }
+
+  expect read_query(request, test_key()) fails :malformed
+}
+
 test "a summary's fields have to be in range, and fill the datagram" {
   change: List<u8> = each(
     [0, 0, 2, 0],     // no hashes
