@@ -235,6 +235,7 @@ pub proof fn delta_keeps_the_summary(
   require before.summarizes(held) and delta.describes(held, next) and delta.turns(before, after)
   claim after.summarizes(next)
 
+  // What was held loads each counter just as the kept and the removed services do together.
   prove every at in 0..next.size {
     after.counters[at] == load(next.services(), next.hash_count, next.size, at)
   } by {

@@ -123,6 +123,7 @@ proof fn kept_promise_is_found(node: Node, promise: Promise, registry: Registry,
   require now <= promise.ends()
   claim registry.is_candidate(node.name, promise.service, now)
 
+  // The stored filter summarizes a holding that has the service.
   if registry.entries.value_of(node.name) is some(entry)
       and node.holdings.get(entry.version) is some(holding) {
     filter.held_service_is_found(entry.filter, holding, promise.service)

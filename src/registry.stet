@@ -321,6 +321,8 @@ fn fill_page(rows: sorted.Iter<NodeName, Entry>, query: Query, now: Moment) -> P
   spec var done = 0
   for row in rows {
     invariant 0 <= done <= all.size and identical(_rest.entries(), all[done..])
+
+    // No candidate has been passed over.
     invariant every i in 0..done {
       if all[i].value.offers(query.service, now) { nodes.has(all[i].key) }
     }
@@ -378,9 +380,8 @@ pub fn Registry.through_snapshot(self) -> Registry {
   claim every node: NodeName { result.entries.value_of(node) == @entries.value_of(node) }
 
   var restored = Registry.new()
-  spec var done = 0
+  spec var done = 0  // This counts the row of settings too, which comes first.
   @each_row(row => {
-    invariant 0 <= done <= all.size + 1
     invariant if done > 0 { restored.settings == @settings }
     invariant every i in 0..done - 1 { restored.entries.value_of(all[i].key) == all[i].value }
     invariant every kept in restored.entries.entries() { @entries.value_of(kept.key) == kept.value }
