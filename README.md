@@ -36,19 +36,41 @@ END
 
 Refused updates are logged to standard error, with their node and reason. SIGTERM stops the server. Stop it that way before an upgrade, since a new build won't replay the log that a killed one left.
 
-Updates are signed, but anyone who can reach the port can query, and nothing is encrypted. So run it on the fleet's own network. With 10,000 nodes that each have the largest filter, it takes about 210 MB of memory, and a query takes about 0.1 ms.
+Updates are signed, but anyone who can reach the port can query, and nothing is encrypted. So run it on the fleet's own network. With 10,000 nodes that each have the largest filter, it takes about 210 MB of memory, and a query takes about 0.1 ms. Its memory limit is the container's or the machine's, unless you set one, as in `STET_MEMORY=512M`.
 
 ## What's proved
-These are about the filter and the registry (src/filter.stet and src/registry.stet), for every input.
+These hold for every input.
+
+**Updates** (src/filter.stet and src/registry.stet)
 - A delta that would take a counter below 0 or above 15 is refused. A refused or repeated update changes nothing but the lease, and no update changes another node.
-- Any other update is accepted and stored exactly, if it comes in its turn, is within the filter's size and the budget, and there's room for its node. While a node is listed, its summary is only replaced by one with a higher version.
+- Any other update is accepted and stored exactly, if it comes in its turn, is within the filter's size and the budget, and there's room for its node. While a node is listed, its summary is only replaced by one with a higher version. A full registry takes no new node.
+- Each reason that the registry gives is true, and so are its details: the stored version, the rate and the budget, or a position that really is outside the filter, or would underflow or overflow. If several reasons are true, which one it gives isn't proved.
 - No stored summary is over the budget, even after the budget is lowered. The estimate is never below `(share of counters in use) ^ (hash count)`, and is above it by at most 16 trillionths.
-- A filter matches every service that was added to it and not removed, provided that the node counts its positions as PROTOCOL.md says, and removes only what it holds.
-- A query's pages list exactly the nodes whose filters match and whose leases haven't ended. Clearing out expired nodes removes no others.
 - A position is always below the filter's size.
 
+**Queries** (src/registry.stet and src/paging.stet)
+- A page's names are in byte order, each once. It says that there's more exactly when a candidate is left, and then some candidate that's left wouldn't have fitted.
+- If the registry and the time stay the same, a client that follows the pages reaches the last, and gets exactly the nodes whose filters match and whose leases haven't ended. Clearing out expired nodes removes no others.
+
+**A held service is listed** (src/history.stet). Once a node's update has been accepted, a client that follows the pages to the last within that lease gets the node's name, for each service that the node held then and hasn't removed since. That's so whatever came before, and whatever comes in between: other nodes' updates, its own repeated, late or refused ones, clearing out, and restarts from a snapshot. It assumes that:
+- the updates in the node's name count its services' positions as PROTOCOL.md says, and remove only what it holds;
+- during that lease, the key and the budget aren't changed, `--lease` isn't lowered, and the clock isn't set back to before the update.
+
+**Snapshots** (src/registry.stet). Restoring a snapshot's rows gives back the same settings, and each node's counters, version, last update id and lease. The rows' trip to the disk and back is only tested.
+
+**Replies** (src/protocol.stet, src/engine.stet and src/main.stet)
+- Each reply has the bytes that PROTOCOL.md gives for its lease, its page, or its reason and details. The page that the registry finds for a query, or a refusal of one, is no longer than the query.
+- An update is only read if its id is the signature that the server works out for it. The server only writes `accepted` after it has passed that update to the engine, and the engine has accepted it.
+
+The registry's proofs take the time, a service's hashes and the order of commands as given. They don't cover the engine, which is the library that logs the commands and runs them.
+
+## What's checked at run time
+The ranges of sizes, counters and hash counts, and the characters of names, are checked as a datagram or a saved row is read.
+
 ## What's only tested
-- Reading and writing datagrams, hashing names, checking signatures, and that no reply to a query is longer than the query.
-- That the server gives the registry the right request, settings and time, and logs refusals.
-- That an accepted update survives a crash, a power failure or a full disk, and that racing deltas keep the counters in bounds. Those run in simulation.
-- The built server, with an independent client, at 10,000 nodes and with the largest datagrams.
+- Reading a request's fields, and hashing names and signatures.
+- That the server gives the registry the right query, settings and time, sends the registry's answer back to the sender, and logs refusals.
+- That an accepted update survives a crash, a power failure, a full disk or an upgrade. Those run the real server in simulation.
+- That racing deltas on the real server form one history and keep the counters in bounds, with crashes and disk faults too.
+- The built server, with an independent client, at 10,000 nodes and with the largest datagrams (test/run.py).
+- That with its memory full, the built server refuses whole summaries, takes deltas, answers queries and restarts (test/memory.py).
