@@ -393,7 +393,7 @@ fn Reports.are_one_bounded_history(self) -> Bool {
 fn stored_version(reply: Str) -> u64? { (try reply.strip_prefix("out_of_order ")).to_u64() }
 
 // Keeps sending one sender's delta, each time on top of the latest version that it has heard of.
-fn keep_racing(sender: Int, tries: Int) {
+fn keep_racing(sender: Int, tries: Int, name: Str) {
   changes = racing_changes[sender]
   up = [0, 1].flat_map(at => List.filled(max(changes[at], 0), at))
   down = [0, 1].flat_map(at => List.filled(max(-changes[at], 0), at))
@@ -402,7 +402,7 @@ fn keep_racing(sender: Int, tries: Int) {
     version = base * 10 + u64(sender + 1)
 
     // Each try has a socket of its own, where no earlier try's late reply can arrive.
-    reply = send(delta("ann", version, base, up, down), client: "sender-{sender}-{attempt}")
+    reply = send(delta("ann", version, base, up, down), client: "{name}-{attempt}")
     match reply.words().list() {
       ["accepted"] => base = version
       ["out_of_order", stored] => base = stored.to_u64() else panic("that's a version")
@@ -424,10 +424,12 @@ test "the server's counters stay in bounds throughout concurrent deltas, whateve
     always(
       () => Reported.are_one_bounded_history(),
       () => {
-        simulate(() => { _ = tasks.map_index(3, sender => keep_racing(sender, 4)) })
+        simulate(() => {
+          _ = tasks.map_index(3, sender => keep_racing(sender, 4, "sender-{sender}"))
+        })
 
         // Whatever the faults left, this takes a counter as far as it can go.
-        keep_racing(0, 5)
+        keep_racing(0, 5, "afterward")
       },
     )
 
