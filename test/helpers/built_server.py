@@ -11,10 +11,10 @@ ADDRESS = ("127.0.0.1", int(os.environ["PORT"]))
 
 
 @contextlib.contextmanager
-def server(*options, environment={}, stop=signal.SIGTERM):
+def server(*options, environment={}, stop=signal.SIGTERM, log=None):
     command = [os.environ["PROGRAM"], "--listen", "%s:%d" % ADDRESS, *options]
     environment = {**os.environ, **environment, "REGISTRY_KEY": KEY.hex()}
-    process = subprocess.Popen(command, env=environment, stdout=subprocess.PIPE)
+    process = subprocess.Popen(command, env=environment, stdout=subprocess.PIPE, stderr=log)
     try:
         assert process.stdout.readline().startswith(b"listening")
         yield
