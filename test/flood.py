@@ -11,14 +11,16 @@ sys.dont_write_bytecode = True
 HERE = os.path.dirname(os.path.realpath(__file__))
 sys.path[:0] = [os.path.join(HERE, "helpers"), os.path.join(HERE, "..", "client")]
 from bloom_client import Node, query, siphash, text_field
-from built_server import ADDRESS, KEY, server
+from built_server import ADDRESS, KEY, refusal, server
 
 # The shorter the names, the more of them fit on a page, and the more memory the page takes.
 NAMES = sorted(f"{number:x}" for number in range(10_000))
 
 
 def join(name):
-    Node(ADDRESS, KEY, name, size=32, hash_count=2).send_summary(["mail"])
+    node = Node(ADDRESS, KEY, name, size=32, hash_count=2)
+    node.send_summary(["mail"])
+    return node
 
 
 def query_datagram(service, size):
@@ -33,6 +35,18 @@ def update_datagram(kind, change):
 
 HEARTBEAT = update_datagram(b"D", bytes(12))
 
+# Each kind of request, at its smallest and its largest.
+FLOODS = {
+    "the largest queries": query_datagram("mail", 65507),
+    "ordinary queries": query_datagram("mail", 1200),
+    "the smallest queries": query_datagram("time", 78),
+    "the largest summaries": update_datagram(b"S", struct.pack(">BH", 1, 16384) + bytes(8192)),
+    "the smallest summaries": update_datagram(b"S", struct.pack(">BH", 1, 1) + bytes(1)),
+    "the largest deltas": update_datagram(b"D", struct.pack(">QH", 0, 32736) + bytes(65474)),
+    "the smallest deltas": HEARTBEAT,
+    "forged updates": b"CB1S".ljust(65507, b"\0"),
+}
+
 
 def flood(datagram, seconds):
     """Sends heartbeats too, since the answers to queries pile up while those are being saved."""
@@ -44,10 +58,31 @@ def flood(datagram, seconds):
             connection.send(HEARTBEAT)
 
 
-with open("log", "w") as log, server("--lease", "10m", environment={"STET_MEMORY": "16M"}, log=log):
-    with ThreadPoolExecutor(32) as pool:
-        list(pool.map(join, NAMES))
+def fill_memory():
+    summary = struct.pack(">BH", 1, 4096) + bytes(2048)
+    for number in range(10_000):
+        if refusal(lambda: Node(ADDRESS, KEY, f"large-{number}").send_update(b"S", summary)):
+            return
+    raise AssertionError("memory was never short")
 
-    flood(query_datagram("mail", 65507), seconds=3)
-    assert query(ADDRESS, "mail") == NAMES
-    join(NAMES[0])
+
+def check_floods(node):
+    for name, datagram in FLOODS.items():
+        flood(datagram, seconds=1)
+
+        # The runtime logs this when it ends a request to keep the process within its limit.
+        with open("log") as lines:
+            assert not any("task stopped" in line for line in lines), f"{name} used up the memory"
+        assert query(ADDRESS, "mail") == NAMES
+        node.send_delta()
+
+
+OPTIONS = ("--lease", "10m", "--max-nodes", "20000")
+
+with open("log", "w") as log, server(*OPTIONS, environment={"STET_MEMORY": "16M"}, log=log):
+    with ThreadPoolExecutor(32) as pool:
+        nodes = list(pool.map(join, NAMES))
+
+    check_floods(nodes[-1])
+    fill_memory()
+    check_floods(nodes[-1])
