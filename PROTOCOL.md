@@ -66,7 +66,7 @@ A client chooses any id, and doesn't need the key.
 | after | `text` | Empty for the first page, and then the last name of the page before |
 | padding | the rest | Zeros. The whole datagram has to be at least 78 bytes |
 
-The reply is never longer than the query, so that a forged query can't be used to flood someone else. Padding to 1,200 bytes suits most networks.
+The reply is never longer than the query, so that a forged query can't be used to flood someone else. Padding to 1,200 bytes suits most networks. A page has at most 4,096 bytes of `nodes`, however long the query is.
 
 ### `N`: nodes
 | Field | Size | |

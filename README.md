@@ -74,3 +74,4 @@ The ranges of sizes, counters and hash counts, and the characters of names, are 
 - That racing deltas on the real server form one history and keep the counters in bounds, with crashes and disk faults too.
 - The built server, with an independent client, at 10,000 nodes and with the largest datagrams (test/run.py).
 - That with its memory full, the built server refuses whole summaries, takes deltas, answers queries and restarts (test/memory.py).
+- That a flood of any kind of request doesn't use up its memory (test/flood.py).

@@ -2,6 +2,7 @@
 import bytes { Bytes }
 import error
 import tasks
+import server/config
 import server/state_machine
 import ./registry { Page, Query, Refusal, Registry, Settings, Update }
 
@@ -70,9 +71,17 @@ fn forget_expired(now: Moment) {
   }
 }
 
+// The engine lets the registry take 70% of the memory. Under a small limit, the program itself and
+// the log's buffers take most of the rest, so this much more is kept for requests.
+const spare_memory = 2 << 20
+
 pub fn accept(update: Update) {
   // **Rule 7.** `execute` only returns once the command is on disk.
   claim if succeeds { state_machine.execute returned _ }
+
+  if update.change is :whole(_) and not config.has_memory_for_growth(spare_memory) {
+    fail error.new(507, "memory is short")
+  }
 
   state_machine.execute(Engine, :accept(update, Clock.now()))
 }

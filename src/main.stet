@@ -7,6 +7,7 @@ import system
 import tasks
 import server/config
 import server/state_machine
+import ./backlog { Backlog, Ledger }
 import ./engine { Engine }
 import ./filter { Rate }
 import ./key { Key }
@@ -66,7 +67,9 @@ fn main() {
   key = key_from_env()
   folder: Path = options.data?.path() else "data"
   _serving = serving.begin()
-  with Engine = state_machine.new(), UnsignedLines = Allowance.new() {
+  with Engine = state_machine.new(),
+      Backlog = Ledger.new(backlog.memory_limit()),
+      UnsignedLines = Allowance.new() {
     engine.run(folder, options.settings(key), () => listen(options.listen, key, options.lease))
   }
 }

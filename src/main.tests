@@ -49,6 +49,17 @@ test "candidates come in pages, each no longer than its query" {
   })
 }
 
+test "a page has at most 4,096 bytes of names, however long its query is" {
+  with_server(() => {
+    // Each name takes 64 bytes, with its length.
+    nodes = List.filled_by(65, i => i.zero_pad(63))
+    for node in nodes { _ = send(summary(node, 1, counters_of(["mail"]))) }
+
+    expect send(query("mail", size: 9000)) == "[{nodes[..64].join(", ")}] and more"
+    expect send(query("mail", after: nodes[63], size: 9000)) == "[{nodes[64]}]"
+  })
+}
+
 test "a summary is accepted again if it's repeated, but never replaces a newer one" {
   with_server(() => {
     expect send(summary("ann", 5, empty)) == "accepted"

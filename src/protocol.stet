@@ -10,6 +10,10 @@ const magic = "CB1"
 const header_size = 12
 pub const max_datagram_size = 65_535
 
+// Short names take over ten times as much memory as they do on the wire, and a request has to fit
+// in what a full registry leaves.
+const max_room = 4096
+
 pub table RequestKind | letter: u8 {
   summary             | 'S'
   delta               | 'D'
@@ -66,7 +70,7 @@ pub fn named_node(request: Request) -> NodeName? {
 // Anyone can send a query, and can forge its sender's address. So its reply may only be as long as
 // it is, or the registry could be used to flood someone else. A client pads it to get more names.
 pub fn read_query(request: Request, key: Key) -> Query fails Problem {
-  claim if succeeds { result.room == request.body.size - 1 }
+  claim if succeeds { result.room == min(request.body.size - 1, 4096) }
 
   var input = cursor.new(request.body)
   service = read_text(edit input) catch _ { fail :malformed }
@@ -75,7 +79,7 @@ pub fn read_query(request: Request, key: Key) -> Query fails Problem {
   Query {
     service: key.service(service),
     after: if after.is_empty() { none } else { node_name(after) },
-    room: Room.of(request.body.size - 1) else fail :malformed,
+    room: Room.of(min(request.body.size - 1, max_room)) else fail :malformed,
   }
 }
 

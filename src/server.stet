@@ -2,16 +2,20 @@
 import error
 import net
 import tasks
+import ./backlog { Share }
 import ./engine
 import ./key { Key }
 import ./protocol { Problem, Request }
 import ./refusal_log
 import ./registry { Lease, Refusal }
 
-// While this many requests wait for the disk, others wait in the socket's buffer or are lost.
+// While this many requests wait for the disk, or the backlog has no room, others wait in the
+// socket's buffer or are lost.
 const max_requests = 1024
 
-data Datagram { sender: net.Peer, bytes: List<u8> }
+const task_size = 16 << 10  // A waiting task's stack and bookkeeping, in bytes.
+
+data Datagram { sender: net.Peer, bytes: List<u8>, share: Share }
 
 // Returns when it's canceled, or if the socket fails.
 pub fn serve(socket: net.Socket, key: Key, lease: Lease) {
@@ -35,10 +39,21 @@ pub fn serve(socket: net.Socket, key: Key, lease: Lease) {
 fn next_datagram(socket: net.Socket) -> tasks.Next<Datagram> {
   var bytes = List<u8>()
   match Udp.receive(socket, edit bytes, protocol.max_datagram_size) {
-    :ok(_, sender) => :ok(Datagram { sender, bytes })
+    :ok(_, sender) => {
+      :ok(share) = backlog.wait_for_share(memory_needed(bytes)) else return :done
+      :ok(Datagram { sender, bytes, share })
+    }
     :refused | :timed_out => :not_yet
     :closed | :canceled | :malformed => :done
   }
+}
+
+// About the most memory that a request takes, in its task and in the engine together.
+fn memory_needed(datagram: [u8]) -> Size {
+  // A query's few bytes for each name become some 50, in two copies of the page. An update is
+  // unpacked, copied to the engine and written to the log.
+  growth = if protocol.read_request(datagram)?.kind == :query { 32 } else { 10 }
+  task_size + growth * datagram.size
 }
 
 fn answer(request: Request, key: Key, lease: Lease) -> List<u8> fails Problem {
