@@ -28,16 +28,23 @@ def is_refused(node):
 
 
 def fill_memory():
-    """Adds nodes until even a listed node's summary is refused, and returns those that got in."""
-    nodes = []
+    """Adds nodes until many in a row are refused, and returns those that got in."""
+    nodes, refusals = [], 0
     for number in range(10_000):
         node = Node(ADDRESS, KEY, f"node-{number:05}", size=SIZE, hash_count=2)
         if not is_refused(node):
             nodes.append(node)
+            refusals = 0
         # The engine's own buffers come and go, so there may be room again just after a refusal.
-        elif is_refused(nodes[0]):
+        elif (refusals := refusals + 1) == 20:
             return nodes
     raise AssertionError("memory was never short")
+
+
+def check_summaries_are_taken(nodes):
+    """A node may renew its lease by sending its whole summary again, which needs no more room."""
+    with ThreadPoolExecutor(8) as pool:
+        assert not any(pool.map(is_refused, nodes)), "a listed node's summary was refused"
 
 
 def check_deltas_are_taken(nodes, service):
@@ -49,6 +56,7 @@ def check_deltas_are_taken(nodes, service):
 with server(*OPTIONS, environment=MEMORY, stop=signal.SIGKILL):
     fleet = fill_memory()
     assert len(fleet) * SIZE > 16 << 20, "summaries were refused with half of the memory free"
+    check_summaries_are_taken(fleet)
     check_deltas_are_taken(fleet, "mail")
 
 # In the same memory, the first start replays the log, and the second loads a snapshot.
