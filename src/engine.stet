@@ -76,6 +76,12 @@ fn forget_expired(now: Moment) {
 const spare_memory = 2 << 20
 
 pub fn accept(update: Update) {
+  // **Rule 3.** Every update is sent on, since the registry renews a lease even as it refuses one.
+  claim state_machine.execute called
+  claim before state_machine.execute<Registry, Command, Question, ()>(_, command) {
+    command is :accept(sent, _) and sent == update
+  }
+
   // **Rule 7.** `execute` only returns once the command is on disk.
   claim if succeeds { state_machine.execute returned _ }
 
