@@ -21,5 +21,5 @@
 - A node's version is forgotten when it drops out. So a late or replayed summary can list it again for one lease, and a node whose stored version is too high can recover by staying silent for a lease.
 - Anyone who has the key can send updates in any node's name.
 - Updates with a bad signature are logged at most ten times a second, and the node that they name may be forged. Every other refused update is logged, and refused queries aren't.
-- When memory is short, from 2 MB below 70% of its limit, whole summaries are refused as `unavailable`, even from a node that's listed. Deltas are still taken, and queries are answered.
+- When memory is short, from 2 MB below 70% of its limit, a summary that would add a node or widen its filter is refused as `unavailable`, which still renews a listed node's lease. Other updates are taken, and queries are answered.
 - The requests in progress may take a twentieth of the memory limit. Others wait in the socket's buffer, or are lost and have to be sent again.

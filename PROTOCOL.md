@@ -54,7 +54,7 @@ A position may be listed more than once, and in both lists. Only each counter's 
 ### `A`: accepted
 The update is on disk. The body is a `u32`, the lease in milliseconds.
 
-Any signed update that the registry can read renews the lease, even if it's then refused, unless the reason is `unavailable`. A delta with no positions does just that, so send one a few times in each lease.
+Any signed update that the registry can read renews the lease, even if it's then refused, though with `unavailable` it may not have. A delta with no positions does just that, so send one a few times in each lease.
 
 ## Queries
 ### `Q`: which nodes may hold a service?

@@ -43,7 +43,7 @@ These hold for every input.
 
 **Updates** (src/filter.stet and src/registry.stet)
 - A delta that would take a counter below 0 or above 15 is refused. A refused or repeated update changes nothing but the lease, and no update changes another node.
-- Any other update is accepted and stored exactly, if it comes in its turn, is within the filter's size and the budget, and there's room for its node. While a node is listed, its summary is only replaced by one with a higher version. A full registry takes no new node.
+- Any other update is accepted and stored exactly, if it comes in its turn, is within the filter's size and the budget, and there's room and memory for it. While a node is listed, its summary is only replaced by one with a higher version. A full registry takes no new node. With no memory to spare, no node is added and no filter is widened, but every other update is treated as usual.
 - Each reason that the registry gives is true, and so are its details: the stored version, the rate and the budget, or a position that really is outside the filter, or would underflow or overflow. If several reasons are true, which one it gives isn't proved.
 - No stored summary is over the budget, even after the budget is lowered. The estimate is never below `(share of counters in use) ^ (hash count)`, and is above it by at most 16 trillionths.
 - A position is always below the filter's size.
@@ -69,9 +69,9 @@ The ranges of sizes, counters and hash counts, and the characters of names, are 
 
 ## What's only tested
 - Reading a request's fields, and hashing names and signatures.
-- That the server gives the registry the right query, settings and time, sends the registry's answer back to the sender, and logs refusals.
+- That the server gives the registry the right query, settings and time, tells it when memory is short, sends the registry's answer back to the sender, and logs refusals.
 - That an accepted update survives a crash, a power failure, a full disk or an upgrade. Those run the real server in simulation.
 - That racing deltas on the real server form one history and keep the counters in bounds, with crashes and disk faults too.
 - The built server, with an independent client, at 10,000 nodes and with the largest datagrams (test/run.py).
-- That with its memory full, the built server refuses whole summaries, takes deltas, answers queries and restarts (test/memory.py).
+- That with its memory full, the built server refuses new nodes, takes listed nodes' summaries and deltas, answers queries and restarts (test/memory.py).
 - That a flood of any kind of request doesn't use up its memory (test/flood.py).

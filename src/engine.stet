@@ -6,7 +6,12 @@ import server/config
 import server/state_machine
 import ./registry { Page, Query, Refusal, Registry, Settings, Update }
 
-pub type Command = configure(Settings) | accept(Update, Moment) | forget_expired(Moment)
+pub type Command =
+  | configure(Settings)
+  | accept(Update, Moment)
+  | forget_expired(Moment)
+  | accept_without_growth(Update, Moment)
+
 Command is Bytes
 
 type Question = settings | candidates(Query, Moment) | has_expired(Moment)
@@ -14,10 +19,15 @@ type Finding = settings(Settings) | page(Page) | has_expired(Bool)
 
 pub shared port Engine = state_machine.Machine<Registry, Command, Question, (), Refusal, Finding>
 
+pub fn command_for(update: Update, now: Moment, has_spare_memory: Bool) -> Command {
+  if has_spare_memory { :accept(update, now) } else { :accept_without_growth(update, now) }
+}
+
 pub fn execute(edit state: Registry, command: Command) fails Refusal {
   match command {
     :configure(settings) => state.configure(settings)
-    :accept(update, now) => state.accept(update, now)
+    :accept(update, now) => state.accept(update, now, has_spare_memory: true)
+    :accept_without_growth(update, now) => state.accept(update, now, has_spare_memory: false)
     :forget_expired(now) => state.forget_expired(now)
   }
 }
@@ -30,8 +40,9 @@ fn look_up(state: Registry, question: Question) -> Finding {
   }
 }
 
-// When memory is short, the nodes that are listed can still send deltas and renew their leases.
-fn may_grow(command: Command) -> Bool { command is :accept(Update { change: :whole(_), .. }, _) }
+// The engine is never to refuse a command for lack of memory, since only the registry can tell
+// whether a summary needs more. `accept` tells it whether there's any to spare.
+fn may_grow(_command: Command) -> Bool { false }
 
 // Loads the registry from `folder`, and keeps it for as long as `serve` runs.
 pub fn run(folder: Path, settings: Settings, serve: concurrent fn() fails error.Error) {
@@ -71,25 +82,22 @@ fn forget_expired(now: Moment) {
   }
 }
 
-// The engine lets the registry take 70% of the memory. Under a small limit, the program itself and
+// `has_memory_for_growth` allows 70% of the memory. Under a small limit, the program itself and
 // the log's buffers take most of the rest, so this much more is kept for requests.
-const spare_memory = 2 << 20
+const reserved_memory = 2 << 20
 
 pub fn accept(update: Update) {
   // **Rule 3.** Every update is sent on, since the registry renews a lease even as it refuses one.
   claim state_machine.execute called
   claim before state_machine.execute<Registry, Command, Question, ()>(_, command) {
-    command is :accept(sent, _) and sent == update
+    command is :accept(sent, _) | :accept_without_growth(sent, _) and sent == update
   }
 
   // **Rule 7.** `execute` only returns once the command is on disk.
   claim if succeeds { state_machine.execute returned _ }
 
-  if update.change is :whole(_) and not config.has_memory_for_growth(spare_memory) {
-    fail error.new(507, "memory is short")
-  }
-
-  state_machine.execute(Engine, :accept(update, Clock.now()))
+  has_spare_memory = config.has_memory_for_growth(reserved_memory)
+  state_machine.execute(Engine, command_for(update, Clock.now(), has_spare_memory))
 }
 
 pub fn candidates(query: Query) -> Page {

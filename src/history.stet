@@ -13,7 +13,7 @@ pub data Node { name: NodeName, holdings: Map<u64, Holding> }
 // Whether an update in this node's name is built from its holdings as PROTOCOL.md says. Nothing is
 // asked of other nodes, or of the order in which updates arrive, or of how often.
 spec fn Node.is_truthful_in(self, event: Event) -> Bool {
-  :command(:accept(update, _)) = event else return true
+  :command(:accept(update, _) | :accept_without_growth(update, _)) = event else return true
   if update.node != @name { return true }
   holding = @holdings.get(update.version) else return false
   match update.change {
@@ -35,7 +35,7 @@ spec fn Promise.ends(self) -> Moment { @accepted_at + @settings.lease }
 // the clock is outside the lease, or the operator changes the key or the budget or cuts the lease.
 spec fn Promise.outlasts(self, node: Node, event: Event) -> Bool {
   match event {
-    :command(:accept(update, now)) => update.node != node.name
+    :command(:accept(update, now) | :accept_without_growth(update, now)) => update.node != node.name
       or (@accepted_at <= now <= @ends()
         and (update.version <= @version or node.holds(@service, update.version)))
     :command(:configure(settings)) => settings.key_fingerprint == @settings.key_fingerprint
@@ -53,6 +53,7 @@ pub fn names_after(
   earlier: [Event],
   update: Update,
   now: Moment,
+  has_spare_memory: Bool,
   later: [Event],
   service: Service,
 ) -> List<NodeName>? fails Refusal {
@@ -73,7 +74,7 @@ pub fn names_after(
   claim if is_owed and succeeds and result is some(names) { names.has(node.name) }
 
   var registry = replay(node, earlier)
-  run_command(edit registry, node, :accept(update, now))
+  run_command(edit registry, node, engine.command_for(update, now, has_spare_memory))
   var names = List<NodeName>()
   for event in later {
     invariant if is_owed {
@@ -164,11 +165,12 @@ fn run_command(edit registry: Registry, node: Node, command: Command) fails Refu
   spec stored = registry.entries.value_of(node.name)
   engine.execute(edit registry, command)
   prove if is_honest { node.is_summarized_in(registry) } by {
-    if command is :accept(Update { change: :delta(base, delta), version, .. }, _)
+    if command is :accept(update, _) | :accept_without_growth(update, _)
+        and update.change is :delta(base, delta)
         and stored is some(before)
         and registry.entries.value_of(node.name) is some(after)
         and node.holdings.get(base) is some(held)
-        and node.holdings.get(version) is some(next)
+        and node.holdings.get(update.version) is some(next)
         and before.filter.summarizes(held)
         and delta.describes(held, next)
         and delta.turns(before.filter, after.filter) {

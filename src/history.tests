@@ -14,7 +14,12 @@ test "a client collects a node's name while the registry changes between its pag
   ]
   later: List<Event> = [
     :next_page(65, now),
-    :command(:accept(Update { node: "bo", version: 2, id: 2, change: :delta(1, heartbeat) }, now)),
+    :command(
+      :accept_without_growth(
+        Update { node: "bo", version: 2, id: 2, change: :delta(1, heartbeat) },
+        now,
+      )
+    ),
     :command(:forget_expired(now + 30s)),
     :restart_from_snapshot,
     :next_page(65, now + 30s),
@@ -24,7 +29,7 @@ test "a client collects a node's name while the registry changes between its pag
   first = Holding { hash_count: 1, size: 1, kept: [service], added: [], removed: [] }
   node = Node { name: "bo", holdings: Map.of_pairs([(u64(1), first), (u64(2), first)]) }
   update = Update { node: "bo", version: 1, id: 1, change: :whole(full) }
-  expect names_after(node, earlier, update, now, later[..4], service) is none
-  expect names_after(node, earlier, update, now, later, service) is some(names)
+  expect names_after(node, earlier, update, now, true, later[..4], service) is none
+  expect names_after(node, earlier, update, now, true, later, service) is some(names)
     and names == [long[..], "bo"]
 }

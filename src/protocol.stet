@@ -130,7 +130,7 @@ spec fn is_reply(reply: [u8], kind: u8, id: u64, body: [u8]) -> Bool {
 spec fn refusal_body(problem: Problem) -> [u8] {
   match problem {
     :malformed => [1]
-    :unavailable => [2]
+    :unavailable | :refused(:out_of_memory) => [2]
     :refused(:out_of_order(current)) => [3] + big_endian_bytes(current, 8)
     :refused(:registry_full) => [4]
     :refused(:over_budget(rate, budget)) =>
@@ -197,7 +197,7 @@ pub table Reason | code: u8 {
 pub fn Problem.reason(self) -> Reason {
   match self {
     :malformed => :malformed
-    :unavailable => :unavailable
+    :unavailable | :refused(:out_of_memory) => :unavailable
     :bad_signature => :bad_signature
     :refused(:out_of_order(_)) => :out_of_order
     :refused(:registry_full) => :registry_full
@@ -217,7 +217,10 @@ fn Problem.details(self) -> List<u64> {
     :refused(:out_of_order(current)) => [current]
     :refused(:over_budget(rate, budget)) => [u64(rate.units), u64(budget.units)]
     :refused(:bad_delta(fault)) => [u64(fault.position())]
-    :malformed | :unavailable | :bad_signature | :refused(:registry_full | :unknown_node) => []
+    :malformed
+      | :unavailable
+      | :bad_signature
+      | :refused(:registry_full | :unknown_node | :out_of_memory) => []
   }
 }
 

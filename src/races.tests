@@ -11,7 +11,7 @@ shared type FakeNetwork { registry: Registry, accepted: Map<u64, Delta> = Map() 
 
 FakeNetwork is Network {
   fn send(edit self, update: Update) -> Network.send {
-    @registry.accept(update, Moment.epoch()) catch refusal {
+    @registry.accept(update, Moment.epoch(), has_spare_memory: true) catch refusal {
       if refusal is :out_of_order(current) { return :out_of_order(current) }
       expect refusal is :bad_delta(_)
       return :bad_delta
@@ -29,7 +29,10 @@ fn network_with_one_node() -> FakeNetwork {
   registry.configure(Settings { budget: 1, max_nodes: 1 })
   filter = Filter { hash_count: 1, counters: [first_count, first_count] }
   update = Update { node: "ann", version: 0, id: 0, change: :whole(filter) }
-  registry.accept(update, Moment.epoch()) catch _ { panic("the first summary fits") }
+  registry.accept(update, Moment.epoch(), has_spare_memory: true) catch _ {
+    panic("the first summary fits")
+  }
+
   FakeNetwork { registry }
 }
 

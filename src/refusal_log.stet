@@ -33,6 +33,9 @@ fn details(problem: Problem) -> List<(LogLine, LogLine)> {
     :refused(:out_of_order(current)) => [("stored_version", "{current}")]
     :refused(:over_budget(rate, budget)) => [("rate", "{rate}"), ("budget", "{budget}")]
     :refused(:bad_delta(fault)) => [("position", "{fault.position()}")]
-    :malformed | :unavailable | :bad_signature | :refused(:registry_full | :unknown_node) => []
+    :malformed
+      | :unavailable
+      | :bad_signature
+      | :refused(:registry_full | :unknown_node | :out_of_memory) => []
   }
 }

@@ -25,6 +25,7 @@ pub type Refusal =
   | over_budget(rate: Rate, budget: Rate)
   | unknown_node
   | bad_delta(DeltaFault)
+  | out_of_memory
 
 pub type Lease = Duration where 1s <= it <= 720h
 
@@ -85,6 +86,10 @@ spec fn Update.asks_for(self, before: Entry?, filter: Filter) -> Bool {
   }
 }
 
+spec fn is_larger(filter: Filter, before: Entry?) -> Bool {
+  if before is some(entry) { filter.counters.size > entry.filter.counters.size }
+}
+
 // Whether a refusal and its details are true. `others` is how many other nodes have a place.
 spec fn Refusal.is_true_of(
   self,
@@ -92,6 +97,7 @@ spec fn Refusal.is_true_of(
   before: Entry?,
   others: Int,
   settings: Settings,
+  has_spare_memory: Bool,
 ) -> Bool {
   match self {
     :out_of_order(current) => before is some(entry)
@@ -108,11 +114,14 @@ spec fn Refusal.is_true_of(
       and update.change is :delta(base, delta)
       and base == entry.version < update.version
       and delta.has_fault(entry.filter, fault)
+    :out_of_memory =>
+      not has_spare_memory and update.change is :whole(filter) and is_larger(filter, before)
   }
 }
 
 // Even a refused update renews the node's lease, since the node isn't silent.
-pub fn Registry.accept(edit self, update: Update, now: Moment) fails Refusal {
+pub fn Registry.accept(edit self, update: Update, now: Moment, has_spare_memory: Bool)
+    fails Refusal {
   spec before = (old self).live_entry(update.node, now)
   spec is_repeat =
     before is some(last) and last.version == update.version and last.update_id == update.id
@@ -142,6 +151,7 @@ pub fn Registry.accept(edit self, update: Update, now: Moment) fails Refusal {
   claim every wanted: Filter {
     has_place = before is not none or others < @settings.max_nodes
     if has_place
+        and (has_spare_memory or not is_larger(wanted, before))
         and update.asks_for(before, wanted)
         and wanted.false_positive_rate() <= @settings.budget {
       succeeds
@@ -149,10 +159,17 @@ pub fn Registry.accept(edit self, update: Update, now: Moment) fails Refusal {
   }
 
   // Nodes act on the reason and its details.
-  claim if fails refusal { refusal.is_true_of(update, before, others, @settings) }
+  claim if fails refusal {
+    refusal.is_true_of(update, before, others, @settings, has_spare_memory)
+  }
 
   // A full registry takes no new node.
   claim if succeeds and before is none { others < @settings.max_nodes }
+
+  // With no memory to spare, no node is added and no filter is widened.
+  claim if not has_spare_memory and @entries.value_of(update.node) is some(entry) {
+    not is_larger(entry.filter, before)
+  }
 
   // One node's update never touches another node.
   claim every other: NodeName {
@@ -166,6 +183,8 @@ pub fn Registry.accept(edit self, update: Update, now: Moment) fails Refusal {
   filter = @proposed_filter(update)
   rate = filter.false_positive_rate()
   if rate > @settings.budget { fail :over_budget(rate, @settings.budget) }
+  stored_size = @entries.get(update.node)?.filter.counters.size else 0
+  if filter.counters.size > stored_size and not has_spare_memory { fail :out_of_memory }
   _ = @entries.put(update.node, Entry {
     filter,
     version: update.version,

@@ -19,6 +19,7 @@ type Step =
   | add(Node, Name, Copies)
   | remove(Node, Name)
   | wait(Pause)
+  | set_spare_memory(Bool)
   | sweep
   | restart
 
@@ -52,17 +53,19 @@ data Trial {
   members: Map<Node, Member> = Map(),
   seconds: Int = 0,
   last_version: u64 = 0,
+  has_spare_memory: Bool = true,
 }
 
 fn Trial.now(self) -> Moment { Moment.from_seconds(@seconds) }
 
 // Sends a change, after which the node would hold `services`.
 fn Trial.send(edit self, node: Node, take change: Change, services: [Name]) {
-  is_expected = fits(services) and (change is :whole(_) or @members.has(node))
+  is_expected =
+    fits(services) and (@members.has(node) or (change is :whole(_) and @has_spare_memory))
   @last_version += 1
   update = Update { node: node.name, version: @last_version, id: @last_version, change }
   var is_accepted = true
-  @registry.accept(update, @now()) catch _ { is_accepted = false }
+  @registry.accept(update, @now(), @has_spare_memory) catch _ { is_accepted = false }
 
   expect is_accepted == is_expected
   if is_expected {
@@ -95,6 +98,7 @@ fn Trial.take_step(edit self, step: Step) {
       @seconds += pause
       @members.retain((_, member) => @seconds - member.last_heard <= lease_seconds)
     }
+    :set_spare_memory(has_some) => { @has_spare_memory = has_some }
     :sweep => {
       @registry.forget_expired(@now())
       expect @registry.entries.size == @members.size
@@ -146,6 +150,25 @@ test "a lease includes its last instant" {
     trial.take_step(step)
     trial.check_queries()
   }
+}
+
+test "with no memory to spare, a filter can't be widened, but its node stays listed" {
+  var registry = new_trial().registry
+  summaries = List.filled_by(4, at => Update {
+    node: "ann",
+    version: u64(at),
+    id: 0,
+    change: :whole(Filter { hash_count, counters: List.filled([8, 9, 8, 7][at], Counter(0)) }),
+  })
+
+  registry.accept(summaries[0], Moment.from_seconds(0), has_spare_memory: true)
+  expect registry.accept(
+    summaries[1],
+    Moment.from_seconds(30),
+    has_spare_memory: false,
+  ) fails :out_of_memory
+  registry.accept(summaries[2], Moment.from_seconds(60), has_spare_memory: false)
+  registry.accept(summaries[3], Moment.from_seconds(90), has_spare_memory: false)
 }
 
 test "a snapshot's bytes give back every setting and entry" (
