@@ -1,9 +1,12 @@
 # Notes
 
 ## Open questions
-- **Does a refused update renew the lease?** SPEC.md only drops a node that "stays silent", so it does here. A node whose updates are all refused stays listed, with the last summary that was accepted. A service in a refused update doesn't count as added.
+- **Should leases run out during the registry's own outage?** They follow the wall clock, and keep running while the server is down or can't write to its disk. After a lease of that, queries list nobody, with no warning, though the nodes kept sending. Nodes are then told `unknown_node`, and have to send whole summaries. The alternative is to extend every lease by the outage, which would list dead nodes for longer.
+- **Should a replayed update count as hearing from its node?** It does here. So anyone who has captured one of a node's updates can keep it listed after it has died, with no key, and can fill the log with refusals. Stopping that needs a signed time in each update, and clocks that agree.
+- **Should updates go ahead of queries?** They share one socket, and anyone may query. With 10,000 nodes, tens of thousands of queries a second crowd out heartbeats, so live nodes can drop out. The alternative is a separate port for updates, or a limit on queries.
+- **Does a refused update renew the lease?** SPEC.md only drops a node that "stays silent", so it does here. A node whose updates are all refused stays listed, with the last summary that was accepted, even if it has restarted with other services and a lower version. A service in a refused update doesn't count as added.
 - **What if a node removes a service that it never added?** The registry sees counters and no names, so it only notices if a counter would go below zero. Otherwise that node can hide its own services, and rule 3 relies on it not doing so.
-- **What if the budget is lowered, or the key is changed, while summaries are stored?** Rules 2 and 3 can't both hold then. The summaries that no longer fit are dropped at the start, and their nodes are told at their next update.
+- **What if the budget is lowered, or the key is changed, while summaries are stored?** Rules 2 and 3 can't both hold then. The summaries that no longer fit are dropped at the start, even one that then fails to listen, and their nodes are told at their next update.
 
 ## Rules that must always hold
 1. A delta that would take any counter below 0 or above 15 is refused whole, and my node's summary stays as it was.
@@ -15,11 +18,11 @@
 7. An update that the registry has accepted survives a crash or a restart.
 
 ## Other rules
-- Leases follow the wall clock, and keep running while the server is down or can't write to its disk. After an outage that's longer than the lease, nodes are told `unknown_node`, and have to send whole summaries.
+- Queries are answered on a full disk. They wait for a slow one, and are refused as `unavailable` while it fails to sync.
 - A node is still listed at the very instant that its lease ends. Its place in a full registry is freed within about a second after that.
 - A new `--lease` applies to each node from its next update. A lower `--max-nodes` drops nobody, and only keeps new nodes out.
-- A node's version is forgotten when it drops out. So a late or replayed summary can list it again for one lease, and a node whose stored version is too high can recover by staying silent for a lease.
+- A node's version is forgotten when it drops out. So a late or replayed summary can list it again, and a node whose stored version is too high can recover by staying silent for a lease.
 - Anyone who has the key can send updates in any node's name.
-- Updates with a bad signature are logged at most ten times a second, and the node that they name may be forged. Every other refused update is logged, and refused queries aren't.
+- Updates with a bad signature are logged ten times a second at most, after a first burst of ten, and the node that they name may be forged. Every other refused update is logged, and refused queries aren't.
 - When memory is short, from 2 MB below 70% of its limit, a summary that would add a node or widen its filter is refused as `unavailable`, which still renews a listed node's lease. Other updates are taken, and queries are answered.
 - The requests in progress may take a twentieth of the memory limit. Others wait in the socket's buffer, or are lost and have to be sent again.

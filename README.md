@@ -36,7 +36,7 @@ END
 
 Refused updates are logged to standard error, with their node and reason. SIGTERM stops the server. Stop it that way before an upgrade, since a new build won't replay the log that a killed one left.
 
-Updates are signed, but anyone who can reach the port can query, and nothing is encrypted. So run it on the fleet's own network. With 10,000 nodes that each have the largest filter, it takes about 210 MB of memory, and a query takes about 0.1 ms. Its memory limit is the container's or the machine's, unless you set one, as in `STET_MEMORY=512M`.
+Updates are signed, but anyone who can reach the port can query, and nothing is encrypted. So run it on the fleet's own network. With 10,000 nodes that each have the largest filter, it runs within 256 MB of memory, though it uses up to 400 MB if it may, and a query takes about 0.6 ms. Its memory limit is the container's or the machine's, unless you set one, as in `STET_MEMORY=512M`.
 
 ## What's proved
 These hold for every input.
@@ -49,18 +49,18 @@ These hold for every input.
 - A position is always below the filter's size.
 
 **Queries** (src/registry.stet and src/paging.stet)
-- A page's names are in byte order, each once. It says that there's more exactly when a candidate is left, and then some candidate that's left wouldn't have fitted.
+- A page's names are in byte order, each once. It says that there's more exactly when a candidate is left, and then some candidate that's left wouldn't have fitted in the query's length or in 4,096 bytes.
 - If the registry and the time stay the same, a client that follows the pages reaches the last, and gets exactly the nodes whose filters match and whose leases haven't ended. Clearing out expired nodes removes no others.
 
 **A held service is listed** (src/history.stet). Once a node's update has been accepted, a client that follows the pages to the last within that lease gets the node's name, for each service that the node held then and hasn't removed since. That's so whatever came before, and whatever comes in between: other nodes' updates, its own repeated, late or refused ones, clearing out, and restarts from a snapshot. It assumes that:
-- the updates in the node's name count its services' positions as PROTOCOL.md says, and remove only what it holds;
+- the updates in the node's name count its services' positions as PROTOCOL.md says, remove only what it holds, and never use one version for two different sets of services;
 - during that lease, the key and the budget aren't changed, `--lease` isn't lowered, and the clock isn't set back to before the update.
 
 **Snapshots** (src/registry.stet). Restoring a snapshot's rows gives back the same settings, and each node's counters, version, last update id and lease. The rows' trip to the disk and back is only tested.
 
 **Replies** (src/protocol.stet, src/engine.stet and src/main.stet)
 - Each reply has the bytes that PROTOCOL.md gives for its lease, its page, or its reason and details. The page that the registry finds for a query, or a refusal of one, is no longer than the query.
-- An update is only read if its id is the signature that the server works out for it. The server only writes `accepted` after it has passed that update to the engine, and the engine has accepted it.
+- An update is only read if its id is the signature that the server works out for it. The server only writes `accepted` after it has passed that update to the engine, and the engine has accepted it. The command that it logs holds that same update.
 
 The registry's proofs take the time, a service's hashes and the order of commands as given. They don't cover the engine, which is the library that logs the commands and runs them.
 
@@ -69,6 +69,7 @@ The ranges of sizes, counters and hash counts, and the characters of names, are 
 
 ## What's only tested
 - Reading a request's fields, and hashing names and signatures.
+- That requests in progress take turns within their part of the memory. What each one needs is an estimate.
 - That the server gives the registry the right query, settings and time, tells it when memory is short, sends the registry's answer back to the sender, and logs refusals.
 - That an accepted update survives a crash, a power failure, a full disk or an upgrade. Those run the real server in simulation.
 - That racing deltas on the real server form one history and keep the counters in bounds, with crashes and disk faults too.
