@@ -26,3 +26,4 @@
 - Updates with a bad signature are logged ten times a second at most, after a first burst of ten, and the node that they name may be forged. Every other refused update is logged, and refused queries aren't.
 - When memory is short, from 2 MB below 70% of its limit, a summary that would add a node or widen its filter is refused as `unavailable`, which still renews a listed node's lease. Other updates are taken, and queries are answered.
 - The requests in progress may take a twentieth of the memory limit. Others wait in the socket's buffer, or are lost and have to be sent again.
+- If it's started with a memory limit that the saved summaries alone fill, the server listens but can't answer, and logs `task stopped`.
