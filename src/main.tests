@@ -500,3 +500,69 @@ test "on a full disk, updates are refused and queries go on, even after a restar
     expect send(query("mail")) == "[]"
   })
 }
+
+// ## Outages
+
+// A summary of one service, in a filter of the Python client's usual shape.
+fn summary_of(service: Str, node: Str, version: u64) -> List<u8> {
+  summary(node, version, counters_of([service], 1024, 7), 7)
+}
+
+const send_time = 100ms  // `send` waits this long after the reply, to see that nothing follows.
+
+// `version` is that of the node's last accepted update.
+fn send_heartbeats(node: Str, version: u64, half_seconds: u64) {
+  for base in version..version + half_seconds {
+    wait(500ms - send_time)
+    expect send(delta(node, base + 1, base)) == "accepted"
+  }
+}
+
+test "the time that the server is down doesn't count against a lease" {
+  with_server(["--lease", "2s"], () => {
+    expect send(summary_of("mail", "gone", 1)) == "accepted"
+    wait(4.5s)
+    for node in ["a", "b"] { expect send(summary_of("mail", node, 1)) == "accepted" }
+
+    if each(true, false) { kill() } else { send_sigterm() }
+    wait(5s)
+    start([])
+    expect send(query("mail")) == "[a, b]"
+    expect send(delta("a", 2, base: 1)) == "accepted"
+    send_heartbeats("a", 2, half_seconds: 5)
+    expect send(query("mail")) == "[a]"
+  })
+}
+
+test "the time that the disk is full doesn't count against a lease" {
+  with_server(["--lease", "2s"], () => {
+    for node in ["a", "b"] { expect send(summary_of("mail", node, 1)) == "accepted" }
+
+    addition = delta("a", 2, base: 1, up: positions("web", 1024, 7))
+    set_disk_fault(:full)
+    for _ in 0..10 {
+      wait(500ms - send_time * 2)
+      expect send(addition) == "unavailable"
+      expect send(query("mail")) == "[a, b]"
+    }
+
+    set_disk_fault(:ok)
+    expect send(addition) == "accepted"
+    expect send(query("web")) == "[a]"
+    send_heartbeats("a", 2, half_seconds: 5)
+    expect send(query("mail")) == "[a]"
+  })
+}
+
+test "a node stays listed after a start on a full disk" {
+  with_server(["--lease", "2s"], () => {
+    expect send(summary_of("mail", "a", 1)) == "accepted"
+    if each(true, false) { kill() } else { send_sigterm() }
+    wait(5s)
+    set_disk_fault(:full, optional: true)
+    start([])
+    expect send(query("mail")) == "[a]"
+    wait(3s)
+    expect send(query("mail")) == "[a]"
+  })
+}
