@@ -12,9 +12,9 @@ fn with_server(options: [Str] = [], scenario: fn()) {
   scenarios.run(main, settings: [key_setting[..], "--listen", "127.0.0.1:8090"] + options, scenario)
 }
 
-fn send(request: [u8], client: Str = "client") -> Text {
+fn send(request: [u8], client: Str = "client", timeout: Duration = 1s) -> Text {
   udp_connect_to(client, 8090)
-  wire.describe(request, write_bytes(client, request, 1s).bytes())
+  wire.describe(request, write_bytes(client, request, timeout).bytes())
 }
 
 const empty = [u8(0); 64]
@@ -564,5 +564,120 @@ test "a node stays listed after a start on a full disk" {
     expect send(query("mail")) == "[a]"
     wait(3s)
     expect send(query("mail")) == "[a]"
+  })
+}
+
+type Stop = sigterm | kill | power_loss
+
+fn stop(how: Stop) {
+  match how {
+    :sigterm => send_sigterm()
+    :kill => kill()
+    :power_loss => power_loss()
+  }
+}
+
+type Trouble = down(Stop) | restart_on_full_disk(Stop) | full_disk | failing_disk
+type Seconds = Int where 0 <= it <= 9
+data Spell { works_for: Seconds, trouble: Trouble, lasts: Seconds }
+type Spells = List<Spell> where it.size <= 3
+
+const fleet_lease = 6s
+
+// A node that sent one summary. It has to be listed until one time, and mustn't be after the other.
+data SilentNode { name: Text, listed_until: Moment, gone_after: Moment }
+
+// These nodes, and one called `steady`. That sends every few seconds, whatever the server is doing.
+data Fleet { silent: List<SilentNode> = [], next_heartbeat: Moment, version: u64 = 1 }
+
+// `outage` is when the one that's going on began.
+fn Fleet.check_listing(self, outage: Moment?) {
+  before = Clock.now()
+  listed = send(query("mail"))
+  expect listed.contains("steady")
+  for node in @silent {
+    if (outage else Clock.now()) <= node.listed_until { expect listed.contains(node.name) }
+    if (outage.map(began => began - 2s) else before) > node.gone_after {
+      expect not listed.contains(node.name)
+    }
+  }
+}
+
+// The heartbeats are whole summaries, so that none depends on the one before.
+fn Fleet.run_for(edit self, time: Seconds, is_server_up: Bool, each_second: fn(Fleet)) {
+  for _ in 0..time {
+    began = Clock.now()
+    if began >= @next_heartbeat {
+      @next_heartbeat = began + 3.5s
+      @version += 1
+      if is_server_up {
+        _ = send(summary_of("mail", "steady", @version), "steady-{@version}")
+      }
+    }
+
+    each_second(self)
+    wait(max(began + 1s - Clock.now(), 0s))
+  }
+}
+
+fn Fleet.add_silent_node(edit self) {
+  name = "silent-{@silent.size}"
+  listed_until = Clock.now() + fleet_lease
+  expect becomes_true(5s, () => send(summary_of("mail", name, 1), timeout: 5s) == "accepted")
+  @silent.push(SilentNode { name, listed_until, gone_after: Clock.now() + fleet_lease })
+}
+
+fn Fleet.go_through_outage(edit self, trouble: Trouble, lasts: Seconds) {
+  began = Clock.now()
+  match trouble {
+    :down(how) => {
+      stop(how)
+      @run_for(lasts, is_server_up: false, _ => {})
+      start([])
+      @check_listing(began)
+    }
+    :restart_on_full_disk(how) => {
+      stop(how)
+      set_disk_fault(:full, optional: true)
+      start([])
+      @run_for(lasts, is_server_up: true, fleet => fleet.check_listing(began))
+    }
+    :full_disk | :failing_disk => {
+      set_disk_fault(if trouble is :full_disk { :full } else { :error })
+
+      // The log keeps trying a failed sync for a second before it gives up.
+      expect send(delta("nobody", 2, base: 1), timeout: 2s) == "unavailable"
+      @run_for(lasts, is_server_up: true, fleet => {
+        if trouble is :full_disk { fleet.check_listing(began) }
+      })
+    }
+  }
+
+  set_disk_fault(:ok)
+  @count_outage(began, Clock.now() - began)
+}
+
+// Allows each node anything from the time that it had left to its whole lease.
+fn Fleet.count_outage(edit self, began: Moment, length: Duration) {
+  @add_silent_node()
+  for edit node in @silent[..@silent.size - 1] {
+    if began <= node.listed_until { node.listed_until += length - send_time * 2 }
+    if began - 2s <= node.gone_after { node.gone_after = Clock.now() + fleet_lease }
+  }
+}
+
+test "through any outages, a node that sends stays listed, and a silent one drops out on time" (
+  spells: Spells,
+) {
+  with_server(["--lease", "{fleet_lease}"], () => {
+    expect send(summary_of("mail", "steady", 1)) == "accepted"
+    var fleet = Fleet { next_heartbeat: Clock.now() }
+    fleet.add_silent_node()
+    for spell in spells {
+      fleet.run_for(spell.works_for, is_server_up: true, now => now.check_listing(none))
+      fleet.go_through_outage(spell.trouble, spell.lasts)
+    }
+
+    fleet.run_for(8, is_server_up: true, now => now.check_listing(none))
   })
 }
