@@ -36,8 +36,9 @@ pub data Settings {
   max_nodes: Size = 0,
 }
 
-// `version` and `update_id` are those of the last update that was accepted.
-pub data Entry { filter: Filter, version: u64, update_id: u64, lease_ends: Moment }
+// `version` and `update_id` are those of the last update that was accepted. `lease` is the length
+// that the node was last given, and paces its updates by, even if the setting has changed since.
+pub data Entry { filter: Filter, version: u64, update_id: u64, lease: Lease, lease_ends: Moment }
 
 pub fn Entry.is_live(self, now: Moment) -> Bool { now <= @lease_ends }
 
@@ -131,7 +132,7 @@ pub fn Registry.accept(edit self, update: Update, now: Moment, has_spare_memory:
   claim if fails or is_repeat {
     after = @entries.value_of(update.node)
     if before is some(entry) {
-      after == Entry { ..entry, lease_ends: now + @settings.lease }
+      after == Entry { ..entry, lease: @settings.lease, lease_ends: now + @settings.lease }
     } else {
       after is none
     }
@@ -143,6 +144,7 @@ pub fn Registry.accept(edit self, update: Update, now: Moment, has_spare_memory:
       and update.asks_for(before, entry.filter)
       and entry.version == update.version
       and entry.update_id == update.id
+      and entry.lease == @settings.lease
       and entry.lease_ends == now + @settings.lease
   }
 
@@ -189,6 +191,7 @@ pub fn Registry.accept(edit self, update: Update, now: Moment, has_spare_memory:
     filter,
     version: update.version,
     update_id: update.id,
+    lease: @settings.lease,
     lease_ends: now + @settings.lease,
   })
 }
@@ -197,6 +200,7 @@ pub fn Registry.accept(edit self, update: Update, now: Moment, has_spare_memory:
 fn Registry.hear_from(edit self, node: NodeName, now: Moment) {
   edit entry = @entries.get(node) else return
   if entry.is_live(now) {
+    entry.lease = @settings.lease
     entry.lease_ends = now + @settings.lease
   } else {
     _ = @entries.remove(node)
@@ -366,25 +370,43 @@ fn Entry.offers(self, service: Service, now: Moment) -> Bool {
 }
 
 // A snapshot has the settings, and then a row for each node.
-pub type SavedRow = settings(Settings) | node(NodeName, Entry)
+pub type SavedRow =
+  | settings(Settings)
+  | node(NodeName, UsualEntry)
+  | node_with_own_lease(NodeName, Entry)
+
 pub SavedRow is Bytes
+
+// An entry whose lease is as long as the settings say. Older builds read and write no other kind.
+pub data UsualEntry { filter: Filter, version: u64, update_id: u64, lease_ends: Moment }
+
+fn Registry.row_for(self, node: NodeName, entry: Entry) -> SavedRow {
+  if entry.lease != @settings.lease { return :node_with_own_lease(node, entry) }
+  Entry { filter, version, update_id, lease_ends, .. } = entry
+  :node(node, UsualEntry { filter, version, update_id, lease_ends })
+}
+
+// A row can only be over the budget if the build that saved it had another estimate.
+fn Registry.restore_entry(edit self, node: NodeName, take entry: Entry) {
+  if entry.filter.false_positive_rate() <= @settings.budget { _ = @entries.put(node, entry) }
+}
 
 pub Registry is state_machine.InRows {
   Row = SavedRow
 
   fn each_row(self, save: fn(take SavedRow)) {
     save(:settings(@settings))
-    for row in @entries.iter() { save(:node(row.key, row.value)) }
+    for row in @entries.iter() { save(@row_for(row.key, row.value)) }
   }
 
   fn restore(edit self, row: SavedRow) {
     match row {
       :settings(settings) => @configure(settings)
-
-      // A row can only be over the budget if the build that saved it had another estimate.
-      :node(name, entry) => {
-        if entry.filter.false_positive_rate() <= @settings.budget { _ = @entries.put(name, entry) }
-      }
+      :node(name, UsualEntry { filter, version, update_id, lease_ends }) => @restore_entry(
+        name,
+        Entry { filter, version, update_id, lease: @settings.lease, lease_ends },
+      )
+      :node_with_own_lease(name, entry) => @restore_entry(name, entry)
     }
   }
 }

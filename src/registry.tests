@@ -190,7 +190,7 @@ test "a saved row that's over the budget isn't restored" {
   registry.restore(:settings(Settings { budget: 0.5 }))
   for node in ["full", "half"] {
     filter = Filter { hash_count: 1, counters: [1, if node == "full" { 1 } else { 0 }] }
-    registry.restore(:node(node, Entry {
+    registry.restore(:node(node, UsualEntry {
       filter,
       version: 1,
       update_id: 1,
