@@ -1,7 +1,6 @@
 # Notes
 
 ## Open questions
-- **Should leases run out during the registry's own outage?** They follow the wall clock, and keep running while the server is down or can't write to its disk. After a lease of that, queries list nobody, with no warning, though the nodes kept sending. Nodes are then told `unknown_node`, and have to send whole summaries. The alternative is to extend every lease by the outage, which would list dead nodes for longer.
 - **Should a replayed update count as hearing from its node?** It does here. So anyone who has captured one of a node's updates can keep it listed after it has died, with no key, and can fill the log with refusals. Stopping that needs a signed time in each update, and clocks that agree.
 - **Should updates go ahead of queries?** They share one socket, and anyone may query. With 10,000 nodes, tens of thousands of queries a second crowd out heartbeats, so live nodes can drop out. The alternative is a separate port for updates, or a limit on queries.
 - **Does a refused update renew the lease?** SPEC.md only drops a node that "stays silent", so it does here. A node whose updates are all refused stays listed, with the last summary that was accepted, even if it has restarted with other services and a lower version. A service in a refused update doesn't count as added.
@@ -13,11 +12,15 @@
 2. A summary whose estimated false-positive rate is over the budget is never stored.
 3. While my node's lease lasts, a query lists it for every service that it has added and not removed.
 4. A position computed from a service name is always below the filter's size.
-5. A node that stays silent past its lease is no longer listed.
+5. A node that stays silent for a whole lease, while the registry is working, is no longer listed.
 6. A datagram that's repeated or late never applies a delta twice, or replaces a listed node's newer summary.
 7. An update that the registry has accepted survives a crash or a restart.
+8. A node that keeps sending never drops out because the registry was down or couldn't write.
 
 ## Other rules
+- An outage lasts while the server is down, or from a failed write until it can write again. A node that was listed when it began stays listed through it, and then gets the whole lease that it was last given. So outages that come less than a lease apart keep a dead node listed.
+- A node whose lease ended in the last second or so before a stop may be listed again after it. One whose lease ended over two seconds before stays out.
+- Outside an outage, leases follow the wall clock, forward and back.
 - Queries are answered on a full disk. They wait for a slow one, and are refused as `unavailable` while it fails to sync.
 - A node is still listed at the very instant that its lease ends. Its place in a full registry is freed within about a second after that.
 - A new `--lease` applies to each node from its next update. A lower `--max-nodes` drops nobody, and only keeps new nodes out.

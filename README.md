@@ -1,5 +1,5 @@
 # Counting Bloom service registry
-A UDP server that tells clients which nodes may hold a service. Each node sends a counting Bloom filter of its service names, either whole or as increments and decrements. The registry refuses a summary that's too full to be useful, with the reason, and drops a node that stays silent past its lease. Summaries and leases are kept across restarts.
+A UDP server that tells clients which nodes may hold a service. Each node sends a counting Bloom filter of its service names, either whole or as increments and decrements. The registry refuses a summary that's too full to be useful, with the reason, and drops a node that stays silent past its lease. Summaries are kept across restarts, and the time that the registry is down or can't write doesn't count against a lease.
 
 [PROTOCOL.md](PROTOCOL.md) has the datagrams, and [NOTES.md](NOTES.md) has the rules and the open questions.
 

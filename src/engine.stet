@@ -4,6 +4,7 @@ import error
 import tasks
 import server/config
 import server/state_machine
+import ./outages { Outages, lease_time }
 import ./registry { Page, Query, Refusal, Registry, Settings, Update }
 
 pub type Command =
@@ -11,24 +12,55 @@ pub type Command =
   | accept(Update, Moment)
   | forget_expired(Moment)
   | accept_without_growth(Update, Moment)
+  | accept_in_outage(Update, now: Moment, began: Moment, has_spare_memory: Bool)
+  | resume(began: Moment, now: Moment)
 
 Command is Bytes
+
+pub spec fn Command.update(self) -> Update? {
+  match self {
+    :accept(update, _) | :accept_without_growth(update, _) | :accept_in_outage(update, _, _, _) =>
+      update
+    :configure(_) | :forget_expired(_) | :resume(_, _) => none
+  }
+}
 
 type Question = settings | candidates(Query, Moment) | has_expired(Moment)
 type Finding = settings(Settings) | page(Page) | has_expired(Bool)
 
 pub shared port Engine = state_machine.Machine<Registry, Command, Question, (), Refusal, Finding>
 
-pub fn command_for(update: Update, now: Moment, has_spare_memory: Bool) -> Command {
+// `judged_at` is the time that leases are judged by, which is only before `now` in an outage.
+pub fn command_for(
+  update: Update,
+  now: Moment,
+  judged_at: Moment,
+  has_spare_memory: Bool,
+) -> Command {
+  if judged_at < now {
+    return :accept_in_outage(update, now, judged_at, has_spare_memory)
+  }
+
   if has_spare_memory { :accept(update, now) } else { :accept_without_growth(update, now) }
 }
 
 pub fn execute(edit state: Registry, command: Command) fails Refusal {
+  // **Rule 8.** A node that was listed when an outage began isn't lost by sending an update in it.
+  claim if command is :accept_in_outage(update, now, began, _)
+      and (old state).live_entry(update.node, began) is not none {
+    state.live_entry(update.node, now) is not none
+  }
+
   match command {
     :configure(settings) => state.configure(settings)
     :accept(update, now) => state.accept(update, now, has_spare_memory: true)
     :accept_without_growth(update, now) => state.accept(update, now, has_spare_memory: false)
     :forget_expired(now) => state.forget_expired(now)
+    :accept_in_outage(update, now, began, has_spare_memory) => {
+      state.resume_node(update.node, began, now)
+      state.accept(update, now, has_spare_memory)
+    }
+    :resume(began, now) => state.resume(began, now)
   }
 }
 
@@ -55,7 +87,7 @@ pub fn run(folder: Path, settings: Settings, serve: concurrent fn() fails error.
     look_up: look_up,
     serve: () => {
       configure(settings)
-      tasks.cancel_when(serve, forget_expired_nodes)
+      tasks.cancel_when(serve, () => { _ = tasks.all(end_outages, forget_expired_nodes) })
     },
   )
 }
@@ -68,17 +100,39 @@ fn configure(settings: Settings) {
   }
 }
 
+// A failed write begins an outage.
+fn write(take command: Command, now: Moment) {
+  state_machine.execute(Engine, command) catch error.Error(failure) {
+    Outages.note_failure(now)
+    fail failure
+  }
+}
+
+// Keeps trying the disk during an outage, so that leases run again even if no update comes.
+fn end_outages() {
+  while Outages.on_change().wait_for_item(() => Outages.ongoing()) is :ok(outage) {
+    now = Clock.now()
+    write(:resume(lease_time(now), now), now) catch _ {
+      if Outages.on_change().wait(100ms) is :canceled { return }
+      continue
+    }
+
+    Outages.end(outage)
+  }
+}
+
 fn forget_expired_nodes() {
   while tasks.sleep(1s) is :woke {
     // The engine logs a failing disk itself, and the next round tries again.
-    forget_expired(Clock.now()) catch _ {}
+    forget_expired() catch _ {}
   }
 }
 
 // It asks first, so that an idle server writes nothing.
-fn forget_expired(now: Moment) {
-  if state_machine.look_up(Engine, :has_expired(now)) is :has_expired(true) {
-    state_machine.execute(Engine, :forget_expired(now))
+fn forget_expired() {
+  if state_machine.look_up(Engine, :has_expired(lease_time(Clock.now()))) is :has_expired(true) {
+    now = Clock.now()
+    write(:forget_expired(lease_time(now)), now)
   }
 }
 
@@ -90,18 +144,31 @@ pub fn accept(update: Update) {
   // **Rule 3.** Every update is sent on, since the registry renews a lease even as it refuses one.
   claim state_machine.execute called
   claim before state_machine.execute<Registry, Command, Question, ()>(_, command) {
-    command is :accept(sent, _) | :accept_without_growth(sent, _) and sent == update
+    command.update() == update
   }
 
   // **Rule 7.** `execute` only returns once the command is on disk.
   claim if succeeds { state_machine.execute returned _ }
 
   has_spare_memory = config.has_memory_for_growth(reserved_memory)
-  state_machine.execute(Engine, command_for(update, Clock.now(), has_spare_memory))
+  now = Clock.now()
+
+  // If the disk takes this update, the outage is to end for the other nodes too.
+  if Outages.ongoing() is not none { Outages.on_change().wake_all() }
+  write(command_for(update, now, lease_time(now), has_spare_memory), now)
 }
 
 pub fn candidates(query: Query) -> Page {
-  :page(page) = state_machine.look_up(Engine, :candidates(query, Clock.now()))
+  asked_at = lease_time(Clock.now())
+  page = candidates_at(query, asked_at)
+
+  // The query may have waited behind a write that then failed.
+  judged_at = lease_time(asked_at)
+  if judged_at == asked_at { page } else { candidates_at(query, judged_at) }
+}
+
+fn candidates_at(query: Query, time: Moment) -> Page {
+  :page(page) = state_machine.look_up(Engine, :candidates(query, time))
     else panic("a query is answered with a page")
   page
 }

@@ -13,7 +13,8 @@ pub data Node { name: NodeName, holdings: Map<u64, Holding> }
 // Whether an update in this node's name is built from its holdings as PROTOCOL.md says. Nothing is
 // asked of other nodes, or of the order in which updates arrive, or of how often.
 spec fn Node.is_truthful_in(self, event: Event) -> Bool {
-  :command(:accept(update, _) | :accept_without_growth(update, _)) = event else return true
+  :command(command) = event else return true
+  update = command.update() else return true
   if update.node != @name { return true }
   holding = @holdings.get(update.version) else return false
   match update.change {
@@ -35,15 +36,22 @@ spec fn Promise.ends(self) -> Moment { @accepted_at + @settings.lease }
 // the clock is outside the lease, or the operator changes the key or the budget or cuts the lease.
 spec fn Promise.outlasts(self, node: Node, event: Event) -> Bool {
   match event {
-    :command(:accept(update, now) | :accept_without_growth(update, now)) => update.node != node.name
-      or (@accepted_at <= now <= @ends()
-        and (update.version <= @version or node.holds(@service, update.version)))
+    :command(:accept(update, now) | :accept_without_growth(update, now)) =>
+      @outlasts_update(node, update, now)
+    :command(:accept_in_outage(update, now, began, _)) =>
+      @outlasts_update(node, update, now) and began <= @ends()
     :command(:configure(settings)) => settings.key_fingerprint == @settings.key_fingerprint
       and settings.budget == @settings.budget
       and settings.lease >= @settings.lease
-    :command(:forget_expired(now)) | :next_page(_, now) => now <= @ends()
+    :command(:forget_expired(now) | :resume(now, _)) | :next_page(_, now) => now <= @ends()
     :restart_from_snapshot => true
   }
+}
+
+spec fn Promise.outlasts_update(self, node: Node, update: Update, now: Moment) -> Bool {
+  update.node != node.name
+    or (@accepted_at <= now <= @ends()
+      and (update.version <= @version or node.holds(@service, update.version)))
 }
 
 // Runs the `earlier` events on a new registry, then the update, and then the `later` events.
@@ -53,6 +61,7 @@ pub fn names_after(
   earlier: [Event],
   update: Update,
   now: Moment,
+  judged_at: Moment,
   has_spare_memory: Bool,
   later: [Event],
   service: Service,
@@ -74,7 +83,7 @@ pub fn names_after(
   claim if is_owed and succeeds and result is some(names) { names.has(node.name) }
 
   var registry = replay(node, earlier)
-  run_command(edit registry, node, engine.command_for(update, now, has_spare_memory))
+  run_command(edit registry, node, engine.command_for(update, now, judged_at, has_spare_memory))
   var names = List<NodeName>()
   for event in later {
     invariant if is_owed {
@@ -165,7 +174,7 @@ fn run_command(edit registry: Registry, node: Node, command: Command) fails Refu
   spec stored = registry.entries.value_of(node.name)
   engine.execute(edit registry, command)
   prove if is_honest { node.is_summarized_in(registry) } by {
-    if command is :accept(update, _) | :accept_without_growth(update, _)
+    if command.update() is some(update)
         and update.change is :delta(base, delta)
         and stored is some(before)
         and registry.entries.value_of(node.name) is some(after)

@@ -20,6 +20,15 @@ test "a client collects a node's name while the registry changes between its pag
         now,
       )
     ),
+    :command(
+      :accept_in_outage(
+        Update { node: "bo", version: 3, id: 3, change: :delta(2, heartbeat) },
+        now + 1s,
+        now,
+        true,
+      )
+    ),
+    :command(:resume(now, now + 1s)),
     :command(:forget_expired(now + 30s)),
     :restart_from_snapshot,
     :next_page(65, now + 30s),
@@ -27,9 +36,13 @@ test "a client collects a node's name while the registry changes between its pag
 
   service = Service { hashes: [0; 16] }
   first = Holding { hash_count: 1, size: 1, kept: [service], added: [], removed: [] }
-  node = Node { name: "bo", holdings: Map.of_pairs([(u64(1), first), (u64(2), first)]) }
+  node = Node {
+    name: "bo",
+    holdings: Map.of_pairs([(u64(1), first), (u64(2), first), (u64(3), first)]),
+  }
+
   update = Update { node: "bo", version: 1, id: 1, change: :whole(full) }
-  expect names_after(node, earlier, update, now, true, later[..4], service) is none
-  expect names_after(node, earlier, update, now, true, later, service) is some(names)
+  expect names_after(node, earlier, update, now, now, true, later[..6], service) is none
+  expect names_after(node, earlier, update, now, now, true, later, service) is some(names)
     and names == [long[..], "bo"]
 }

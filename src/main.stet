@@ -11,6 +11,7 @@ import ./backlog { Backlog, Ledger }
 import ./engine { Engine }
 import ./filter { Rate }
 import ./key { Key }
+import ./outages { Outages, Tracker }
 import ./refusal_log { Allowance, UnsignedLines }
 import ./registry { Lease, Settings }
 import ./server
@@ -68,6 +69,7 @@ fn main() {
   folder: Path = options.data?.path() else "data"
   _serving = serving.begin()
   with Engine = state_machine.new(),
+      Outages = Tracker.new(),
       Backlog = Ledger.new(backlog.memory_limit()),
       UnsignedLines = Allowance.new() {
     engine.run(folder, options.settings(key), () => listen(options.listen, key, options.lease))

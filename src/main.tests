@@ -205,17 +205,14 @@ test "any update renews the lease, even one that's refused" {
   })
 }
 
-test "a forged, malformed or unsaved update doesn't renew the lease" {
+test "a forged or malformed update doesn't renew the lease" {
   with_server(() => {
     expect send(summary("ann", 1, counters_of(["mail"]))) == "accepted"
     wait(20s)
-    match each(0..3) {
-      0 => expect send(delta("ann", 2, base: 1) + [0]) == "bad_signature"
-      1 => expect send(summary("ann", 2, [])) == "malformed"
-      else => {
-        set_disk_fault(:full)
-        expect send(delta("ann", 2, base: 1)) == "unavailable"
-      }
+    if each(true, false) {
+      expect send(delta("ann", 2, base: 1) + [0]) == "bad_signature"
+    } else {
+      expect send(summary("ann", 2, [])) == "malformed"
     }
 
     expect send(query("mail")) == "[ann]"
@@ -250,16 +247,21 @@ test "a new lease applies to each node from its next update" {
   })
 }
 
-test "a restart neither shortens nor renews a lease" {
+test "a restart gives a node the whole lease that it was last told, whatever the setting is now" {
   with_server(() => {
     expect send(summary("ann", 1, counters_of(["mail"]))) == "accepted"
     wait(10s)
-    if each(true, false) { kill() } else { send_sigterm() }
-    wait(10s)
-    start(["--listen", "127.0.0.1:8090", "--lease", "5s"])
-    wait(8s)
+    how = each(Stop.all)
+    lease = each("5s", "1h")
+    for _ in 0..2 {
+      stop(how)
+      wait(40s)
+      start(["--listen", "127.0.0.1:8090", "--lease", lease])
+    }
+
+    wait(29s)
     expect send(query("mail")) == "[ann]"
-    wait(2s)
+    wait(1s)
     expect send(query("mail")) == "[]"
   })
 }
@@ -564,6 +566,73 @@ test "a node stays listed after a start on a full disk" {
     expect send(query("mail")) == "[a]"
     wait(3s)
     expect send(query("mail")) == "[a]"
+  })
+}
+
+test "leases run again once the disk has room, even if no update comes" {
+  with_server(["--lease", "2s"], () => {
+    expect send(summary_of("mail", "a", 1)) == "accepted"
+    set_disk_fault(:full)
+    expect send(delta("a", 2, base: 1)) == "unavailable"
+    wait(5s)
+    set_disk_fault(:ok)
+    wait(1.9s)
+    expect send(query("mail")) == "[a]"
+    wait(200ms)
+    expect send(query("mail")) == "[]"
+  })
+}
+
+test "a query that waits behind a failing write lists the nodes that were listed at that write" {
+  with_server(["--lease", "2s"], () => {
+    lease_ends = Clock.now() + 2s
+    expect send(summary_of("mail", "a", 1)) == "accepted"
+    set_disk_fault(:full)
+    wait(lease_ends - Clock.now() - 10ms)
+    replies = tasks.all(
+      () => send(summary_of("mail", "b", 1), client: "b"),
+      () => {
+        _ = tasks.sleep(20ms)
+        send(query("mail"))
+      },
+    )
+    expect replies == ("unavailable", "[a]")
+  })
+}
+
+test "a node that dropped out just before one outage isn't brought back by the next" {
+  with_server(["--lease", "2s"], () => {
+    expect send(summary_of("mail", "gone", 1)) == "accepted"
+    wait(2s)
+    set_disk_fault(:full)
+    expect send(summary_of("mail", "a", 1)) == "unavailable"
+    wait(5s)
+    expect send(query("mail")) == "[]"
+    set_disk_fault(:ok)
+    expect send(summary_of("mail", "a", 1)) == "accepted"
+    kill()
+    start([])
+    expect send(query("mail")) == "[a]"
+  })
+}
+
+test "nodes that keep sending at the same time are never forgotten, whatever the server suffers" {
+  with_server(["--lease", "3s"], () => {
+    nodes = ["ann", "bo", "cy"]
+    for node in nodes { expect send(summary_of("mail", node, 1)) == "accepted" }
+
+    // A node whose datagrams are lost or held up is silent, so the network is left alone.
+    simulate(only: [:error, :crash, :power_loss], () => {
+      _ = tasks.map(nodes, node => {
+        for attempt in 0..4 {
+          reply = send(delta(node, 2, base: 1), client: "{node}-{attempt}")
+          expect reply is "accepted" | "unavailable" | "no reply"
+          listed = send(query("mail"), client: "{node}-client-{attempt}", timeout: 200ms)
+          expect listed is "[ann, bo, cy]" | "unavailable" | "no reply"
+          _ = tasks.sleep(1s)
+        }
+      })
+    })
   })
 }
 

@@ -71,7 +71,7 @@ pub fn Registry.configure(edit self, settings: Settings) {
   @settings = settings
 }
 
-spec fn Registry.live_entry(self, node: NodeName, now: Moment) -> Entry? {
+pub spec fn Registry.live_entry(self, node: NodeName, now: Moment) -> Entry? {
   entry = try @entries.value_of(node)
   if now <= entry.lease_ends { entry } else { none }
 }
@@ -241,6 +241,58 @@ pub fn Registry.forget_expired(edit self, now: Moment) {
   claim every node: NodeName { @entries.value_of(node) == (old self).live_entry(node, now) }
 
   @entries.retain((_, entry) => entry.is_live(now))
+}
+
+// What's left of an entry after an outage from `began` to `now`. The time that its node had left
+// might not last until its next update, so it gets its whole lease.
+spec fn Registry.entry_after_outage(self, node: NodeName, began: Moment, now: Moment) -> Entry? {
+  entry = try @live_entry(node, began)
+  Entry { ..entry, lease_ends: max(entry.lease_ends, now + entry.lease) }
+}
+
+// Ends an outage for every node.
+pub fn Registry.resume(edit self, began: Moment, now: Moment) {
+  // **Rules 5 and 8.** It keeps the nodes that were listed when the outage began, and no others.
+  claim every node: NodeName {
+    @entries.value_of(node) == (old self).entry_after_outage(node, began, now)
+  }
+
+  claim @settings == old @settings
+
+  // A list of all the names might not fit in a full memory.
+  var next: NodeName? = @entries.first()?.key
+  while next is some(node) {
+    invariant @settings == old @settings
+    invariant every other: NodeName {
+      @entries.value_of(other)
+        == if next is some(first) and first <= other {
+          (old @entries).value_of(other)
+        } else {
+          (old self).entry_after_outage(other, began, now)
+        }
+    }
+
+    @resume_node(node, began, now)
+    var later = @entries.iter().greater_than(node)
+    next = later.next()?.key
+  }
+}
+
+// Ends an outage for one node.
+pub fn Registry.resume_node(edit self, node: NodeName, began: Moment, now: Moment) {
+  claim @entries.value_of(node) == (old self).entry_after_outage(node, began, now)
+  claim every other: NodeName {
+    other == node or @entries.value_of(other) == (old @entries).value_of(other)
+  }
+
+  claim @settings == old @settings
+
+  edit entry = @entries.get(node) else return
+  if entry.is_live(began) {
+    entry.lease_ends = max(entry.lease_ends, now + entry.lease)
+  } else {
+    _ = @entries.remove(node)
+  }
 }
 
 // How many bytes a page may take. Each name takes one more than its size, so any one name fits.
