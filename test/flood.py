@@ -86,3 +86,8 @@ with open("log", "w") as log, server(*OPTIONS, environment={"STET_MEMORY": "16M"
     check_floods(nodes[-1])
     fill_memory()
     check_floods(nodes[-1])
+
+# This is the lowest limit that the runtime allows, and the server still starts again under it.
+with server(*OPTIONS, environment={"STET_MEMORY": "16M"}):
+    assert query(ADDRESS, "mail") == NAMES
+    nodes[-1].send_delta()
