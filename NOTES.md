@@ -16,6 +16,7 @@
 6. A datagram that's repeated or late never applies a delta twice, or replaces a listed node's newer summary.
 7. An update that the registry has accepted survives a crash or a restart.
 8. A node that keeps sending never drops out because the registry was down or couldn't write.
+9. A server that prints `listening on` can answer, and one that has filled its memory starts again under the same limit.
 
 ## Other rules
 - An outage lasts while the server is down, or from a failed write until it can write again. A node that was listed when it began stays listed through it, and then gets the whole lease that it was last given. So outages that come less than a lease apart keep a dead node listed.
@@ -29,4 +30,4 @@
 - Updates with a bad signature are logged ten times a second at most, after a first burst of ten, and the node that they name may be forged. Every other refused update is logged, and refused queries aren't.
 - When memory is short, from 2 MB below 70% of its limit, a summary that would add a node or widen its filter is refused as `unavailable`, which still renews a listed node's lease. Other updates are taken, and queries are answered.
 - The requests in progress may take a twentieth of the memory limit. Others wait in the socket's buffer, or are lost and have to be sent again.
-- If it's started with a memory limit that the saved summaries alone fill, the server listens but can't answer, and logs `task stopped`.
+- If the saved summaries come within 2 MB of 75% of the memory limit, or pass it, the server exits with status 1 and says that the limit is too low. It loads them to find out, so a container's limit that they don't fit in at all may kill it first.

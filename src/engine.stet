@@ -1,6 +1,7 @@
 // Keeps the registry across restarts, by logging each command before it's answered.
 import bytes { Bytes }
 import error
+import serving
 import tasks
 import server/config
 import server/state_machine
@@ -86,6 +87,7 @@ pub fn run(folder: Path, settings: Settings, serve: concurrent fn() fails error.
     execute: execute,
     look_up: look_up,
     serve: () => {
+      check_memory()
       configure(settings)
       tasks.cancel_when(serve, () => { _ = tasks.all(end_outages, forget_expired_nodes) })
     },
@@ -139,6 +141,14 @@ fn forget_expired() {
 // `has_memory_for_growth` allows 70% of the memory. Under a small limit, the program itself and
 // the log's buffers take most of the rest, so this much more is kept for requests.
 const reserved_memory = 2 << 20
+
+// The runtime stops requests if the registry leaves them too little memory. The line is at 75%, and
+// not 70%, so that a registry which has filled its memory can start again.
+fn check_memory() {
+  if serving.lasts_past(75, pages: reserved_memory / 4096) {
+    fail config.exit_error(1, "the memory limit is too low for the saved summaries")
+  }
+}
 
 pub fn accept(update: Update) {
   // **Rule 3.** Every update is sent on, since the registry renews a lease even as it refuses one.
