@@ -750,3 +750,25 @@ test "through any outages, a node that sends stays listed, and a silent one drop
     fleet.run_for(8, is_server_up: true, now => now.check_listing(none))
   })
 }
+
+// ## Starts that fail
+
+// Each of these drops every summary, if the start succeeds.
+const drastic_starts: List<Text> = [
+  "REGISTRY_KEY=abababababababababababababababab --listen 127.0.0.1:8090",
+  "--listen 127.0.0.1:8090 --budget 0",
+]
+
+test "a start that finds its port in use leaves the summaries as they were" {
+  with_server(() => {
+    expect send(summary_of("mail", "a", 1)) == "accepted"
+    send_sigterm()
+    scenarios.udp_listen_at("something-else", 8090)
+    for command in drastic_starts { expect scenarios.run_command(command).exit_code == 1 }
+
+    scenarios.close("something-else")
+    start([])
+    expect send(query("mail")) == "[a]"
+    expect send(delta("a", 2, base: 1)) == "accepted"
+  })
+}
