@@ -17,6 +17,7 @@
 7. An update that the registry has accepted survives a crash or a restart.
 8. A node that keeps sending never drops out because the registry was down or couldn't write.
 9. A server that prints `listening on` can answer, and one that has filled its memory starts again under the same limit.
+10. A start that fails before `listening on` leaves every stored summary as it was.
 
 ## Other rules
 - An outage lasts while the server is down, or from a failed write until it can write again. A node that was listed when it began stays listed through it, and then gets the whole lease that it was last given. So outages that come less than a lease apart keep a dead node listed.

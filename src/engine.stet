@@ -15,6 +15,7 @@ pub type Command =
   | accept_without_growth(Update, Moment)
   | accept_in_outage(Update, now: Moment, began: Moment, has_spare_memory: Bool)
   | resume(began: Moment, now: Moment)
+  | try_disk
 
 Command is Bytes
 
@@ -22,11 +23,11 @@ pub spec fn Command.update(self) -> Update? {
   match self {
     :accept(update, _) | :accept_without_growth(update, _) | :accept_in_outage(update, _, _, _) =>
       update
-    :configure(_) | :forget_expired(_) | :resume(_, _) => none
+    :configure(_) | :forget_expired(_) | :resume(_, _) | :try_disk => none
   }
 }
 
-type Question = settings | candidates(Query, Moment) | has_expired(Moment)
+pub type Question = settings | candidates(Query, Moment) | has_expired(Moment)
 type Finding = settings(Settings) | page(Page) | has_expired(Bool)
 
 pub shared port Engine = state_machine.Machine<Registry, Command, Question, (), Refusal, Finding>
@@ -52,6 +53,9 @@ pub fn execute(edit state: Registry, command: Command) fails Refusal {
     state.live_entry(update.node, now) is not none
   }
 
+  // **Rule 10.** A start may log this before it knows that it will succeed.
+  claim if command is :try_disk { identical(state, old state) }
+
   match command {
     :configure(settings) => state.configure(settings)
     :accept(update, now) => state.accept(update, now, has_spare_memory: true)
@@ -62,6 +66,7 @@ pub fn execute(edit state: Registry, command: Command) fails Refusal {
       state.accept(update, now, has_spare_memory)
     }
     :resume(began, now) => state.resume(began, now)
+    :try_disk => {}
   }
 }
 

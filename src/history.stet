@@ -44,7 +44,7 @@ spec fn Promise.outlasts(self, node: Node, event: Event) -> Bool {
       and settings.budget == @settings.budget
       and settings.lease >= @settings.lease
     :command(:forget_expired(now) | :resume(now, _)) | :next_page(_, now) => now <= @ends()
-    :restart_from_snapshot => true
+    :command(:try_disk) | :restart_from_snapshot => true
   }
 }
 

@@ -8,12 +8,12 @@ import tasks
 import server/config
 import server/state_machine
 import ./backlog { Backlog, Ledger }
-import ./engine { Engine }
+import ./engine { Command, Engine, Question }
 import ./filter { Rate }
 import ./key { Key }
 import ./outages { Outages, Tracker }
 import ./refusal_log { Allowance, UnsignedLines }
-import ./registry { Lease, Settings }
+import ./registry { Lease, Registry, Settings }
 import ./server
 import ./protocol
 
@@ -22,6 +22,11 @@ claim before protocol.accepted_reply(_, _) inside server.answer { engine.accept 
 
 claim before engine.accept(sent) inside server.answer {
   last protocol.read_update returned signed and signed == sent
+}
+
+// **Rule 10.** Until it says that it's listening, the server logs no command that has an effect.
+claim before state_machine.execute<Registry, Command, Question, ()>(_, command) {
+  Console.line called or command is :try_disk
 }
 
 type NodeLimit = Int where 1 <= it <= 1_000_000

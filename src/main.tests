@@ -1,4 +1,5 @@
 // These tests run the real main on a simulated network, disk and clock.
+import runtime
 import server/scenarios {
   becomes_true, checkpoint, kill, move_clock, power_loss, send_sigterm, set_disk_fault, start,
   start_build, udp_connect_to, wait, write_bytes,
@@ -770,5 +771,35 @@ test "a start that finds its port in use leaves the summaries as they were" {
     start([])
     expect send(query("mail")) == "[a]"
     expect send(delta("a", 2, base: 1)) == "accepted"
+  })
+}
+
+type Obstacle = full_disk | failing_disk | slow_disk | low_memory
+
+test "whatever ends a start before it listens, the summaries stay as they were" {
+  obstacle = each(Obstacle.all)
+  good_syncs = if obstacle is :failing_disk | :slow_disk { each(0..9) } else { 0 }
+  with_server(() => {
+    expect send(summary_of("mail", "a", 1)) == "accepted"
+    stop(each(Stop.all))
+    match obstacle {
+      :full_disk => set_disk_fault(:full, optional: true)
+      :failing_disk => set_disk_fault(:error_after(good_syncs), optional: true)
+      :slow_disk => set_disk_fault(:slow(1s), optional: true)
+      :low_memory => runtime.simulate_memory_shortage(true)
+    }
+
+    // On the slow disk, it's killed in the middle of one of its syncs.
+    attempt = scenarios.start_command(drastic_starts[each(0..2)])
+    patience = if obstacle is :slow_disk { 1s * good_syncs + 500ms } else { 5s }
+    if attempt.wait_for_exit(patience) is none { attempt.signal(:kill) }
+    set_disk_fault(:ok)
+    runtime.simulate_memory_shortage(false)
+    start([])
+    if obstacle is :full_disk | :low_memory { expect attempt.exit_code() == 1 }
+    if not attempt.stdout().contains("listening on") {
+      expect send(query("mail")) == "[a]"
+      expect send(delta("a", 2, base: 1)) == "accepted"
+    }
   })
 }
