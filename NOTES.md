@@ -5,7 +5,6 @@
 - **Should updates go ahead of queries?** They share one socket, and anyone may query. With 10,000 nodes, tens of thousands of queries a second crowd out heartbeats, so live nodes can drop out. The alternative is a separate port for updates, or a limit on queries.
 - **Does a refused update renew the lease?** SPEC.md only drops a node that "stays silent", so it does here. A node whose updates are all refused stays listed, with the last summary that was accepted, even if it has restarted with other services and a lower version. A service in a refused update doesn't count as added.
 - **What if a node removes a service that it never added?** The registry sees counters and no names, so it only notices if a counter would go below zero. Otherwise that node can hide its own services, and rule 3 relies on it not doing so.
-- **What if the budget is lowered, or the key is changed, while summaries are stored?** Rules 2 and 3 can't both hold then. The summaries that no longer fit are dropped at the start, even one that then fails to listen, and their nodes are told at their next update.
 
 ## Rules that must always hold
 1. A delta that would take any counter below 0 or above 15 is refused whole, and my node's summary stays as it was.
@@ -25,6 +24,8 @@
 - Outside an outage, leases follow the wall clock, forward and back.
 - Queries are answered on a full disk. They wait for a slow one, and are refused as `unavailable` while it fails to sync.
 - A node is still listed at the very instant that its lease ends. Its place in a full registry is freed within about a second after that.
+- A start that succeeds with a new key or a lower budget drops the summaries that don't fit, and their nodes are told at their next update.
+- A start with a new key, `--budget`, `--lease` or `--max-nodes` fails if it can't write. It saves them just after `listening on`, and exits with status 1 if the disk fails right then.
 - A new `--lease` applies to each node from its next update. A lower `--max-nodes` drops nobody, and only keeps new nodes out.
 - A node's version is forgotten when it drops out. So a late or replayed summary can list it again, and a node whose stored version is too high can recover by staying silent for a lease.
 - Anyone who has the key can send updates in any node's name.

@@ -83,7 +83,7 @@ fn look_up(state: Registry, question: Question) -> Finding {
 fn may_grow(_command: Command) -> Bool { false }
 
 // Loads the registry from `folder`, and keeps it for as long as `serve` runs.
-pub fn run(folder: Path, settings: Settings, serve: concurrent fn() fails error.Error) {
+pub fn run(folder: Path, serve: concurrent fn() fails error.Error) {
   state_machine.run(
     Engine,
     folder,
@@ -91,21 +91,32 @@ pub fn run(folder: Path, settings: Settings, serve: concurrent fn() fails error.
     config: state_machine.Config<Command> { may_grow },
     execute: execute,
     look_up: look_up,
-    serve: () => {
-      check_memory()
-      configure(settings)
-      tasks.cancel_when(serve, () => { _ = tasks.all(end_outages, forget_expired_nodes) })
-    },
+    serve: serve,
   )
 }
 
-// Writes nothing if the settings haven't changed, so that the server can start on a full disk.
-fn configure(settings: Settings) {
-  if state_machine.look_up(Engine, :settings) == :settings(settings) { return }
-  state_machine.execute(Engine, :configure(settings)) catch Refusal(_) {
-    panic("settings are never refused")
-  }
+// Fails if the server couldn't answer, or couldn't save new settings. It changes nothing.
+pub fn check_start(settings: Settings) {
+  check_memory()
+  if are_new(settings) { write_at_start(:try_disk) }
 }
+
+// Saves new settings, which drops the summaries that don't fit them.
+pub fn configure(settings: Settings) {
+  if are_new(settings) { write_at_start(:configure(settings)) }
+}
+
+// With the same settings, a start needn't write, and so it works on a full disk.
+fn are_new(settings: Settings) -> Bool {
+  state_machine.look_up(Engine, :settings) != :settings(settings)
+}
+
+fn write_at_start(take command: Command) {
+  write(command, Clock.now()) catch Refusal(_) { panic("only updates are refused") }
+}
+
+// Ends outages and clears out expired nodes, until it's canceled.
+pub fn keep_leases() { _ = tasks.all(end_outages, forget_expired_nodes) }
 
 // A failed write begins an outage.
 fn write(take command: Command, now: Moment) {

@@ -54,9 +54,16 @@ fn key_from_env() -> Key {
   Key.from_hex(secret.expose()) else fail config.invalid("REGISTRY_KEY", "it isn't 32 hex digits")
 }
 
-fn listen(address: net.Address, key: Key, lease: Lease) {
+// The settings are saved last, since they may drop summaries, and the rest may fail.
+fn listen(address: net.Address, key: Key, wanted: Settings) {
+  engine.check_start(wanted)
   socket = net.listen_udp(address.host, address.port)
   Console.line("listening on {address}")
+  engine.configure(wanted)
+  tasks.cancel_when(() => serve_until_stopped(socket, key, wanted.lease), engine.keep_leases)
+}
+
+fn serve_until_stopped(socket: net.Socket, key: Key, lease: Lease) {
   was_told_to_stop = tasks.cancel_when(
     () => {
       server.serve(socket, key, lease)
@@ -77,6 +84,6 @@ fn main() {
       Outages = Tracker.new(),
       Backlog = Ledger.new(backlog.memory_limit()),
       UnsignedLines = Allowance.new() {
-    engine.run(folder, options.settings(key), () => listen(options.listen, key, options.lease))
+    engine.run(folder, () => listen(options.listen, key, options.settings(key)))
   }
 }
