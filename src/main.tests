@@ -206,6 +206,35 @@ test "any update renews the lease, even one that's refused" {
   })
 }
 
+test "a node that restarts with a lower version recovers within a lease, though it keeps trying" {
+  with_server(["--lease", "2s"], () => {
+    expect send(summary_of("mail", "a", 100)) == "accepted"
+    for version in u64(1)..=3 {
+      wait(600ms - send_time)
+      expect send(summary_of("dns", "a", version)) == "out_of_order 100"
+    }
+
+    wait(600ms - send_time)
+    expect send(query("mail")) == "[]"
+    expect send(summary_of("dns", "a", 4)) == "accepted"
+    expect send(query("dns")) == "[a]"
+  })
+}
+
+test "a repeat renews the lease, and so does a newer delta on the wrong base" {
+  with_server(["--lease", "2s"], () => {
+    for node in ["a", "b"] { expect send(summary_of("mail", node, 5)) == "accepted" }
+
+    wait(1.5s - send_time * 2)
+    expect send(summary_of("mail", "a", 5)) == "accepted"
+    expect send(delta("b", 7, base: 6)) == "out_of_order 5"
+    wait(1.5s - send_time * 2)
+    expect send(query("mail")) == "[a, b]"
+    wait(1s - send_time)
+    expect send(query("mail")) == "[]"
+  })
+}
+
 test "a forged or malformed update doesn't renew the lease" {
   with_server(() => {
     expect send(summary("ann", 1, counters_of(["mail"]))) == "accepted"
