@@ -126,10 +126,14 @@ pub fn Registry.accept(edit self, update: Update, now: Moment, has_spare_memory:
   spec before = (old self).live_entry(update.node, now)
   spec is_repeat =
     before is some(last) and last.version == update.version and last.update_id == update.id
+  spec is_stale = before is some(last) and update.version <= last.version and not is_repeat
   spec others = old @entries.size - if (old @entries).has(update.node) { 1 } else { 0 }
 
-  // **Rules 1 and 6.** A refused or repeated update changes nothing but the lease.
-  claim if fails or is_repeat {
+  // **Rule 6.** A stale update changes nothing, so it can't keep the summary that's in its way.
+  claim if is_stale { fails and @entries.value_of(update.node) == before }
+
+  // **Rules 1 and 6.** Any other that's refused or repeated changes nothing but the lease.
+  claim if (fails or is_repeat) and not is_stale {
     after = @entries.value_of(update.node)
     if before is some(entry) {
       after == Entry { ..entry, lease: @settings.lease, lease_ends: now + @settings.lease }

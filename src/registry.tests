@@ -12,12 +12,14 @@ type Node = ann | bo
 type Name = mail | dns | web | time
 type Copies = Int where 0 <= it <= 16
 type Pause = Int where 0 <= it <= 31
+type Lag = u64 where it <= 1
 type Listing = List<Name> where it.size <= 4
 
 type Step =
   | send_whole(Node, Listing)
   | add(Node, Name, Copies)
   | remove(Node, Name)
+  | send_stale(Node, Lag, is_whole: Bool)
   | wait(Pause)
   | set_spare_memory(Bool)
   | sweep
@@ -86,6 +88,19 @@ fn Trial.send_delta(edit self, node: Node, added: [Name], removed: Name?) {
   @send(node, :delta(base, Delta { increments: positions(added), decrements }), services)
 }
 
+// Sends a new update whose version isn't above the stored one. The model doesn't change.
+fn Trial.send_stale(edit self, node: Node, lag: Lag, is_whole: Bool) {
+  member = @members.get(node) else return
+  change: Change = if is_whole {
+    :whole(Filter { hash_count, counters: List.filled(size, Counter(0)) })
+  } else {
+    :delta(member.version, Delta { increments: [], decrements: [] })
+  }
+
+  update = Update { node: node.name, version: member.version - lag, id: 0, change }
+  expect @registry.accept(update, @now(), @has_spare_memory) fails :out_of_order(_)
+}
+
 fn Trial.take_step(edit self, step: Step) {
   match step {
     :send_whole(node, services) => {
@@ -94,6 +109,7 @@ fn Trial.take_step(edit self, step: Step) {
     }
     :add(node, name, copies) => @send_delta(node, List.filled(copies, name), none)
     :remove(node, name) => @send_delta(node, [], name)
+    :send_stale(node, lag, is_whole) => @send_stale(node, lag, is_whole)
     :wait(pause) => {
       @seconds += pause
       @members.retain((_, member) => @seconds - member.last_heard <= lease_seconds)
