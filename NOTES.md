@@ -3,7 +3,6 @@
 ## Open questions
 - **Should a replayed update count as hearing from its node?** It does here. So anyone who has captured one of a node's updates can keep it listed after it has died, with no key, and can fill the log with refusals. Stopping that needs a signed time in each update, and clocks that agree.
 - **Should updates go ahead of queries?** They share one socket, and anyone may query. With 10,000 nodes, tens of thousands of queries a second crowd out heartbeats, so live nodes can drop out. The alternative is a separate port for updates, or a limit on queries.
-- **Does a refused update renew the lease?** SPEC.md only drops a node that "stays silent", so it does here. A node whose updates are all refused stays listed, with the last summary that was accepted, even if it has restarted with other services and a lower version. A service in a refused update doesn't count as added.
 - **What if a node removes a service that it never added?** The registry sees counters and no names, so it only notices if a counter would go below zero. Otherwise that node can hide its own services, and rule 3 relies on it not doing so.
 
 ## Rules that must always hold
@@ -27,7 +26,8 @@
 - A start that succeeds with a new key or a lower budget drops the summaries that don't fit, and their nodes are told at their next update.
 - A start with a new key, `--budget`, `--lease` or `--max-nodes` fails if it can't write. It saves them just after `listening on`, and exits with status 1 if the disk fails right then.
 - A new `--lease` applies to each node from its next update. A lower `--max-nodes` drops nobody, and only keeps new nodes out.
-- A node's version is forgotten when it drops out. So a late or replayed summary can list it again, and a node whose stored version is too high can recover by staying silent for a lease.
+- An update whose version isn't above the stored one doesn't renew the lease, unless it's the exact repeat of the last that was accepted. Any other signed update that can be read does, even if it's refused. Its node then stays listed with its last accepted summary, and a service in the refused update doesn't count as added.
+- A node's version is forgotten when it drops out. So a late or replayed summary can list it again, and a node that restarts with a lower version is accepted once its old lease has ended.
 - Anyone who has the key can send updates in any node's name.
 - Updates with a bad signature are logged ten times a second at most, after a first burst of ten, and the node that they name may be forged. Every other refused update is logged, and refused queries aren't.
 - When memory is short, from 2 MB below 70% of its limit, a summary that would add a node or widen its filter is refused as `unavailable`, which still renews a listed node's lease. Other updates are taken, and queries are answered.

@@ -54,7 +54,9 @@ A position may be listed more than once, and in both lists. Only each counter's 
 ### `A`: accepted
 The update is on disk. The body is a `u32`, the lease in milliseconds.
 
-Any signed update that the registry can read renews the lease, even if it's then refused, though with `unavailable` it may not have. A delta with no positions does just that, so send one a few times in each lease.
+A signed update that the registry can read renews the lease if its version is above the stored one, even if it's then refused, though with `unavailable` it may not have. So does the exact repeat of the last accepted update, but no other. A delta with no positions only renews the lease, so send one a few times in each lease.
+
+The time that the registry is down or can't write doesn't count against a lease. Afterwards a node has its whole lease, and its next delta applies as usual.
 
 ## Queries
 ### `Q`: which nodes may hold a service?
@@ -81,7 +83,7 @@ The body is a `u8` code, followed by a `u64` for each detail.
 |-|-|-|-|
 | 1 | `malformed` | | Mend the request |
 | 2 | `unavailable` | | Send the same request later. The disk or memory is full or failing, or the server is stopping. Unlike with any other code, the update may have been applied |
-| 3 | `out_of_order` | the stored version | Send a whole summary, with a higher version |
+| 3 | `out_of_order` | the stored version | Send a whole summary, with a higher version. One with a lower version is only accepted once the lease has ended |
 | 4 | `registry_full` | | Try later, or have `--max-nodes` raised |
 | 5 | `over_budget` | the rate and the budget, in trillionths | Widen the filter, or split the services among several node names |
 | 6 | `unknown_node` | | Send a whole summary |

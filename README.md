@@ -42,7 +42,7 @@ Updates are signed, but anyone who can reach the port can query, and nothing is 
 These hold for every input.
 
 **Updates** (src/filter.stet and src/registry.stet)
-- A delta that would take a counter below 0 or above 15 is refused. A refused or repeated update changes nothing but the lease, and no update changes another node.
+- A delta that would take a counter below 0 or above 15 is refused. An update whose version isn't above the stored one changes nothing, unless it's the exact repeat of the last. That, or any other refused update, only renews the lease. No update changes another node.
 - Any other update is accepted and stored exactly, if it comes in its turn, is within the filter's size and the budget, and there's room and memory for it. While a node is listed, its summary is only replaced by one with a higher version. A full registry takes no new node. With no memory to spare, no node is added and no filter is widened, but every other update is treated as usual.
 - Each reason that the registry gives is true, and so are its details: the stored version, the rate and the budget, or a position that really is outside the filter, or would underflow or overflow. If several reasons are true, which one it gives isn't proved.
 - No stored summary is over the budget, even after the budget is lowered. The estimate is never below `(share of counters in use) ^ (hash count)`, and is above it by at most 16 trillionths.

@@ -193,7 +193,7 @@ test "a node drops out once it has been silent past its lease" {
   })
 }
 
-test "any update renews the lease, even one that's refused" {
+test "a newer or repeated update renews the lease, even one that's refused" {
   with_server(() => {
     first = summary("ann", 1, counters_of(["mail"]))
     expect send(first) == "accepted"

@@ -120,7 +120,8 @@ spec fn Refusal.is_true_of(
   }
 }
 
-// Even a refused update renews the node's lease, since the node isn't silent.
+// Even a refused update renews the node's lease, since the node isn't silent. A stale one doesn't,
+// so that a node which has restarted with a lower version drops out, and can join again.
 pub fn Registry.accept(edit self, update: Update, now: Moment, has_spare_memory: Bool)
     fails Refusal {
   spec before = (old self).live_entry(update.node, now)
@@ -184,7 +185,7 @@ pub fn Registry.accept(edit self, update: Update, now: Moment, has_spare_memory:
 
   claim @settings == old @settings
 
-  @hear_from(update.node, now)
+  @hear_from(update, now)
   if @entries.get(update.node) is some(entry) and entry.was_made_by(update) { return }
   filter = @proposed_filter(update)
   rate = filter.false_positive_rate()
@@ -200,14 +201,14 @@ pub fn Registry.accept(edit self, update: Update, now: Moment, has_spare_memory:
   })
 }
 
-// Renews a node's lease, or forgets the node if it's too late for that.
-fn Registry.hear_from(edit self, node: NodeName, now: Moment) {
-  edit entry = @entries.get(node) else return
-  if entry.is_live(now) {
+// Renews a node's lease unless the update is stale, or forgets the node if it's too late for that.
+fn Registry.hear_from(edit self, update: Update, now: Moment) {
+  edit entry = @entries.get(update.node) else return
+  if not entry.is_live(now) {
+    _ = @entries.remove(update.node)
+  } else if update.version > entry.version or entry.was_made_by(update) {
     entry.lease = @settings.lease
     entry.lease_ends = now + @settings.lease
-  } else {
-    _ = @entries.remove(node)
   }
 }
 
