@@ -34,6 +34,8 @@ print(query(registry, "web"), query(registry, "dns"))  # ['worker-1'] []
 END
 ```
 
+If a reply is lost, the server is down or it answers `unavailable`, the client sends the same datagram again a second later. After five tries, it raises an error for the last failure. Any other refusal raises `Refused` at once.
+
 Refused updates are logged to standard error, with their node and reason. SIGTERM stops the server. Stop it that way before an upgrade, since a new build won't replay the log that a killed one left.
 
 Updates are signed, but anyone who can reach the port can query, and nothing is encrypted. So run it on the fleet's own network. With 10,000 nodes that each have the largest filter, it runs within 256 MB of memory, though it uses up to 400 MB if it may, and a query takes about 0.6 ms. Its memory limit is the container's or the machine's, unless you set one, as in `STET_MEMORY=512M`.

@@ -6,6 +6,7 @@ import time
 
 REASONS = [None, "malformed", "unavailable", "out_of_order", "registry_full", "over_budget",
            "unknown_node", "bad_position", "underflow", "overflow", "bad_signature"]
+RETRIED_REASONS = {"unavailable"}
 MASK = (1 << 64) - 1
 
 
@@ -48,22 +49,39 @@ def text_field(text):
 
 
 def exchange(address, kind, request_id, body, attempts=5):
-    """Sends a request until it's answered, and returns the reply's body."""
+    """Sends a request once a second until it's answered, and returns the reply's body.
+
+    A closed port or `unavailable` counts as a lost reply. After the last attempt, this raises
+    TimeoutError, ConnectionRefusedError or Refused, for the way in which that one failed.
+    """
     with socket.socket(socket.AF_INET, socket.SOCK_DGRAM) as connection:
-        connection.settimeout(1)
         connection.connect(address)
         for _ in range(attempts):
-            connection.send(b"CB1" + kind + request_id + body)
+            failure = TimeoutError("the registry didn't answer")
+            deadline = time.monotonic() + 1
             try:
-                reply = connection.recv(65535)
-            except socket.timeout:
-                continue
-            if reply[4:12] != request_id:
-                continue
-            if reply[3:4] == b"R":
-                raise Refused(REASONS[reply[12]], *(n for (n,) in struct.iter_unpack(">Q", reply[13:])))
-            return reply[12:]
-    raise TimeoutError("the registry didn't answer")
+                connection.send(b"CB1" + kind + request_id + body)
+            except ConnectionError as error:
+                failure = error
+
+            # It listens for the whole second, since an earlier attempt may yet be answered.
+            while (time_left := deadline - time.monotonic()) > 0:
+                connection.settimeout(time_left)
+                try:
+                    reply = connection.recv(65535)
+                except socket.timeout:
+                    break
+                except ConnectionError as error:
+                    failure = error
+                    continue
+                if reply[4:12] != request_id:
+                    continue
+                if reply[3:4] != b"R":
+                    return reply[12:]
+                failure = Refused(REASONS[reply[12]], *(n for (n,) in struct.iter_unpack(">Q", reply[13:])))
+                if failure.reason not in RETRIED_REASONS:
+                    raise failure
+    raise failure
 
 
 def query(address, service, datagram_size=1200):

@@ -11,7 +11,9 @@ sys.dont_write_bytecode = True
 HERE = os.path.dirname(os.path.realpath(__file__))
 sys.path[:0] = [os.path.join(HERE, "helpers"), os.path.join(HERE, "..", "client")]
 from bloom_client import Node, query, siphash, text_field
-from built_server import ADDRESS, KEY, refusal, server
+from built_server import ADDRESS, KEY, refusal, retry_no_refusals, server
+
+retry_no_refusals()
 
 # The shorter the names, the more of them fit on a page, and the more memory the page takes.
 NAMES = sorted(f"{number:x}" for number in range(10_000))

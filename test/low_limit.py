@@ -9,7 +9,9 @@ sys.dont_write_bytecode = True
 HERE = os.path.dirname(os.path.realpath(__file__))
 sys.path[:0] = [os.path.join(HERE, "helpers"), os.path.join(HERE, "..", "client")]
 from bloom_client import Node, query
-from built_server import ADDRESS, KEY, FailedStart, refusal, server
+from built_server import ADDRESS, KEY, FailedStart, refusal, retry_no_refusals, server
+
+retry_no_refusals()
 
 OPTIONS = ("--lease", "1h")
 FLEET = [Node(ADDRESS, KEY, f"node-{number:04}", size=16384) for number in range(3000)]

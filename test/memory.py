@@ -10,7 +10,9 @@ sys.dont_write_bytecode = True
 HERE = os.path.dirname(os.path.realpath(__file__))
 sys.path[:0] = [os.path.join(HERE, "helpers"), os.path.join(HERE, "..", "client")]
 from bloom_client import Node, query
-from built_server import ADDRESS, KEY, refusal, server
+from built_server import ADDRESS, KEY, refusal, retry_no_refusals, server
+
+retry_no_refusals()
 
 OPTIONS = ("--lease", "10m")
 MEMORY = {"STET_MEMORY": "32M"}

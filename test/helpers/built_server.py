@@ -4,7 +4,7 @@ import os
 import signal
 import subprocess
 
-from bloom_client import Refused
+from bloom_client import RETRIED_REASONS, Refused
 
 KEY = bytes(range(16))
 ADDRESS = ("127.0.0.1", int(os.environ["PORT"]))
@@ -33,6 +33,11 @@ def server(*options, environment={}, stop=signal.SIGTERM, log=None):
         assert process.wait(60) == (0 if stop == signal.SIGTERM else -stop)
     finally:
         process.kill()
+
+
+def retry_no_refusals():
+    """Has the client raise `unavailable` at once, so that a later try can't hide one."""
+    RETRIED_REASONS.clear()
 
 
 def refusal(send):
