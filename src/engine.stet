@@ -176,11 +176,17 @@ pub fn accept(update: Update) {
   // **Rule 7.** `execute` only returns once the command is on disk.
   claim if succeeds { state_machine.execute returned _ }
 
+  if Outages.ongoing() is not none {
+    // The log refuses writes for some 10 ms after one fails, and `end_outages` keeps trying. This
+    // waits that out, in case the disk has room by now.
+    _ = tasks.sleep(20ms)
+
+    // If the disk takes this update, the outage is to end for the other nodes too.
+    Outages.on_change().wake_all()
+  }
+
   has_spare_memory = config.has_memory_for_growth(reserved_memory)
   now = Clock.now()
-
-  // If the disk takes this update, the outage is to end for the other nodes too.
-  if Outages.ongoing() is not none { Outages.on_change().wake_all() }
   write(command_for(update, now, lease_time(now), has_spare_memory), now)
 }
 

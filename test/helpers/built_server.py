@@ -28,7 +28,7 @@ def server(*options, environment={}, stop=signal.SIGTERM, log=None):
         if not first_line:
             raise FailedStart(process.wait(60))
         assert first_line.startswith(b"listening")
-        yield
+        yield process
         process.send_signal(stop)
         assert process.wait(60) == (0 if stop == signal.SIGTERM else -stop)
     finally:

@@ -1,0 +1,42 @@
+#!/usr/bin/env python3
+"""Stops the built server's writes for longer than a lease, by a limit on the size of its files."""
+import os
+import resource
+import subprocess
+import sys
+import time
+
+sys.dont_write_bytecode = True
+HERE = os.path.dirname(os.path.realpath(__file__))
+sys.path[:0] = [os.path.join(HERE, "helpers"), os.path.join(HERE, "..", "client")]
+from bloom_client import Node, query
+from built_server import ADDRESS, KEY, refusal, retry_no_refusals, server
+
+retry_no_refusals()
+
+if not hasattr(resource, "prlimit"):
+    with open(os.environ["SKIP_FILE"], "w") as reason:
+        reason.write("this system can't change another process's limits")
+    sys.exit()
+
+with server("--lease", "2s", log=subprocess.DEVNULL) as process:
+    ann, bo = Node(ADDRESS, KEY, "ann"), Node(ADDRESS, KEY, "bo")
+    for node in ann, bo:
+        node.send_summary(["mail"])
+
+    usual = resource.prlimit(process.pid, resource.RLIMIT_FSIZE)
+    resource.prlimit(process.pid, resource.RLIMIT_FSIZE, (0, usual[1]))
+    assert refusal(ann.send_delta) == "unavailable"
+    time.sleep(3)
+    assert query(ADDRESS, "mail") == ["ann", "bo"]
+    assert refusal(ann.send_delta) == "unavailable"
+
+    # The very next try is accepted, though a write has only just failed.
+    resource.prlimit(process.pid, resource.RLIMIT_FSIZE, usual)
+    ann.send_delta(added=["web"])
+    assert query(ADDRESS, "web") == ["ann"]
+
+    for _ in range(5):
+        time.sleep(0.5)
+        ann.send_delta()
+    assert query(ADDRESS, "mail") == ["ann"]
