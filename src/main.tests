@@ -646,6 +646,30 @@ test "a node that dropped out just before one outage isn't brought back by the n
   })
 }
 
+test "a slow disk is only an outage once so many requests wait for it that no more are read" {
+  with_server(["--lease", "3s"], () => {
+    for node in ["a", "b"] { expect send(summary_of("mail", node, 1)) == "accepted" }
+
+    is_busy = each(false, true)
+    set_disk_fault(:slow(6s))
+    _ = tasks.map_index(if is_busy { 110 } else { 1 }, i => {
+      for _ in 0..10 {
+        _ = send(delta("other", 2, base: 1), "other-{i}", timeout: 10ms)
+      }
+    })
+
+    set_disk_fault(:ok)
+    for attempt in 0..7 {
+      next_attempt = Clock.now() + 1s
+      reply = send(delta("a", 2, base: 1), "a-{attempt}", timeout: 500ms)
+      expect reply is "accepted" | "no reply"
+      wait(next_attempt - Clock.now())
+    }
+
+    expect send(query("mail")) == if is_busy { "[a, b]" } else { "[a]" }
+  })
+}
+
 test "nodes that keep sending at the same time are never forgotten, whatever the server suffers" {
   with_server(["--lease", "3s"], () => {
     nodes = ["ann", "bo", "cy"]
