@@ -1,6 +1,7 @@
 # Notes
 
 ## Open questions
+- **Is a disk that hangs an outage, before any write has failed?** Here it is once so many requests wait for it that the server has read no datagram for a second, since rule 8 would otherwise break. A disk that's only slow isn't one, and nor is a process that's paused.
 - **Should a replayed update count as hearing from its node?** It does here. So anyone who has captured one of a node's updates can keep it listed after it has died, with no key, and can fill the log with refusals. Stopping that needs a signed time in each update, and clocks that agree.
 - **Should updates go ahead of queries?** They share one socket, and anyone may query. With 10,000 nodes, tens of thousands of queries a second crowd out heartbeats, so live nodes can drop out. The alternative is a separate port for updates, or a limit on queries.
 - **What if a node removes a service that it never added?** The registry sees counters and no names, so it only notices if a counter would go below zero. Otherwise that node can hide its own services, and rule 3 relies on it not doing so.

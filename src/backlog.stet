@@ -6,6 +6,10 @@
 import runtime
 import tasks
 
+// While this many requests wait for the disk, or they have no more memory, others wait in the
+// socket's buffer or are lost.
+pub const max_requests = 1024
+
 pub type Ledger {
   limit: Int,
   held: Int = 0,
@@ -26,6 +30,7 @@ pub fn memory_limit() -> Int { (runtime.read(:memory_limit) else Int.max_value()
 
 // A request that's larger than the limit runs alone.
 fn Ledger.try_take(edit self, bytes: Size) -> Share? {
+  if @shares.size >= max_requests { return none }
   if not @shares.is_empty() and bytes > @limit - @held { return none }
   @last_id += 1
   _ = @shares.add(@last_id)
@@ -41,7 +46,7 @@ fn Ledger.give_back(edit self, id: Int, bytes: Size) {
 
 fn Ledger.on_freed(self) -> tasks.Notify { @freed }
 
-// Returns `:done` if it's canceled.
+// Returns `:done` if it's canceled or out of time.
 pub fn wait_for_share(bytes: Size) -> tasks.Next<Share> {
   Backlog.on_freed().wait_for_item(() => Backlog.try_take(bytes))
 }

@@ -1,6 +1,7 @@
 // Keeps track of whether the registry is in an outage, which doesn't count against leases.
 //
-// One begins with a stop or a failed write, and lasts until the engine has saved a `:resume`.
+// One begins with a stop, a failed write or a disk that hangs, and lasts until the engine has saved
+// a `:resume`.
 import tasks
 
 pub data Outage { began: Moment, failures: Int }

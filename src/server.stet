@@ -5,13 +5,10 @@ import tasks
 import ./backlog { Share }
 import ./engine
 import ./key { Key }
+import ./outages { Outages }
 import ./protocol { Problem, Request }
 import ./refusal_log
 import ./registry { Lease, Refusal }
-
-// While this many requests wait for the disk, or the backlog has no room, others wait in the
-// socket's buffer or are lost.
-const max_requests = 1024
 
 const task_size = 16 << 10  // A waiting task's stack and bookkeeping, in bytes.
 
@@ -20,7 +17,7 @@ data Datagram { sender: net.Peer, bytes: List<u8>, share: Share }
 // Returns when it's canceled, or if the socket fails.
 pub fn serve(socket: net.Socket, key: Key, lease: Lease) {
   tasks.workers<Datagram>(
-    max_requests,
+    backlog.max_requests + 1,  // so that it's always the backlog that holds up the next
     tasks.request_limits,
     () => next_datagram(socket),
     datagram => {
@@ -40,12 +37,25 @@ fn next_datagram(socket: net.Socket) -> tasks.Next<Datagram> {
   var bytes = List<u8>()
   match Udp.receive(socket, edit bytes, protocol.max_datagram_size) {
     :ok(_, sender) => {
-      :ok(share) = backlog.wait_for_share(memory_needed(bytes)) else return :done
+      share = wait_for_turn(bytes) else return :done
       :ok(Datagram { sender, bytes, share })
     }
     :refused | :timed_out => :not_yet
     :closed | :canceled | :malformed => :done
   }
+}
+
+// No node is heard during this wait. If it lasts, the disk has hung, which is as bad as a failed
+// write. Returns none if it's canceled.
+fn wait_for_turn(datagram: [u8]) -> Share? {
+  since = Clock.now()
+  while not tasks.is_canceled() {
+    turn = tasks.limit_waits(1s, () => backlog.wait_for_share(memory_needed(datagram)))
+    if take turn is :ok(share) { return share }
+    Outages.note_failure(since)
+  }
+
+  none
 }
 
 // About the most memory that a request takes, in its task and in the engine together.
