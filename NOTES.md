@@ -2,9 +2,6 @@
 
 ## Open questions
 - **Is a disk that hangs an outage, before any write has failed?** Here it is once so many requests wait for it that the server has read no datagram for a second, since rule 8 would otherwise break. A disk that's only slow isn't one, and nor is a process that's paused.
-- **Should a replayed update count as hearing from its node?** It does here. So anyone who has captured one of a node's updates can keep it listed after it has died, with no key, and can fill the log with refusals. Stopping that needs a signed time in each update, and clocks that agree.
-- **Should updates go ahead of queries?** They share one socket, and anyone may query. With 10,000 nodes, tens of thousands of queries a second crowd out heartbeats, so live nodes can drop out. The alternative is a separate port for updates, or a limit on queries.
-- **What if a node removes a service that it never added?** The registry sees counters and no names, so it only notices if a counter would go below zero. Otherwise that node can hide its own services, and rule 3 relies on it not doing so.
 
 ## Rules that must always hold
 1. A delta that would take any counter below 0 or above 15 is refused whole, and my node's summary stays as it was.
@@ -29,6 +26,7 @@
 - A new `--lease` applies to each node from its next update. A lower `--max-nodes` drops nobody, and only keeps new nodes out.
 - An update whose version isn't above the stored one doesn't renew the lease, unless it's the exact repeat of the last that was accepted. Any other signed update that can be read does, even if it's refused. Its node then stays listed with its last accepted summary, and a service in the refused update doesn't count as added.
 - A node's version is forgotten when it drops out. So a late or replayed summary can list it again, and a node that restarts with a lower version is accepted once its old lease has ended.
+- Removing a service that was never added is only caught if a counter would go below zero. Otherwise the node can hide its own services, and rule 3 relies on it not doing so.
 - Anyone who has the key can send updates in any node's name.
 - Updates with a bad signature are logged ten times a second at most, after a first burst of ten, and the node that they name may be forged. Every other refused update is logged, and refused queries aren't.
 - When memory is short, from 2 MB below 70% of its limit, a summary that would add a node or widen its filter is refused as `unavailable`, which still renews a listed node's lease. Other updates are taken, and queries are answered.

@@ -4,7 +4,7 @@ A UDP server that tells clients which nodes may hold a service. Each node sends 
 [PROTOCOL.md](PROTOCOL.md) has the datagrams, and [NOTES.md](NOTES.md) has the rules and the open questions.
 
 ## Running it
-Build it with `stet build`. The registry and its nodes share a key of 32 hex digits. Keep it for later starts, since a new key drops every summary.
+Build it with `stet build`. The registry and its nodes share a key of 32 hex digits. Keep it for later starts, since a start that succeeds with a new key drops every summary.
 
 ```sh
 export REGISTRY_KEY=$(python3 -c 'import secrets; print(secrets.token_hex(16))')
@@ -36,9 +36,13 @@ END
 
 If a reply is lost, the server is down or it answers `unavailable`, the client sends the same datagram again a second later. After five tries, it raises an error for the last failure. Any other refusal raises `Refused` at once.
 
-Refused updates are logged to standard error, with their node and reason. SIGTERM stops the server. Stop it that way before an upgrade, since a new build won't replay the log that a killed one left.
+Refused updates are logged to standard error, with their node and reason. SIGTERM stops the server. Stop it that way before an upgrade or a rollback, since another build won't replay the log that a killed one left, unless you set `DATA_NEW_RULES=1` for that start. After a change of `--lease`, older builds can't open the data until each node has sent an update or dropped out.
 
-Updates are signed, but anyone who can reach the port can query, and nothing is encrypted. So run it on the fleet's own network. With 10,000 nodes that each have the largest filter, it runs within 256 MB of memory, though it uses up to 400 MB if it may, and a query takes about 0.6 ms. Its memory limit is the container's or the machine's, unless you set one, as in `STET_MEMORY=512M`.
+Updates are signed, but anyone who can reach the port can query, and nothing is encrypted. So run it on the fleet's own network, where these two limits remain:
+- Someone who has captured a node's last accepted update can keep it listed after it has died, by replaying that, with no key. A newer update that was refused does the same.
+- A flood of queries can crowd out heartbeats, so that live nodes drop out. With 10,000 nodes, 10,000 queries a second were fine, and 50,000 made some heartbeats time out. It takes fewer for a service that few nodes hold: for one that 1 in 100 held, 2,000 a second were fine, 10,000 cost about a tenth of the heartbeats, and 50,000 over half.
+
+With 10,000 nodes that each have the largest filter, it runs within 256 MB of memory, though it uses up to 400 MB if it may, and a query takes about 0.6 ms. Its memory limit is the container's or the machine's, unless you set one, as in `STET_MEMORY=512M`. If that's too low for the saved summaries, it says so and exits with status 1.
 
 ## What's proved
 These hold for every input.
@@ -54,9 +58,13 @@ These hold for every input.
 - A page's names are in byte order, each once. It says that there's more exactly when a candidate is left, and then some candidate that's left wouldn't have fitted in the query's length or in 4,096 bytes.
 - If the registry and the time stay the same, a client that follows the pages reaches the last, and gets exactly the nodes whose filters match and whose leases haven't ended. Clearing out expired nodes removes no others.
 
-**A held service is listed** (src/history.stet). Once a node's update has been accepted, a client that follows the pages to the last within that lease gets the node's name, for each service that the node held then and hasn't removed since. That's so whatever came before, and whatever comes in between: other nodes' updates, its own repeated, late or refused ones, clearing out, and restarts from a snapshot. It assumes that:
+**A held service is listed** (src/history.stet). Once a node's update has been accepted, a client that follows the pages to the last within that lease gets the node's name, for each service that the node held then and hasn't removed since. That's so whatever came before, and whatever comes in between: other nodes' updates, its own repeated, late or refused ones, clearing out, the ends of outages, and restarts from a snapshot. It assumes that:
 - the updates in the node's name count its services' positions as PROTOCOL.md says, remove only what it holds, and never use one version for two different sets of services;
 - during that lease, the key and the budget aren't changed, `--lease` isn't lowered, and the clock isn't set back to before the update.
+
+**Outages** (src/registry.stet and src/engine.stet). Ending an outage keeps exactly the nodes that were listed when it began, with their summaries and versions. Each gets the whole lease that it was last given, unless it had longer left. Such a node is also still listed after any update that it sends during the outage. Telling when an outage begins and ends is only tested.
+
+**Starts** (src/main.stet). Until it has printed `listening on`, the server logs no command that changes the registry. That the engine's loading and last snapshot lose nothing is only tested.
 
 **Snapshots** (src/registry.stet). Restoring a snapshot's rows gives back the same settings, and each node's counters, version, last update id and lease. The rows' trip to the disk and back is only tested.
 
@@ -73,8 +81,11 @@ The ranges of sizes, counters and hash counts, and the characters of names, are 
 - Reading a request's fields, and hashing names and signatures.
 - That requests in progress take turns within their part of the memory. What each one needs is an estimate.
 - That the server gives the registry the right query, settings and time, tells it when memory is short, sends the registry's answer back to the sender, and logs refusals.
+- That through stops, crashes and disks that are full, fail or hang, a node that keeps sending stays listed, and a silent one drops out on time. Those run in simulation, and test/full_disk.py stops the built server's writes.
 - That an accepted update survives a crash, a power failure, a full disk or an upgrade. Those run the real server in simulation.
 - That racing deltas on the real server form one history and keep the counters in bounds, with crashes and disk faults too.
 - The built server, with an independent client, at 10,000 nodes and with the largest datagrams (test/run.py).
 - That with its memory full, the built server refuses new nodes, takes listed nodes' summaries and deltas, answers queries and restarts (test/memory.py).
+- That under a lower memory limit, it either answers or exits with an error (test/low_limit.py).
+- The Python client's retries (test/retries.py).
 - That a flood of any kind of request doesn't use up its memory (test/flood.py).
