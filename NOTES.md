@@ -17,7 +17,7 @@
 
 ## Other rules
 - An outage lasts while the server is down, or from a failed write until it can write again. A node that was listed when it began stays listed through it, and then gets the whole lease that it was last given. So outages that come less than a lease apart keep a dead node listed.
-- A node whose lease ended in the last second or so before a stop may be listed again after it. One whose lease ended over two seconds before stays out.
+- A node whose lease ended in the last second or so before a stop may be listed again after it. One whose lease ended over two seconds before stays out, unless a slow disk had held up clearing it out.
 - Outside an outage, leases follow the wall clock, forward and back.
 - Queries are answered on a full disk. They wait for a slow one, and are refused as `unavailable` while it fails to sync.
 - A node is still listed at the very instant that its lease ends. Its place in a full registry is freed within about a second after that.

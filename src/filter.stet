@@ -239,6 +239,7 @@ pub proof fn delta_keeps_the_summary(
   prove every at in 0..next.size {
     after.counters[at] == load(next.services(), next.hash_count, next.size, at)
   } by {
+    // They're the same services in another order.
     permutation_sum(
       held.services(),
       next.kept + next.removed,

@@ -267,7 +267,6 @@ pub fn Registry.resume(edit self, began: Moment, now: Moment) {
   // A list of all the names might not fit in a full memory.
   var next: NodeName? = @entries.first()?.key
   while next is some(node) {
-    invariant @settings == old @settings
     invariant every other: NodeName {
       @entries.value_of(other)
         == if next is some(first) and first <= other {
