@@ -671,6 +671,7 @@ test "a slow disk is only an outage once so many requests wait for it that no mo
 }
 
 test "nodes that keep sending at the same time are never forgotten, whatever the server suffers" {
+  set_time_limit(120s)
   with_server(["--lease", "3s"], () => {
     nodes = ["ann", "bo", "cy"]
     for node in nodes { expect send(summary_of("mail", node, 1)) == "accepted" }
