@@ -1,34 +1,44 @@
 # Notes
 
 ## Open questions
-- **Is a disk that hangs an outage, before any write has failed?** Here it is once so many requests wait for it that the server has read no datagram for a second, since rule 8 would otherwise break. A disk that's only slow isn't one, and nor is a process that's paused.
+- **Should a refused `S` or `D` renew the lease of a node that has only waiting parts, if its version is below theirs?** Here it does, since there's no stored version that it's behind. So a node that restarts with a lower version, and keeps sending deltas though they get `unknown_node`, keeps the set that's in its way. It recovers if it sends only parts.
 
 ## Rules that must always hold
 1. A delta that would take any counter below 0 or above 15 is refused whole, and my node's summary stays as it was.
-2. A summary whose estimated false-positive rate is over the budget is never stored.
-3. While my node's lease lasts, a query lists it for every service that it has added and not removed.
+2. A summary or a part whose estimated false-positive rate is over the budget is never stored.
+3. While my node's lease lasts, a query lists it for every service that it has added and not removed, even while its parts are arriving.
 4. A position computed from a service name is always below the filter's size.
 5. A node that stays silent for a whole lease, while the registry is working, is no longer listed.
 6. A datagram that's repeated or late never applies a delta twice, or replaces a listed node's newer summary.
-7. An update that the registry has accepted survives a crash or a restart.
+7. An update that the registry has accepted, or a part that it has said is waiting, survives a crash or a restart.
 8. A node that keeps sending never drops out because the registry was down or couldn't write.
 9. A server that prints `listening on` can answer, and one that has filled its memory starts again under the same limit.
 10. A start that fails before `listening on` leaves every stored summary as it was.
+11. A node's summary is always one that it sent in full, with its later deltas: never half of one, or a mix of two.
 
 ## Other rules
+- A summary may have 2 to 64 parts of one size and hash count, with at most 65,536 counters in all. A query consults only the service's part, and lists the node once.
+- Parts wait until all of their version have come, and then replace the summary at once. Until then, queries and deltas use the old one. A node that has none isn't listed, and its deltas get `unknown_node`.
+- A node has one waiting set at most. A part with a higher version replaces it, unless that part is refused. An accepted `S` or `D` discards it, unless its version is below the set's.
+- A part whose version is below the set's, or that has the set's version and disagrees with it, is `out_of_order` with the set's version, and renews no lease.
+- The exact repeat of a part gets `W` while it waits, and `A` while its summary is the last accepted update, even if a newer set is waiting. Either renews the lease.
+- Parts are only matched by their version and shape, so rule 11 relies on a node never using one version for two summaries.
+- Each part is judged alone against the budget. A delta that takes any part over it is refused whole, with the highest rate.
+- A node has one lease, and one place under `--max-nodes`, from its first part on. Its waiting parts go when the lease ends, and outlast an outage as its summary does.
+- A disk that hangs is an outage, once so many requests wait for it that the server has read no datagram for a second. A disk that's only slow isn't one, and nor is a process that's paused.
 - An outage lasts while the server is down, or from a failed write until it can write again. A node that was listed when it began stays listed through it, and then gets the whole lease that it was last given. So outages that come less than a lease apart keep a dead node listed.
 - A node whose lease ended in the last second or so before a stop may be listed again after it. One whose lease ended over two seconds before stays out, unless a slow disk had held up clearing it out.
 - Outside an outage, leases follow the wall clock, forward and back.
 - Queries are answered on a full disk. They wait for a slow one, and are refused as `unavailable` while it fails to sync.
 - A node is still listed at the very instant that its lease ends. Its place in a full registry is freed within about a second after that.
-- A start that succeeds with a new key or a lower budget drops the summaries that don't fit, and their nodes are told at their next update.
+- A start that succeeds with a new key or a lower budget drops the summaries and the waiting sets that don't fit, and their nodes are told at their next update. One part that's over the budget drops its whole summary or its whole set, and the node keeps the other.
 - A start with a new key, `--budget`, `--lease` or `--max-nodes` fails if it can't write. It saves them just after `listening on`, and exits with status 1 if the disk fails right then.
 - A new `--lease` applies to each node from its next update. A lower `--max-nodes` drops nobody, and only keeps new nodes out.
-- An update whose version isn't above the stored one doesn't renew the lease, unless it's the exact repeat of the last that was accepted. Any other signed update that can be read does, even if it's refused. Its node then stays listed with its last accepted summary, and a service in the refused update doesn't count as added.
+- An update whose version isn't above the stored one doesn't renew the lease, unless it's the exact repeat of the last that was accepted. Any other signed update that can be read does, even if it's refused, unless it's a part that the waiting set puts out of order. Its node then stays listed with its last accepted summary, and a service in the refused update doesn't count as added.
 - A node's version is forgotten when it drops out. So a late or replayed summary can list it again, and a node that restarts with a lower version is accepted once its old lease has ended.
 - Removing a service that was never added is only caught if a counter would go below zero. Otherwise the node can hide its own services, and rule 3 relies on it not doing so.
 - Anyone who has the key can send updates in any node's name.
 - Updates with a bad signature are logged ten times a second at most, after a first burst of ten, and the node that they name may be forged. Every other refused update is logged, and refused queries aren't.
-- When memory is short, from 2 MB below 70% of its limit, a summary that would add a node or widen its filter is refused as `unavailable`, which still renews a listed node's lease. Other updates are taken, and queries are answered.
+- When memory is short, from 2 MB below 70% of its limit, a summary or a part that would add a node, or leave it taking more memory, is refused as `unavailable`, which still renews the node's lease. What it would replace counts as freed. So a split summary can't be sent afresh then, even at the same size, since its parts would wait beside the old ones. Other updates are taken, and queries are answered.
 - The requests in progress may take a twentieth of the memory limit. Others wait in the socket's buffer, or are lost and have to be sent again.
 - If the saved summaries come within 2 MB of 75% of the memory limit, or pass it, the server exits with status 1 and says that the limit is too low. It loads them to find out, so a container's limit that they don't fit in at all may kill it first.
