@@ -16,7 +16,8 @@ test "the rate is the share in use, to the power of the hash count" (filter: Fil
 }
 
 fn changed(counters: List<Counter>, increments: List<u16>, decrements: List<u16>) -> List<Counter> {
-  Filter { hash_count: 1, counters }.after(Delta { increments, decrements }).counters
+  summary = Summary.of(Filter { hash_count: 1, counters })
+  summary.after(Delta { increments, decrements }).parts()[0].counters
 }
 
 expect changed([0, 14, 2], [1, 0], [2, 2]) == [1, 15, 0]
@@ -28,3 +29,26 @@ expect changed([1, 1], [], [65_535]) fails :bad_position(65_535)
 
 // A count that was kept in a byte would come back to where it began.
 expect changed([1], List.filled(256, u16(0)), []) fails :overflow(0)
+
+fn split(parts: List<List<Counter>>) -> Summary {
+  :split(Split { filters: parts.map(counters => Filter { hash_count: 1, counters }) })
+}
+
+expect split([[1, 0, 0, 0], [1, 1, 9, 0], [0, 1, 1, 0]]).highest_rate() == 0.75
+
+test "a delta's positions run on from each part to the next, and so do its faults'" {
+  before = split([[0, 1], [2, 15], [0, 3]])
+  expect before.after(Delta { increments: [0, 2, 4, 4], decrements: [3, 5] })
+    == split([[1, 1], [3, 14], [2, 2]])
+  expect before.after(Delta { increments: [0, 3], decrements: [] }) fails :overflow(3)
+  expect before.after(Delta { increments: [0], decrements: [4] }) fails :underflow(4)
+  expect before.after(Delta { increments: [3], decrements: [6] }) fails :bad_position(6)
+}
+
+test "a delta reaches the last counter of the largest summary" {
+  count = each(4, 64)
+  empty = split(List.filled(count, List.filled(65_536 / count, Counter(0))))
+  after = empty.after(Delta { increments: [65_535], decrements: [] })
+  expect after.parts()[count - 1].counters.last() == 1
+  expect empty.after(Delta { increments: [], decrements: [65_535] }) fails :underflow(65_535)
+}

@@ -1,7 +1,7 @@
 // Proves rule 3 from a node's updates to a client's answer, for any history of the engine's
 // commands. The server doesn't call this module.
 import ./engine { Command }
-import ./filter { Holding, Service }
+import ./filter { Holding, Service, Summary }
 import ./registry { NodeName, Query, Refusal, Registry, Room, Settings, Update }
 
 // `next_page` is the client that's looking for a service, asking for its next page.
@@ -18,7 +18,7 @@ spec fn Node.is_truthful_in(self, event: Event) -> Bool {
   if update.node != @name { return true }
   holding = @holdings.get(update.version) else return false
   match update.change {
-    :whole(filter) => filter.summarizes(holding)
+    :whole(filter) => Summary.of(filter).summarizes(holding)
     :delta(base, delta) => @holdings.get(base) is some(before) and delta.describes(before, holding)
   }
 }
@@ -115,13 +115,13 @@ pub fn names_after(
 // Whatever summary is stored for the node is that of what it held at the stored version.
 spec fn Node.is_summarized_in(self, registry: Registry) -> Bool {
   entry = registry.entries.value_of(@name) else return true
-  @holdings.get(entry.version) is some(holding) and entry.filter.summarizes(holding)
+  @holdings.get(entry.stored.version) is some(holding) and entry.stored.summary.summarizes(holding)
 }
 
 spec fn Promise.is_kept_in(self, node: Node, registry: Registry) -> Bool {
   registry.entries.value_of(node.name) is some(entry)
-    and entry.version >= @version
-    and node.holds(@service, entry.version)
+    and entry.stored.version >= @version
+    and node.holds(@service, entry.stored.version)
     and entry.lease_ends >= @ends()
     and registry.settings.key_fingerprint == @settings.key_fingerprint
     and registry.settings.budget == @settings.budget
@@ -133,10 +133,10 @@ proof fn kept_promise_is_found(node: Node, promise: Promise, registry: Registry,
   require now <= promise.ends()
   claim registry.is_candidate(node.name, promise.service, now)
 
-  // The stored filter summarizes a holding that has the service.
+  // The stored summary is that of a holding that has the service.
   if registry.entries.value_of(node.name) is some(entry)
-      and node.holdings.get(entry.version) is some(holding) {
-    filter.held_service_is_found(entry.filter, holding, promise.service)
+      and node.holdings.get(entry.stored.version) is some(holding) {
+    filter.held_service_is_found(entry.stored.summary, holding, promise.service)
   }
 }
 
@@ -180,10 +180,10 @@ fn run_command(edit registry: Registry, node: Node, command: Command) fails Refu
         and registry.entries.value_of(node.name) is some(after)
         and node.holdings.get(base) is some(held)
         and node.holdings.get(update.version) is some(next)
-        and before.filter.summarizes(held)
+        and before.stored.summary.summarizes(held)
         and delta.describes(held, next)
-        and delta.turns(before.filter, after.filter) {
-      filter.delta_keeps_the_summary(before.filter, delta, after.filter, held, next)
+        and delta.turns(before.stored.summary, after.stored.summary) {
+      filter.delta_keeps_the_summary(before.stored.summary, delta, after.stored.summary, held, next)
     }
   }
 }

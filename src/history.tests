@@ -1,4 +1,4 @@
-import ./filter { Delta, Filter }
+import ./filter { Delta, Filter, Shape }
 
 // The claim is about the clients that get to the last page. This shows that one does, in a history
 // that has every kind of event.
@@ -34,8 +34,9 @@ test "a client collects a node's name while the registry changes between its pag
     :next_page(65, now + 30s),
   ]
 
-  service = Service { hashes: [0; 16] }
-  first = Holding { hash_count: 1, size: 1, kept: [service], added: [], removed: [] }
+  service = Service { part_hash: 0, hashes: [0; 16] }
+  shape = Shape { part_count: 1, hash_count: 1, size: 1 }
+  first = Holding { shape, kept: [service], added: [], removed: [] }
   node = Node {
     name: "bo",
     holdings: Map.of_pairs([(u64(1), first), (u64(2), first), (u64(3), first)]),

@@ -16,8 +16,8 @@ pub fn Key.from_hex(text: Str) -> Key? {
   Key { bytes }
 }
 
-// The first byte keeps the key's uses apart. It's a position's index, which is below 16, or a
-// letter.
+// The first byte keeps the key's uses apart. It's a position's index, which is below 16, a letter,
+// or 255 to choose a part.
 fn Key.hash(self, first: u8, rest: [u8]) -> u64 { siphash(@bytes, concat([[first], rest])) }
 
 // Each position has a hash of its own. Stepping through the filter from just two hashes would be
@@ -26,7 +26,7 @@ pub fn Key.service(self, name: [u8]) -> Service {
   var hashes = [u64(0); max_hash_count]
   for index in 0..max_hash_count { hashes[index] = @hash(u8(index), name) }
 
-  Service { hashes }
+  Service { part_hash: @hash(255, name), hashes }
 }
 
 // `kind` is the letter in the update's header.

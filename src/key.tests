@@ -12,6 +12,19 @@ test "a service's positions are those that a node computes" (name: Text, size: f
   }
 }
 
+test "a query consults only the part that a node puts the service in" (name: Text) {
+  count = each(2, 3, 64)
+  key = Key.from_hex(wire.key_in_hex) else panic("that's a key")
+  for used in 0..count {
+    filters = List.filled_by(count, part => {
+      filter.Filter { hash_count: 1, counters: [if part == used { 1 } else { 0 }] }
+    })
+
+    expect filter.Summary.split(filter.Split { filters }).may_hold(key.service(name))
+      == (used == wire.part_of(name, count))
+  }
+}
+
 test "the estimated rate is close to the rate that absent services really get" {
   key = Key.from_hex(wire.key_in_hex) else panic("that's a key")
   var counters = List.filled(256, filter.Counter(0))

@@ -12,5 +12,6 @@ test "pages of any size add up to the sorted names" (names: List<NodeName>, spar
 
   var expected = names.sorted_by(name => copy name.bytes)
   expected.dedup()
-  expect all_candidates(registry, Service { hashes: [0; 16] }, 65 + Int(spare), now) == expected
+  service = Service { part_hash: 0, hashes: [0; 16] }
+  expect all_candidates(registry, service, 65 + Int(spare), now) == expected
 }

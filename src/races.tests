@@ -46,7 +46,7 @@ fn counters_are_bounded_totals() -> Bool {
     ups = deltas.sum(delta => delta.increments.count(position => position == at))
     downs = deltas.sum(delta => delta.decrements.count(position => position == at))
     total = first_count + ups - downs
-    0 <= total <= 15 and entry.filter.counters[at] == total
+    0 <= total <= 15 and entry.stored.summary.parts()[0].counters[at] == total
   })
 }
 

@@ -5,7 +5,7 @@ must only panic explicitly
 import bytes { Bytes }
 import sorted { SortedMap }
 import server/state_machine
-import ./filter { Delta, DeltaFault, Filter, Rate, Service }
+import ./filter { Delta, DeltaFault, Filter, Rate, Service, Summary }
 
 pub const max_name_size = 64
 const name_characters = ascii_set_where(c => c is '!'..='~')
@@ -36,9 +36,12 @@ pub data Settings {
   max_nodes: Size = 0,
 }
 
-// `version` and `update_id` are those of the last update that was accepted. `lease` is the length
-// that the node was last given, and paces its updates by, even if the setting has changed since.
-pub data Entry { filter: Filter, version: u64, update_id: u64, lease: Lease, lease_ends: Moment }
+// `version` and `update_id` are those of the last update that was accepted.
+pub data Stored { summary: Summary, version: u64, update_id: u64 }
+
+// `lease` is the length that the node was last given, and paces its updates by, even if the setting
+// has changed since.
+pub data Entry { stored: Stored, lease: Lease, lease_ends: Moment }
 
 pub fn Entry.is_live(self, now: Moment) -> Bool { now <= @lease_ends }
 
@@ -50,7 +53,7 @@ pub type Registry {
 
   // **Rule 2.** No stored summary is over the budget.
   claim every row in @entries.entries() {
-    row.value.filter.false_positive_rate() <= @settings.budget
+    row.value.stored.summary.highest_rate() <= @settings.budget
   }
 
 pub fn Registry.new() -> Registry { Registry {} }
@@ -62,12 +65,12 @@ pub fn Registry.configure(edit self, settings: Settings) {
     before = (old @entries).value_of(node)
     is_kept = settings.key_fingerprint == old @settings.key_fingerprint
       and before is some(entry)
-      and entry.filter.false_positive_rate() <= settings.budget
+      and entry.stored.summary.highest_rate() <= settings.budget
     @entries.value_of(node) == if is_kept { before } else { none }
   }
 
   if settings.key_fingerprint != @settings.key_fingerprint { @entries.clear() }
-  @entries.retain((_, entry) => entry.filter.false_positive_rate() <= settings.budget)
+  @entries.retain((_, entry) => entry.stored.summary.highest_rate() <= settings.budget)
   @settings = settings
 }
 
@@ -77,18 +80,19 @@ pub spec fn Registry.live_entry(self, node: NodeName, now: Moment) -> Entry? {
 }
 
 // Whether an update comes in its turn, and asks for exactly this summary.
-spec fn Update.asks_for(self, before: Entry?, filter: Filter) -> Bool {
+spec fn Update.asks_for(self, before: Entry?, summary: Summary) -> Bool {
   match @change {
-    :whole(whole) => filter == whole and (if before is some(entry) { entry.version < @version })
+    :whole(whole) =>
+      summary.parts() == [whole] and (if before is some(entry) { entry.stored.version < @version })
     :delta(base, delta) => before is some(entry)
-      and base == entry.version < @version
-      and delta.fits(entry.filter)
-      and delta.turns(entry.filter, filter)
+      and base == entry.stored.version < @version
+      and delta.fits(entry.stored.summary)
+      and delta.turns(entry.stored.summary, summary)
   }
 }
 
-spec fn is_larger(filter: Filter, before: Entry?) -> Bool {
-  if before is some(entry) { filter.counters.size > entry.filter.counters.size }
+spec fn is_larger(summary: Summary, before: Entry?) -> Bool {
+  if before is some(entry) { summary.size() > entry.stored.summary.size() }
 }
 
 // Whether a refusal and its details are true. `others` is how many other nodes have a place.
@@ -102,21 +106,22 @@ spec fn Refusal.is_true_of(
 ) -> Bool {
   match self {
     :out_of_order(current) => before is some(entry)
-      and current == entry.version
+      and current == entry.stored.version
       and (update.version <= current or (update.change is :delta(base, _) and base != current))
     :registry_full => before is none and update.change is :whole(_) and others >= settings.max_nodes
     :over_budget(rate, budget) => budget == settings.budget
       and rate > budget
-      and any wanted: Filter {
-        update.asks_for(before, wanted) and wanted.false_positive_rate() == rate
+      and any wanted: Summary {
+        update.asks_for(before, wanted) and wanted.highest_rate() == rate
       }
     :unknown_node => before is none and update.change is :delta(_, _)
     :bad_delta(fault) => before is some(entry)
       and update.change is :delta(base, delta)
-      and base == entry.version < update.version
-      and delta.has_fault(entry.filter, fault)
-    :out_of_memory =>
-      not has_spare_memory and update.change is :whole(filter) and is_larger(filter, before)
+      and base == entry.stored.version < update.version
+      and delta.has_fault(entry.stored.summary, fault)
+    :out_of_memory => not has_spare_memory
+      and update.change is :whole(filter)
+      and is_larger(Summary.of(filter), before)
   }
 }
 
@@ -125,9 +130,10 @@ spec fn Refusal.is_true_of(
 pub fn Registry.accept(edit self, update: Update, now: Moment, has_spare_memory: Bool)
     fails Refusal {
   spec before = (old self).live_entry(update.node, now)
-  spec is_repeat =
-    before is some(last) and last.version == update.version and last.update_id == update.id
-  spec is_stale = before is some(last) and update.version <= last.version and not is_repeat
+  spec is_repeat = before is some(last)
+    and last.stored.version == update.version
+    and last.stored.update_id == update.id
+  spec is_stale = before is some(last) and update.version <= last.stored.version and not is_repeat
   spec others = old @entries.size - if (old @entries).has(update.node) { 1 } else { 0 }
 
   // **Rule 6.** A stale update changes nothing, so it can't keep the summary that's in its way.
@@ -146,21 +152,21 @@ pub fn Registry.accept(edit self, update: Update, now: Moment, has_spare_memory:
   // **Rules 3 and 6.** Any other is stored as it was asked for, with a new lease.
   claim if succeeds and not is_repeat {
     @entries.value_of(update.node) is some(entry)
-      and update.asks_for(before, entry.filter)
-      and entry.version == update.version
-      and entry.update_id == update.id
+      and update.asks_for(before, entry.stored.summary)
+      and entry.stored.version == update.version
+      and entry.stored.update_id == update.id
       and entry.lease == @settings.lease
       and entry.lease_ends == now + @settings.lease
   }
 
   // An update is never refused without cause.
   claim if is_repeat { succeeds }
-  claim every wanted: Filter {
+  claim every wanted: Summary {
     has_place = before is not none or others < @settings.max_nodes
     if has_place
         and (has_spare_memory or not is_larger(wanted, before))
         and update.asks_for(before, wanted)
-        and wanted.false_positive_rate() <= @settings.budget {
+        and wanted.highest_rate() <= @settings.budget {
       succeeds
     }
   }
@@ -175,7 +181,7 @@ pub fn Registry.accept(edit self, update: Update, now: Moment, has_spare_memory:
 
   // With no memory to spare, no node is added and no filter is widened.
   claim if not has_spare_memory and @entries.value_of(update.node) is some(entry) {
-    not is_larger(entry.filter, before)
+    not is_larger(entry.stored.summary, before)
   }
 
   // One node's update never touches another node.
@@ -186,16 +192,14 @@ pub fn Registry.accept(edit self, update: Update, now: Moment, has_spare_memory:
   claim @settings == old @settings
 
   @hear_from(update, now)
-  if @entries.get(update.node) is some(entry) and entry.was_made_by(update) { return }
-  filter = @proposed_filter(update)
-  rate = filter.false_positive_rate()
+  if @entries.get(update.node) is some(entry) and entry.stored.was_made_by(update) { return }
+  summary = @proposed_summary(update)
+  rate = summary.highest_rate()
   if rate > @settings.budget { fail :over_budget(rate, @settings.budget) }
-  stored_size = @entries.get(update.node)?.filter.counters.size else 0
-  if filter.counters.size > stored_size and not has_spare_memory { fail :out_of_memory }
+  stored_size = @entries.get(update.node)?.stored.summary.size() else 0
+  if summary.size() > stored_size and not has_spare_memory { fail :out_of_memory }
   _ = @entries.put(update.node, Entry {
-    filter,
-    version: update.version,
-    update_id: update.id,
+    stored: Stored { summary, version: update.version, update_id: update.id },
     lease: @settings.lease,
     lease_ends: now + @settings.lease,
   })
@@ -206,30 +210,30 @@ fn Registry.hear_from(edit self, update: Update, now: Moment) {
   edit entry = @entries.get(update.node) else return
   if not entry.is_live(now) {
     _ = @entries.remove(update.node)
-  } else if update.version > entry.version or entry.was_made_by(update) {
+  } else if update.version > entry.stored.version or entry.stored.was_made_by(update) {
     entry.lease = @settings.lease
     entry.lease_ends = now + @settings.lease
   }
 }
 
-fn Entry.was_made_by(self, update: Update) -> Bool {
+fn Stored.was_made_by(self, update: Update) -> Bool {
   @version == update.version and @update_id == update.id
 }
 
 // Returns the summary that an update asks for.
-fn Registry.proposed_filter(self, update: Update) -> Filter fails Refusal {
+fn Registry.proposed_summary(self, update: Update) -> Summary fails Refusal {
   entry = @entries.get(update.node) else {
     :whole(filter) = update.change else fail :unknown_node
     if @entries.size >= @settings.max_nodes { fail :registry_full }
-    return filter
+    return Summary.of(filter)
   }
 
-  if update.version <= entry.version { fail :out_of_order(entry.version) }
+  if update.version <= entry.stored.version { fail :out_of_order(entry.stored.version) }
   match update.change {
-    :whole(filter) => filter
+    :whole(filter) => Summary.of(filter)
     :delta(base, delta) => {
-      if base != entry.version { fail :out_of_order(entry.version) }
-      entry.filter.after(delta) catch fault { fail :bad_delta(fault) }
+      if base != entry.stored.version { fail :out_of_order(entry.stored.version) }
+      entry.stored.summary.after(delta) catch fault { fail :bad_delta(fault) }
     }
   }
 }
@@ -322,12 +326,12 @@ pub spec fn is_ascending(nodes: [NodeName]) -> Bool {
 
 spec fn Query.matches(self, node: NodeName, entry: Entry, now: Moment) -> Bool {
   now <= entry.lease_ends
-    and entry.filter.may_hold(@service)
+    and entry.stored.summary.may_hold(@service)
     and (if @after is some(after) { after < node })
 }
 
 pub spec fn Registry.is_candidate(self, node: NodeName, service: Service, now: Moment) -> Bool {
-  @live_entry(node, now) is some(entry) and entry.filter.may_hold(service)
+  @live_entry(node, now) is some(entry) and entry.stored.summary.may_hold(service)
 }
 
 pub fn Registry.candidates(self, query: Query, now: Moment) -> Page {
@@ -422,29 +426,49 @@ fn fill_page(rows: sorted.Iter<NodeName, Entry>, query: Query, now: Moment) -> P
 }
 
 fn Entry.offers(self, service: Service, now: Moment) -> Bool {
-  @is_live(now) and @filter.may_hold(service)
+  @is_live(now) and @stored.summary.may_hold(service)
 }
 
 // A snapshot has the settings, and then a row for each node.
 pub type SavedRow =
   | settings(Settings)
   | node(NodeName, UsualEntry)
-  | node_with_own_lease(NodeName, Entry)
+  | node_with_own_lease(NodeName, UnsplitEntry)
+  | node_with_parts(NodeName, Entry)
 
 pub SavedRow is Bytes
 
-// An entry whose lease is as long as the settings say. Older builds read and write no other kind.
+// An entry that has no parts, as the builds from before them read and write it.
+pub data UnsplitEntry {
+  filter: Filter,
+  version: u64,
+  update_id: u64,
+  lease: Lease,
+  lease_ends: Moment,
+}
+
+// One whose lease is also as long as the settings say. The oldest builds know no other kind.
 pub data UsualEntry { filter: Filter, version: u64, update_id: u64, lease_ends: Moment }
 
+// Chooses the oldest kind of row that can hold the entry, so that a rollback can read it.
 fn Registry.row_for(self, node: NodeName, entry: Entry) -> SavedRow {
-  if entry.lease != @settings.lease { return :node_with_own_lease(node, entry) }
-  Entry { filter, version, update_id, lease_ends, .. } = entry
-  :node(node, UsualEntry { filter, version, update_id, lease_ends })
+  Entry { stored: Stored { summary, version, update_id }, lease, lease_ends } = entry
+  [filter] = summary.parts() else return :node_with_parts(node, entry)
+  if lease == @settings.lease {
+    :node(node, UsualEntry { filter, version, update_id, lease_ends })
+  } else {
+    :node_with_own_lease(node, UnsplitEntry { filter, version, update_id, lease, lease_ends })
+  }
+}
+
+fn UnsplitEntry.entry(self) -> Entry {
+  stored = Stored { summary: Summary.of(@filter), version: @version, update_id: @update_id }
+  Entry { stored, lease: @lease, lease_ends: @lease_ends }
 }
 
 // A row can only be over the budget if the build that saved it had another estimate.
 fn Registry.restore_entry(edit self, node: NodeName, take entry: Entry) {
-  if entry.filter.false_positive_rate() <= @settings.budget { _ = @entries.put(node, entry) }
+  if entry.stored.summary.highest_rate() <= @settings.budget { _ = @entries.put(node, entry) }
 }
 
 pub Registry is state_machine.InRows {
@@ -460,9 +484,10 @@ pub Registry is state_machine.InRows {
       :settings(settings) => @configure(settings)
       :node(name, UsualEntry { filter, version, update_id, lease_ends }) => @restore_entry(
         name,
-        Entry { filter, version, update_id, lease: @settings.lease, lease_ends },
+        UnsplitEntry { filter, version, update_id, lease: @settings.lease, lease_ends }.entry(),
       )
-      :node_with_own_lease(name, entry) => @restore_entry(name, entry)
+      :node_with_own_lease(name, unsplit) => @restore_entry(name, unsplit.entry())
+      :node_with_parts(name, entry) => @restore_entry(name, entry)
     }
   }
 }

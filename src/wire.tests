@@ -8,6 +8,10 @@ pub fn positions(service: Str, size: Int = 64, hash_count: Int = 3) -> List<Int>
   List.filled_by(hash_count, i => Int(siphash(key, concat([[u8(i)], service])) % u64(size)))
 }
 
+pub fn part_of(service: Str, parts: Int) -> Int {
+  Int(siphash(key, concat([[u8(255)], service])) % u64(parts))
+}
+
 pub fn counters_of(services: [Str], size: Int = 64, hash_count: Int = 3) -> List<u8> {
   var counters = List.filled(size, u8(0))
   for service in services {
