@@ -47,10 +47,12 @@ pub fn command_for(
 }
 
 pub fn execute(edit state: Registry, command: Command) fails Refusal {
-  // **Rule 8.** A node that was listed when an outage began isn't lost by sending an update in it.
+  // **Rule 8.** A node that had a place when an outage began doesn't lose it by sending an update
+  // in it, and if it was listed, it still is.
   claim if command is :accept_in_outage(update, now, began, _)
-      and (old state).live_entry(update.node, began) is not none {
-    state.live_entry(update.node, now) is not none
+      and (old state).live_entry(update.node, began) is some(before) {
+    state.live_entry(update.node, now) is some(after)
+      and if before.stored is not none { after.stored is not none }
   }
 
   // **Rule 10.** A start may log this before it knows that it will succeed.
@@ -58,12 +60,12 @@ pub fn execute(edit state: Registry, command: Command) fails Refusal {
 
   match command {
     :configure(settings) => state.configure(settings)
-    :accept(update, now) => state.accept(update, now, has_spare_memory: true)
-    :accept_without_growth(update, now) => state.accept(update, now, has_spare_memory: false)
+    :accept(update, now) => _ = state.accept(update, now, has_spare_memory: true)
+    :accept_without_growth(update, now) => _ = state.accept(update, now, has_spare_memory: false)
     :forget_expired(now) => state.forget_expired(now)
     :accept_in_outage(update, now, began, has_spare_memory) => {
       state.resume_node(update.node, began, now)
-      state.accept(update, now, has_spare_memory)
+      _ = state.accept(update, now, has_spare_memory)
     }
     :resume(began, now) => state.resume(began, now)
     :try_disk => {}

@@ -2,6 +2,7 @@
 // commands. The server doesn't call this module.
 import ./engine { Command }
 import ./filter { Holding, Service, Summary }
+import ./parts { WaitingSet }
 import ./registry { NodeName, Query, Refusal, Registry, Room, Settings, Update }
 
 // `next_page` is the client that's looking for a service, asking for its next page.
@@ -20,6 +21,8 @@ spec fn Node.is_truthful_in(self, event: Event) -> Bool {
   match update.change {
     :whole(filter) => Summary.of(filter).summarizes(holding)
     :delta(base, delta) => @holdings.get(base) is some(before) and delta.describes(before, holding)
+    :part(part) =>
+      part.count == holding.shape.part_count and part.filter.is_part_of(holding, part.number)
   }
 }
 
@@ -112,16 +115,27 @@ pub fn names_after(
 
 // ## The steps of that proof
 
-// Whatever summary is stored for the node is that of what it held at the stored version.
+// Whatever summary is stored for the node is that of what it held at the stored version, and any
+// waiting parts are of what it held at theirs.
 spec fn Node.is_summarized_in(self, registry: Registry) -> Bool {
   entry = registry.entries.value_of(@name) else return true
-  @holdings.get(entry.stored.version) is some(holding) and entry.stored.summary.summarizes(holding)
+  (if entry.stored is some(stored) {
+    @holdings.get(stored.version) is some(holding) and stored.summary.summarizes(holding)
+  }) and if entry.waiting is some(set) { @has_parts_in(set.value) }
+}
+
+spec fn Node.has_parts_in(self, set: WaitingSet) -> Bool {
+  holding = @holdings.get(set.version) else return false
+  every at in 0..set.slots.size {
+    if set.slots[at] is some(filter) { filter.is_part_of(holding, at) }
+  }
 }
 
 spec fn Promise.is_kept_in(self, node: Node, registry: Registry) -> Bool {
   registry.entries.value_of(node.name) is some(entry)
-    and entry.stored.version >= @version
-    and node.holds(@service, entry.stored.version)
+    and entry.stored is some(stored)
+    and stored.version >= @version
+    and node.holds(@service, stored.version)
     and entry.lease_ends >= @ends()
     and registry.settings.key_fingerprint == @settings.key_fingerprint
     and registry.settings.budget == @settings.budget
@@ -134,9 +148,9 @@ proof fn kept_promise_is_found(node: Node, promise: Promise, registry: Registry,
   claim registry.is_candidate(node.name, promise.service, now)
 
   // The stored summary is that of a holding that has the service.
-  if registry.entries.value_of(node.name) is some(entry)
-      and node.holdings.get(entry.stored.version) is some(holding) {
-    filter.held_service_is_found(entry.stored.summary, holding, promise.service)
+  if registry.entries.value_of(node.name)?.stored is some(stored)
+      and node.holdings.get(stored.version) is some(holding) {
+    filter.held_service_is_found(stored.summary, holding, promise.service)
   }
 }
 
@@ -171,19 +185,19 @@ fn run_command(edit registry: Registry, node: Node, command: Command) fails Refu
   spec is_honest = node.is_summarized_in(old registry) and node.is_truthful_in(:command(command))
   claim if is_honest { node.is_summarized_in(registry) }
 
-  spec stored = registry.entries.value_of(node.name)
+  spec stored = registry.entries.value_of(node.name)?.stored
   engine.execute(edit registry, command)
   prove if is_honest { node.is_summarized_in(registry) } by {
     if command.update() is some(update)
         and update.change is :delta(base, delta)
         and stored is some(before)
-        and registry.entries.value_of(node.name) is some(after)
+        and registry.entries.value_of(node.name)?.stored is some(after)
         and node.holdings.get(base) is some(held)
         and node.holdings.get(update.version) is some(next)
-        and before.stored.summary.summarizes(held)
+        and before.summary.summarizes(held)
         and delta.describes(held, next)
-        and delta.turns(before.stored.summary, after.stored.summary) {
-      filter.delta_keeps_the_summary(before.stored.summary, delta, after.stored.summary, held, next)
+        and delta.turns(before.summary, after.summary) {
+      filter.delta_keeps_the_summary(before.summary, delta, after.summary, held, next)
     }
   }
 }

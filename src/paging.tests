@@ -7,7 +7,7 @@ test "pages of any size add up to the sorted names" (names: List<NodeName>, spar
   now = Moment.epoch()
   filter = Filter { hash_count: 1, counters: [1] }
   for node in names {
-    registry.accept(Update { node, version: 1, id: 1, change: :whole(filter) }, now, true)
+    _ = registry.accept(Update { node, version: 1, id: 1, change: :whole(filter) }, now, true)
   }
 
   var expected = names.sorted_by(name => copy name.bytes)

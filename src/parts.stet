@@ -18,6 +18,14 @@ pub data WaitingSet { version: u64, hash_count: HashCount, size: FilterSize, slo
         or (filter.hash_count == hash_count and filter.counters.size == size)
     )
 
+// Whether a part has another shape than the set's, or other counters than came under its number.
+pub spec fn Part.contradicts(self, set: WaitingSet) -> Bool {
+  @count != set.slots.size
+    or @filter.counters.size != set.size
+    or @filter.hash_count != set.hash_count
+    or (set.slots[@number] is some(came) and came.counters != @filter.counters)
+}
+
 // Begins a set with its first part.
 pub fn WaitingSet.of(version: u64, part: Part) -> WaitingSet {
   WaitingSet {
@@ -30,6 +38,8 @@ pub fn WaitingSet.of(version: u64, part: Part) -> WaitingSet {
 
 // Whether a part could be of the same summary as those that have come.
 pub fn WaitingSet.agrees_with(self, part: Part) -> Bool {
+  claim result == not part.contradicts(self)
+
   part.count == @slots.size
     and part.filter.hash_count == @hash_count
     and part.filter.counters.size == @size

@@ -11,7 +11,7 @@ shared type FakeNetwork { registry: Registry, accepted: Map<u64, Delta> = Map() 
 
 FakeNetwork is Network {
   fn send(edit self, update: Update) -> Network.send {
-    @registry.accept(update, Moment.epoch(), has_spare_memory: true) catch refusal {
+    _ = @registry.accept(update, Moment.epoch(), has_spare_memory: true) catch refusal {
       if refusal is :out_of_order(current) { return :out_of_order(current) }
       expect refusal is :bad_delta(_)
       return :bad_delta
@@ -29,7 +29,7 @@ fn network_with_one_node() -> FakeNetwork {
   registry.configure(Settings { budget: 1, max_nodes: 1 })
   filter = Filter { hash_count: 1, counters: [first_count, first_count] }
   update = Update { node: "ann", version: 0, id: 0, change: :whole(filter) }
-  registry.accept(update, Moment.epoch(), has_spare_memory: true) catch _ {
+  _ = registry.accept(update, Moment.epoch(), has_spare_memory: true) catch _ {
     panic("the first summary fits")
   }
 
@@ -40,13 +40,13 @@ with Network = network_with_one_node()
 
 // The totals are Ints, so they'd go out of bounds if a delta were wrongly accepted.
 fn counters_are_bounded_totals() -> Bool {
-  entry = Network.registry.entries.get("ann") else return false
+  stored = Network.registry.entries.get("ann")?.stored else return false
   deltas = Network.accepted.values()
   [0, 1].all(at => {
     ups = deltas.sum(delta => delta.increments.count(position => position == at))
     downs = deltas.sum(delta => delta.decrements.count(position => position == at))
     total = first_count + ups - downs
-    0 <= total <= 15 and entry.stored.summary.parts()[0].counters[at] == total
+    0 <= total <= 15 and stored.summary.parts()[0].counters[at] == total
   })
 }
 

@@ -6,6 +6,7 @@ import bytes { Bytes }
 import sorted { SortedMap }
 import server/state_machine
 import ./filter { Delta, DeltaFault, Filter, Rate, Service, Summary }
+import ./parts { Part, WaitingSet }
 
 pub const max_name_size = 64
 const name_characters = ascii_set_where(c => c is '!'..='~')
@@ -14,10 +15,13 @@ pub type NodeName = Text
   where 1 <= it.size <= max_name_size and it.bytes.all(c => name_characters.has(c))
 
 // A delta only applies to the summary whose version is its `base`.
-pub type Change = whole(Filter) | delta(base: u64, Delta)
+pub type Change = whole(Filter) | delta(base: u64, Delta) | part(Part)
 
-// A node gives each update a higher version than its last. A repeated datagram has the same id.
+// A node gives each update a higher version than its last, except that a summary's parts share one.
+// A repeated datagram has the same id.
 pub data Update { node: NodeName, version: u64, id: u64, change: Change }
+
+pub type Receipt = accepted | waiting(missing: u8)
 
 pub type Refusal =
   | out_of_order(current: u64)
@@ -36,14 +40,72 @@ pub data Settings {
   max_nodes: Size = 0,
 }
 
-// `version` and `update_id` are those of the last update that was accepted.
-pub data Stored { summary: Summary, version: u64, update_id: u64 }
+// `version` and `update_id` are those of the last update that was accepted. If that came in parts,
+// it has no one id, and a repeat is known by its counters.
+pub data Stored { summary: Summary, version: u64, update_id: u64? }
 
-// `lease` is the length that the node was last given, and paces its updates by, even if the setting
-// has changed since.
-pub data Entry { stored: Stored, lease: Lease, lease_ends: Moment }
+// `stored` is none while the node has only waiting parts. `lease` is the length that the node was
+// last given, and paces its updates by, even if the setting has changed since.
+pub data Entry {
+  stored: Stored?,
+  waiting: Frozen<WaitingSet>? = none,
+  lease: Lease,
+  lease_ends: Moment,
+}
 
 pub fn Entry.is_live(self, now: Moment) -> Bool { now <= @lease_ends }
+
+// Whether every part is within the budget, be it stored or waiting.
+spec fn Entry.is_within(self, budget: Rate) -> Bool {
+  (if @stored is some(stored) {
+    every part in stored.summary.parts() { part.false_positive_rate() <= budget }
+  })
+    and if @waiting is some(set) {
+      every slot in set.slots {
+        slot is not some(part) or part.false_positive_rate() <= budget
+      }
+    }
+}
+
+fn Entry.highest_rate(self) -> Rate {
+  max(@stored?.summary.highest_rate() else 0, @waiting?.highest_rate() else 0)
+}
+
+// About how many bytes a part takes besides its counters, even while it's missing.
+const part_overhead = 40
+
+// About how many bytes its summary and its waiting parts take.
+fn Entry.memory_size(self) -> Int {
+  var size = 0
+  if @stored is some(Stored { summary, .. }) {
+    size += summary.size() + summary.parts().size * part_overhead
+  }
+
+  if @waiting is some(set) {
+    size += (set.slots.size - set.missing()) * set.size + set.slots.size * part_overhead
+  }
+
+  size
+}
+
+// What a budget leaves of an entry. One part that's over it takes its whole summary or set along.
+spec fn Entry.under(self, budget: Rate) -> Entry? {
+  stored = if @stored is some(kept) and kept.summary.highest_rate() <= budget {
+    @stored
+  } else {
+    none
+  }
+
+  waiting = if @waiting is some(set) and set.highest_rate() <= budget { @waiting } else { none }
+  if stored is none and waiting is none { none } else { Entry { ..self, stored, waiting } }
+}
+
+// Returns whether anything is left.
+fn Entry.drop_over(edit self, budget: Rate) -> Bool {
+  if @stored is some(stored) and stored.summary.highest_rate() > budget { @stored = none }
+  if @waiting is some(set) and set.highest_rate() > budget { @waiting = none }
+  @stored is not none or @waiting is not none
+}
 
 pub type Registry {
   pub readonly settings: Settings = Settings {},
@@ -51,26 +113,39 @@ pub type Registry {
 }
   claim @entries.is_valid()
 
-  // **Rule 2.** No stored summary is over the budget.
+  // **Rule 2.** No part is over the budget, whether it's in a summary or waiting.
+  claim every row in @entries.entries() { row.value.is_within(@settings.budget) }
+
+  // No node has a place with nothing in it.
   claim every row in @entries.entries() {
-    row.value.stored.summary.highest_rate() <= @settings.budget
+    row.value.stored is not none or row.value.waiting is not none
   }
 
 pub fn Registry.new() -> Registry { Registry {} }
 
-// Drops the summaries that are over a new budget, or were made under another key.
+// Drops the summaries and the waiting sets that are over a new budget, or were made under another
+// key.
 pub fn Registry.configure(edit self, settings: Settings) {
   claim @settings == settings
   claim every node: NodeName {
+    has_same_key = settings.key_fingerprint == old @settings.key_fingerprint
     before = (old @entries).value_of(node)
-    is_kept = settings.key_fingerprint == old @settings.key_fingerprint
-      and before is some(entry)
-      and entry.stored.summary.highest_rate() <= settings.budget
-    @entries.value_of(node) == if is_kept { before } else { none }
+    @entries.value_of(node) == if has_same_key { before?.under(settings.budget) } else { none }
   }
 
   if settings.key_fingerprint != @settings.key_fingerprint { @entries.clear() }
-  @entries.retain((_, entry) => entry.stored.summary.highest_rate() <= settings.budget)
+
+  // A list of all the names might not fit in a full memory.
+  var next: NodeName? = @entries.first()?.key
+  while next is some(node) {
+    if edit @entries.get(node) is some(entry) and not entry.drop_over(settings.budget) {
+      _ = @entries.remove(node)
+    }
+
+    var later = @entries.iter().greater_than(node)
+    next = later.next()?.key
+  }
+
   @settings = settings
 }
 
@@ -79,20 +154,74 @@ pub spec fn Registry.live_entry(self, node: NodeName, now: Moment) -> Entry? {
   if now <= entry.lease_ends { entry } else { none }
 }
 
-// Whether an update comes in its turn, and asks for exactly this summary.
-spec fn Update.asks_for(self, before: Entry?, summary: Summary) -> Bool {
-  match @change {
-    :whole(whole) =>
-      summary.parts() == [whole] and (if before is some(entry) { entry.stored.version < @version })
-    :delta(base, delta) => before is some(entry)
-      and base == entry.stored.version < @version
-      and delta.fits(entry.stored.summary)
-      and delta.turns(entry.stored.summary, summary)
+// Whether an update is the last that was accepted, or one of its parts.
+spec fn Update.repeats(self, before: Entry?) -> Bool {
+  last = before?.stored else return false
+  :part(part) = @change else return last.version == @version and last.update_id == @id
+  last.version == @version
+    and last.update_id is none
+    and last.summary.parts().size == part.count
+    and last.summary.parts()[part.number] == part.filter
+}
+
+// The version that a stale update is behind, or none if it isn't stale.
+spec fn Update.is_behind(self, before: Entry?) -> u64? {
+  if @repeats(before) { return none }
+  if @change is :part(part) and before?.waiting is some(set) {
+    if @version < set.version or (@version == set.version and part.contradicts(set.value)) {
+      return set.version
+    }
+  }
+
+  last = try before?.stored
+  if @version <= last.version { last.version } else { none }
+}
+
+// The part of this update's version that has come under a number, once `part` has.
+spec fn Update.part_numbered(self, at: Int, part: Part, before: Entry?) -> Filter? {
+  if at == part.number { return part.filter }
+  set = try before?.waiting
+  if set.version == @version and 0 <= at < set.slots.size { set.slots[at] } else { none }
+}
+
+// Whether an update comes in its turn, and asks for exactly this summary and this waiting set.
+spec fn Update.asks_for(self, before: Entry?, after: Entry) -> Bool {
+  if @repeats(before) or @is_behind(before) is not none { return false }
+  if @change is :part(part) { return @part_asks_for(part, before, after) }
+  next = after.stored else return false
+  keeps_set = before?.waiting is some(set) and @version < set.version
+  next.version == @version
+    and next.update_id == @id
+    and after.waiting == (if keeps_set { before?.waiting } else { none })
+    and (if @change is :whole(filter) { next.summary.parts() == [filter] })
+    and if @change is :delta(base, delta) {
+      before?.stored is some(last)
+        and base == last.version
+        and delta.fits(last.summary)
+        and delta.turns(last.summary, next.summary)
+    }
+}
+
+// **Rule 11.** The summary stays as it was until every part has come, and is then just those parts.
+spec fn Update.part_asks_for(self, part: Part, before: Entry?, after: Entry) -> Bool {
+  if any at in 0..part.count { @part_numbered(at, part, before) is none } {
+    after.stored == before?.stored
+      and after.waiting is some(set)
+      and set.version == @version
+      and set.slots.size == part.count
+      and every at in 0..part.count { set.slots[at] == @part_numbered(at, part, before) }
+  } else {
+    after.waiting is none
+      and after.stored is some(next)
+      and next.version == @version
+      and next.update_id is none
+      and next.summary.parts().size == part.count
+      and every at in 0..part.count { @part_numbered(at, part, before) == next.summary.parts()[at] }
   }
 }
 
-spec fn is_larger(summary: Summary, before: Entry?) -> Bool {
-  if before is some(entry) { summary.size() > entry.stored.summary.size() }
+spec fn is_larger(after: Entry, before: Entry?) -> Bool {
+  if before is some(entry) { after.memory_size() > entry.memory_size() }
 }
 
 // Whether a refusal and its details are true. `others` is how many other nodes have a place.
@@ -105,39 +234,44 @@ spec fn Refusal.is_true_of(
   has_spare_memory: Bool,
 ) -> Bool {
   match self {
-    :out_of_order(current) => before is some(entry)
-      and current == entry.stored.version
-      and (update.version <= current or (update.change is :delta(base, _) and base != current))
-    :registry_full => before is none and update.change is :whole(_) and others >= settings.max_nodes
+    :out_of_order(current) => if update.is_behind(before) is some(version) {
+      current == version
+    } else {
+      before?.stored?.version == current and update.change is :delta(base, _) and base != current
+    }
+    :registry_full =>
+      before is none and update.change is not :delta(_, _) and others >= settings.max_nodes
     :over_budget(rate, budget) => budget == settings.budget
       and rate > budget
-      and any wanted: Summary {
+      and any wanted: Entry {
         update.asks_for(before, wanted) and wanted.highest_rate() == rate
       }
-    :unknown_node => before is none and update.change is :delta(_, _)
-    :bad_delta(fault) => before is some(entry)
+    :unknown_node => before?.stored is none and update.change is :delta(_, _)
+    :bad_delta(fault) => before?.stored is some(last)
       and update.change is :delta(base, delta)
-      and base == entry.stored.version < update.version
-      and delta.has_fault(entry.stored.summary, fault)
+      and base == last.version < update.version
+      and delta.has_fault(last.summary, fault)
     :out_of_memory => not has_spare_memory
-      and update.change is :whole(filter)
-      and is_larger(Summary.of(filter), before)
+      and update.change is not :delta(_, _)
+      and any wanted: Entry {
+        update.asks_for(before, wanted) and is_larger(wanted, before)
+      }
   }
 }
 
 // Even a refused update renews the node's lease, since the node isn't silent. A stale one doesn't,
 // so that a node which has restarted with a lower version drops out, and can join again.
-pub fn Registry.accept(edit self, update: Update, now: Moment, has_spare_memory: Bool)
+pub fn Registry.accept(edit self, update: Update, now: Moment, has_spare_memory: Bool) -> Receipt
     fails Refusal {
   spec before = (old self).live_entry(update.node, now)
-  spec is_repeat = before is some(last)
-    and last.stored.version == update.version
-    and last.stored.update_id == update.id
-  spec is_stale = before is some(last) and update.version <= last.stored.version and not is_repeat
+  spec is_repeat = update.repeats(before)
+  spec is_stale = update.is_behind(before) is not none
   spec others = old @entries.size - if (old @entries).has(update.node) { 1 } else { 0 }
 
-  // **Rule 6.** A stale update changes nothing, so it can't keep the summary that's in its way.
-  claim if is_stale { fails and @entries.value_of(update.node) == before }
+  // **Rule 6.** A stale update changes nothing, so it can't keep what's in its way.
+  claim if is_stale {
+    (fails :out_of_order(_)) and @entries.value_of(update.node) == before
+  }
 
   // **Rules 1 and 6.** Any other that's refused or repeated changes nothing but the lease.
   claim if (fails or is_repeat) and not is_stale {
@@ -149,24 +283,35 @@ pub fn Registry.accept(edit self, update: Update, now: Moment, has_spare_memory:
     }
   }
 
-  // **Rules 3 and 6.** Any other is stored as it was asked for, with a new lease.
+  // **Rules 3, 6 and 11.** Any other is stored as it was asked for, with a new lease.
   claim if succeeds and not is_repeat {
     @entries.value_of(update.node) is some(entry)
-      and update.asks_for(before, entry.stored.summary)
-      and entry.stored.version == update.version
-      and entry.stored.update_id == update.id
+      and update.asks_for(before, entry)
       and entry.lease == @settings.lease
       and entry.lease_ends == now + @settings.lease
   }
 
+  // A node is told `accepted` exactly if its summary now has the update's version. Otherwise it's
+  // told how many parts of that version are missing.
+  claim if succeeds {
+    after = @entries.value_of(update.node)
+    match result {
+      :accepted => after?.stored?.version == update.version
+      :waiting(missing) => after?.stored?.version != update.version
+        and after?.waiting is some(set)
+        and set.version == update.version
+        and 0 < missing == set.slots.count(slot => slot is none)
+    }
+  }
+
   // An update is never refused without cause.
   claim if is_repeat { succeeds }
-  claim every wanted: Summary {
+  claim every wanted: Entry {
     has_place = before is not none or others < @settings.max_nodes
     if has_place
         and (has_spare_memory or not is_larger(wanted, before))
         and update.asks_for(before, wanted)
-        and wanted.highest_rate() <= @settings.budget {
+        and wanted.is_within(@settings.budget) {
       succeeds
     }
   }
@@ -179,9 +324,9 @@ pub fn Registry.accept(edit self, update: Update, now: Moment, has_spare_memory:
   // A full registry takes no new node.
   claim if succeeds and before is none { others < @settings.max_nodes }
 
-  // With no memory to spare, no node is added and no filter is widened.
+  // With no memory to spare, no node is added and none grows.
   claim if not has_spare_memory and @entries.value_of(update.node) is some(entry) {
-    not is_larger(entry.stored.summary, before)
+    not is_larger(entry, before)
   }
 
   // One node's update never touches another node.
@@ -192,17 +337,24 @@ pub fn Registry.accept(edit self, update: Update, now: Moment, has_spare_memory:
   claim @settings == old @settings
 
   @hear_from(update, now)
-  if @entries.get(update.node) is some(entry) and entry.stored.was_made_by(update) { return }
-  summary = @proposed_summary(update)
-  rate = summary.highest_rate()
+  current: read Entry? = @entries.get(update.node)
+  if current is some(entry) {
+    if entry.was_made_by(update) { return :accepted }
+    if entry.version_ahead_of(update) is some(version) { fail :out_of_order(version) }
+  } else if update.change is not :delta(_, _) and @entries.size >= @settings.max_nodes {
+    fail :registry_full
+  }
+
+  next = proposed_entry(current, update, @settings.lease, now)
+  rate = next.highest_rate()
   if rate > @settings.budget { fail :over_budget(rate, @settings.budget) }
-  stored_size = @entries.get(update.node)?.stored.summary.size() else 0
-  if summary.size() > stored_size and not has_spare_memory { fail :out_of_memory }
-  _ = @entries.put(update.node, Entry {
-    stored: Stored { summary, version: update.version, update_id: update.id },
-    lease: @settings.lease,
-    lease_ends: now + @settings.lease,
-  })
+  if not has_spare_memory and next.memory_size() > (current?.memory_size() else 0) {
+    fail :out_of_memory
+  }
+
+  receipt = next.receipt_for(update)
+  _ = @entries.put(update.node, next)
+  receipt
 }
 
 // Renews a node's lease unless the update is stale, or forgets the node if it's too late for that.
@@ -210,31 +362,69 @@ fn Registry.hear_from(edit self, update: Update, now: Moment) {
   edit entry = @entries.get(update.node) else return
   if not entry.is_live(now) {
     _ = @entries.remove(update.node)
-  } else if update.version > entry.stored.version or entry.stored.was_made_by(update) {
+  } else if entry.was_made_by(update) or entry.version_ahead_of(update) is none {
     entry.lease = @settings.lease
     entry.lease_ends = now + @settings.lease
   }
 }
 
-fn Stored.was_made_by(self, update: Update) -> Bool {
-  @version == update.version and @update_id == update.id
+fn Entry.was_made_by(self, update: Update) -> Bool {
+  Stored { summary, version, update_id } = @stored else return false
+  if version != update.version { return false }
+  :part(part) = update.change else return update_id == update.id
+  update_id is none
+    and summary.parts().size == part.count
+    and summary.parts()[part.number] == part.filter
 }
 
-// Returns the summary that an update asks for.
-fn Registry.proposed_summary(self, update: Update) -> Summary fails Refusal {
-  entry = @entries.get(update.node) else {
-    :whole(filter) = update.change else fail :unknown_node
-    if @entries.size >= @settings.max_nodes { fail :registry_full }
-    return Summary.of(filter)
+// Returns the version that an update would have to be above, unless it's a repeat.
+fn Entry.version_ahead_of(self, update: Update) -> u64? {
+  if update.change is :part(part) and @waiting is some(set) and update.version <= set.version {
+    if update.version < set.version or not set.agrees_with(part) { return set.version }
   }
 
-  if update.version <= entry.stored.version { fail :out_of_order(entry.stored.version) }
-  match update.change {
+  stored = try @stored
+  if update.version <= stored.version { stored.version } else { none }
+}
+
+// Returns the entry that an update asks for, if it isn't stale.
+fn proposed_entry(current: read Entry?, update: Update, lease: Lease, now: Moment) -> Entry
+    fails Refusal {
+  Update { version, id, .. } = update
+  lease_ends = now + lease
+  summary = match update.change {
     :whole(filter) => Summary.of(filter)
     :delta(base, delta) => {
-      if base != entry.stored.version { fail :out_of_order(entry.stored.version) }
-      entry.stored.summary.after(delta) catch fault { fail :bad_delta(fault) }
+      stored = current?.stored else fail :unknown_node
+      if base != stored.version { fail :out_of_order(stored.version) }
+      stored.summary.after(delta) catch fault { fail :bad_delta(fault) }
     }
+    :part(part) => {
+      set = if current?.waiting is some(earlier) and earlier.version == version {
+        earlier.adding(part)
+      } else {
+        WaitingSet.of(version, part)
+      }
+
+      whole = set.summary()
+        else return Entry { stored: current?.stored, waiting: Frozen.of(set), lease, lease_ends }
+      return Entry {
+        stored: Stored { summary: whole, version, update_id: none },
+        lease,
+        lease_ends,
+      }
+    }
+  }
+
+  waiting = if current?.waiting is some(set) and version < set.version { set } else { none }
+  Entry { stored: Stored { summary, version, update_id: id }, waiting, lease, lease_ends }
+}
+
+fn Entry.receipt_for(self, update: Update) -> Receipt {
+  if @waiting is some(set) and set.version == update.version {
+    :waiting(u8(set.missing()))
+  } else {
+    :accepted
   }
 }
 
@@ -326,12 +516,13 @@ pub spec fn is_ascending(nodes: [NodeName]) -> Bool {
 
 spec fn Query.matches(self, node: NodeName, entry: Entry, now: Moment) -> Bool {
   now <= entry.lease_ends
-    and entry.stored.summary.may_hold(@service)
+    and entry.stored is some(stored)
+    and stored.summary.may_hold(@service)
     and (if @after is some(after) { after < node })
 }
 
 pub spec fn Registry.is_candidate(self, node: NodeName, service: Service, now: Moment) -> Bool {
-  @live_entry(node, now) is some(entry) and entry.stored.summary.may_hold(service)
+  @live_entry(node, now)?.stored is some(stored) and stored.summary.may_hold(service)
 }
 
 pub fn Registry.candidates(self, query: Query, now: Moment) -> Page {
@@ -426,7 +617,7 @@ fn fill_page(rows: sorted.Iter<NodeName, Entry>, query: Query, now: Moment) -> P
 }
 
 fn Entry.offers(self, service: Service, now: Moment) -> Bool {
-  @is_live(now) and @stored.summary.may_hold(service)
+  @is_live(now) and @stored is some(stored) and stored.summary.may_hold(service)
 }
 
 // A snapshot has the settings, and then a row for each node.
@@ -452,8 +643,13 @@ pub data UsualEntry { filter: Filter, version: u64, update_id: u64, lease_ends: 
 
 // Chooses the oldest kind of row that can hold the entry, so that a rollback can read it.
 fn Registry.row_for(self, node: NodeName, entry: Entry) -> SavedRow {
-  Entry { stored: Stored { summary, version, update_id }, lease, lease_ends } = entry
-  [filter] = summary.parts() else return :node_with_parts(node, entry)
+  Entry {
+    stored: some(Stored { summary: :unsplit([filter]), version, update_id: some(update_id) }),
+    waiting: none,
+    lease,
+    lease_ends,
+  } = entry else return :node_with_parts(node, entry)
+
   if lease == @settings.lease {
     :node(node, UsualEntry { filter, version, update_id, lease_ends })
   } else {
@@ -468,7 +664,7 @@ fn UnsplitEntry.entry(self) -> Entry {
 
 // A row can only be over the budget if the build that saved it had another estimate.
 fn Registry.restore_entry(edit self, node: NodeName, take entry: Entry) {
-  if entry.stored.summary.highest_rate() <= @settings.budget { _ = @entries.put(node, entry) }
+  if entry.drop_over(@settings.budget) { _ = @entries.put(node, entry) }
 }
 
 pub Registry is state_machine.InRows {
@@ -497,7 +693,8 @@ pub Registry is state_machine.InRows {
 pub fn Registry.through_snapshot(self) -> Registry {
   spec all = @entries.entries()
 
-  // **Rule 7.** Every node comes back with its counters, version, update id and lease.
+  // **Rule 7.** Every node comes back with its summary, version, update id, waiting parts and
+  // lease.
   claim result.settings == @settings
   claim every node: NodeName { result.entries.value_of(node) == @entries.value_of(node) }
 

@@ -14,30 +14,58 @@ type Copies = Int where 0 <= it <= 16
 type Pause = Int where 0 <= it <= 31
 type Lag = u64 where it <= 1
 type Listing = List<Name> where it.size <= 4
+type PartCount = Int where 2 <= it <= 3
+
+// An update's version: a new one, the waiting set's, one below that, or the stored one.
+type Turn = next | with_set | before_set | with_summary
 
 type Step =
   | send_whole(Node, Listing)
   | add(Node, Name, Copies)
   | remove(Node, Name)
+  | send_part(Node, Turn, PartCount, number: u8, Listing)
+  | send_missing_part(Node, Listing)
+  | send_beside_set(Node, Lag, is_whole: Bool)
   | send_stale(Node, Lag, is_whole: Bool)
   | wait(Pause)
   | set_spare_memory(Bool)
   | sweep
   | restart
 
-data Member { services: List<Name>, version: u64, last_heard: Int }
+// `parts` is 1 for a summary that isn't split. A delta ends `is_last_split`.
+data Listed { services: List<Name>, parts: Int, version: u64, is_last_split: Bool = false }
+data Waiting { version: u64, count: Int, came: Map<Int, List<Name>> = Map() }
+data Member { listed: Listed? = none, waiting: Waiting? = none, last_heard: Int }
 
-fn positions(services: [Name]) -> List<u16> {
-  services.flat_map(service => wire.positions(service.name, size, hash_count)).map(at => u16(at))
+fn Member.bytes(self) -> Int {
+  parts = @listed?.parts else 0
+  (parts + (@waiting?.came.size else 0)) * size + (parts + (@waiting?.count else 0)) * part_overhead
+}
+
+fn positions(services: [Name], parts: Int = 1) -> List<u16> {
+  services.flat_map(service => {
+    first = wire.part_of(service.name, parts) * size
+    wire.positions(service.name, size, hash_count).map(at => u16(first + at))
+  })
 }
 
 fn counts(services: [Name]) -> List<Int> {
   List.filled_by(size, at => positions(services).count(position => position == at))
 }
 
-// With two hashes, a budget of 25% allows half of the counters to be in use.
-fn fits(services: [Name]) -> Bool {
-  counts(services).all(count => count <= 15) and counts(services).count(count => count > 0) <= 4
+fn filter_of(services: [Name]) -> Filter {
+  Filter { hash_count, counters: counts(services).map(count => Counter(count)) }
+}
+
+fn in_part(services: [Name], number: Int, parts: Int) -> List<Name> {
+  services.filter(service => wire.part_of(service.name, parts) == number)
+}
+
+// With two hashes, a budget of 25% allows half of a part's counters to be in use.
+fn fits(services: [Name], parts: Int = 1) -> Bool {
+  List.filled_by(parts, number => counts(in_part(services, number, parts))).all(part => {
+    part.all(count => count <= 15) and part.count(count => count > 0) <= 4
+  })
 }
 
 // Unlike `through_snapshot`, this turns each row into bytes and back.
@@ -60,55 +88,147 @@ data Trial {
 
 fn Trial.now(self) -> Moment { Moment.from_seconds(@seconds) }
 
-// Sends a change, after which the node would hold `services`.
-fn Trial.send(edit self, node: Node, take change: Change, services: [Name]) {
-  is_expected =
-    fits(services) and (@members.has(node) or (change is :whole(_) and @has_spare_memory))
-  @last_version += 1
-  update = Update { node: node.name, version: @last_version, id: @last_version, change }
-  var is_accepted = true
-  @registry.accept(update, @now(), @has_spare_memory) catch _ { is_accepted = false }
+fn Trial.listed(self, node: Node) -> Listed? { @members.get(node)?.listed }
+fn Trial.waiting(self, node: Node) -> Waiting? { @members.get(node)?.waiting }
 
-  expect is_accepted == is_expected
-  if is_expected {
-    @members[node] = Member { services, version: @last_version, last_heard: @seconds }
-  } else if edit @members.get(node) is some(member) {
-    member.last_heard = @seconds
-  }
+// It leaves a gap, for an update that comes late.
+fn Trial.next_version(edit self) -> u64 {
+  @last_version += 2
+  @last_version
 }
 
-fn Trial.send_delta(edit self, node: Node, added: [Name], removed: Name?) {
-  var services = (@members.get(node)?.services else []) + added
-  var decrements = List<u16>()
-  if removed is some(name) and services.find(name) is some(at) {
-    decrements = positions([services.remove(at)])
+// Sends an update that isn't stale. `wanted` is what it would make of the node, if it's valid.
+fn Trial.send(edit self, node: Node, version: u64, take change: Change, wanted: Member?) {
+  bytes = @members.get(node)?.bytes() else 0
+  var expected: Receipt? = none
+  if wanted is some(member) and (@has_spare_memory or member.bytes() <= bytes) {
+    @members[node] = member
+    expected = if change is :part(_) and member.waiting is some(set) and set.version == version {
+      :waiting(u8(set.count - set.came.size))
+    } else {
+      :accepted
+    }
   }
 
-  base = @members.get(node)?.version else 0
-  @send(node, :delta(base, Delta { increments: positions(added), decrements }), services)
+  if edit @members.get(node) is some(member) { member.last_heard = @seconds }
+  update = Update { node: node.name, version, id: version, change }
+  receipt: Receipt? = @registry.accept(update, @now(), @has_spare_memory) catch _ { none }
+  expect receipt == expected
+}
+
+// Sends a whole summary or a delta, after which the node would have `listed`.
+fn Trial.send_unsplit(edit self, node: Node, take change: Change, listed: Listed) {
+  is_valid =
+    fits(listed.services, listed.parts) and (change is :whole(_) or @listed(node) is not none)
+  var wanted = Member { listed, last_heard: @seconds }
+  if @waiting(node) is some(set) and listed.version < set.version { wanted.waiting = set }
+  @send(node, listed.version, change, if is_valid { wanted } else { none })
+}
+
+fn Trial.send_whole(edit self, node: Node, version: u64, services: [Name]) {
+  @send_unsplit(node, :whole(filter_of(services)), Listed { services, parts: 1, version })
+}
+
+fn Trial.send_delta(edit self, node: Node, version: u64, added: [Name], removed: Name?) {
+  parts = @listed(node)?.parts else 1
+  var services = (@listed(node)?.services else []) + added
+  var decrements = List<u16>()
+  if removed is some(name) and services.find(name) is some(at) {
+    decrements = positions([services.remove(at)], parts)
+  }
+
+  delta = Delta { increments: positions(added, parts), decrements }
+  base = @listed(node)?.version else 0
+  @send_unsplit(node, :delta(base, delta), Listed { services, parts, version })
+}
+
+fn Trial.send_part(edit self, node: Node, version: u64, count: Int, number: Int, all: [Name]) {
+  services = in_part(all, number, count)
+  change = Change.part(Part { number, count, filter: filter_of(services) })
+  var member = @members.get(node) else Member { last_heard: @seconds }
+  if member.listed is some(listed)
+      and listed.is_last_split
+      and (listed.version, listed.parts) == (version, count)
+      and counts(in_part(listed.services, number, count)) == counts(services) {
+    @send(node, version, change, member)
+    return
+  }
+
+  if member.version_in_the_way(version, count, number, services) is some(current) {
+    update = Update { node: node.name, version, id: version, change }
+    expect @registry.accept(update, @now(), @has_spare_memory) fails :out_of_order(told)
+      and told == current
+    return
+  }
+
+  var set = Waiting { version, count }
+  if member.waiting is some(earlier) and earlier.version == version { set = earlier }
+  set.came[number] = services
+  member.waiting = set
+  if set.came.size == count {
+    whole = set.came.values().flat_map(part => part)
+    member.listed = Listed { services: whole, parts: count, version, is_last_split: true }
+    member.waiting = none
+  }
+
+  @send(node, version, change, if fits(services) { member } else { none })
+}
+
+fn Member.version_in_the_way(self, version: u64, count: Int, number: Int, part: [Name]) -> u64? {
+  if @waiting is some(set) {
+    differs = set.came.get(number) is some(came) and counts(came) != counts(part)
+    if version < set.version or (version == set.version and (count != set.count or differs)) {
+      return set.version
+    }
+  }
+
+  if @listed is some(listed) and version <= listed.version { listed.version } else { none }
 }
 
 // Sends a new update whose version isn't above the stored one. The model doesn't change.
 fn Trial.send_stale(edit self, node: Node, lag: Lag, is_whole: Bool) {
-  member = @members.get(node) else return
+  listed = @listed(node) else return
   change: Change = if is_whole {
     :whole(Filter { hash_count, counters: List.filled(size, Counter(0)) })
   } else {
-    :delta(member.version, Delta { increments: [], decrements: [] })
+    :delta(listed.version, Delta { increments: [], decrements: [] })
   }
 
-  update = Update { node: node.name, version: member.version - lag, id: 0, change }
+  update = Update { node: node.name, version: listed.version - lag, id: 0, change }
   expect @registry.accept(update, @now(), @has_spare_memory) fails :out_of_order(_)
 }
 
 fn Trial.take_step(edit self, step: Step) {
   match step {
-    :send_whole(node, services) => {
-      counters = counts(services).map(count => Counter(count))
-      @send(node, :whole(Filter { hash_count, counters }), services)
+    :send_whole(node, services) => @send_whole(node, @next_version(), services)
+    :add(node, name, copies) => @send_delta(node, @next_version(), List.filled(copies, name), none)
+    :remove(node, name) => @send_delta(node, @next_version(), [], name)
+    :send_part(node, turn, count, number, services) => {
+      version = match turn {
+        :next => none
+        :with_set => @waiting(node)?.version
+        :before_set => @waiting(node).map(set => set.version - 1)
+        :with_summary => @listed(node)?.version
+      }
+
+      @send_part(node, version else @next_version(), count, Int(number) % count, services)
     }
-    :add(node, name, copies) => @send_delta(node, List.filled(copies, name), none)
-    :remove(node, name) => @send_delta(node, [], name)
+    :send_missing_part(node, services) => {
+      set = @waiting(node) else Waiting { version: @next_version(), count: 2 }
+      var number = 0
+      while set.came.has(number) { number += 1 }
+
+      @send_part(node, set.version, set.count, number, services)
+    }
+    :send_beside_set(node, lag, is_whole) => {
+      version = (@waiting(node)?.version else return) - lag
+      if @listed(node)?.version == version { return }
+      if is_whole {
+        @send_whole(node, version, [:dns])
+      } else {
+        @send_delta(node, version, [:dns], none)
+      }
+    }
     :send_stale(node, lag, is_whole) => @send_stale(node, lag, is_whole)
     :wait(pause) => {
       @seconds += pause
@@ -129,9 +249,10 @@ fn Trial.check_queries(self) {
     query = Query { service: key.service(name.name), after: none, room: 100 }
     listed = @registry.candidates(query, @now()).nodes
     for node in Node.all {
-      services = @members.get(node)?.services else []
+      services = @listed(node)?.services else []
+      parts = @listed(node)?.parts else 1
       if services.has(name) { expect listed.has(node.name) }
-      is_covered = positions([name]).all(position => positions(services).has(position))
+      is_covered = positions([name], parts).all(at => positions(services, parts).has(at))
       expect listed.has(node.name) == is_covered
     }
   }
@@ -177,14 +298,14 @@ test "with no memory to spare, a filter can't be widened, but its node stays lis
     change: :whole(Filter { hash_count, counters: List.filled([8, 9, 8, 7][at], Counter(0)) }),
   })
 
-  registry.accept(summaries[0], Moment.from_seconds(0), has_spare_memory: true)
+  _ = registry.accept(summaries[0], Moment.from_seconds(0), has_spare_memory: true)
   expect registry.accept(
     summaries[1],
     Moment.from_seconds(30),
     has_spare_memory: false,
   ) fails :out_of_memory
-  registry.accept(summaries[2], Moment.from_seconds(60), has_spare_memory: false)
-  registry.accept(summaries[3], Moment.from_seconds(90), has_spare_memory: false)
+  _ = registry.accept(summaries[2], Moment.from_seconds(60), has_spare_memory: false)
+  _ = registry.accept(summaries[3], Moment.from_seconds(90), has_spare_memory: false)
 }
 
 test "a snapshot's bytes give back every setting and entry" (
@@ -193,7 +314,11 @@ test "a snapshot's bytes give back every setting and entry" (
 ) {
   var registry = Registry.new()
   registry.configure(Settings { ..settings, budget: 1 })
-  for (node, entry) in rows { _ = registry.entries.put(node, entry) }
+  for (node, entry) in rows {
+    // No registry has such an entry.
+    if entry.stored is none and entry.waiting is none { continue }
+    _ = registry.entries.put(node, entry)
+  }
 
   restored = reloaded(registry)
   expect restored.settings == registry.settings
@@ -215,4 +340,55 @@ test "a saved row that's over the budget isn't restored" {
   }
 
   expect registry.entries.keys() == ["half"]
+}
+
+// With one hash, its rate is `used` quarters.
+fn quarters(used: Int) -> Filter {
+  Filter { hash_count: 1, counters: List.filled_by(4, at => if at < used { 1 } else { 0 }) }
+}
+
+fn Registry.take_part(
+  edit self,
+  version: u64,
+  number: Size,
+  count: Size,
+  filter: Filter,
+  has_spare_memory: Bool = true,
+) -> Receipt {
+  update = Update { node: "ann", version, id: 0, change: :part(Part { number, count, filter }) }
+  @accept(update, Moment.epoch(), has_spare_memory)
+}
+
+test "a lower budget drops a whole summary or a whole set for one part, and leaves the other" {
+  in_summary = each(1, 2)
+  in_set = each(1, 2)
+  var registry = Registry.new()
+  registry.configure(Settings { budget: 0.5, max_nodes: 1 })
+  for (version, count, used) in [(u64(1), 2, in_summary), (u64(2), 3, in_set)] {
+    _ = registry.take_part(version, 0, count, quarters(0))
+    _ = registry.take_part(version, 1, count, quarters(used))
+  }
+
+  registry.configure(Settings { budget: 0.25, max_nodes: 1 })
+  entry = registry.entries.get("ann")
+  expect (entry?.stored is not none) == (in_summary == 1)
+  expect (entry?.waiting is not none) == (in_set == 1)
+  expect (entry is none) == (in_summary == 2 and in_set == 2)
+}
+
+test "with no memory to spare, a part is taken only if it repeats or replaces as much" {
+  var registry = new_trial().registry
+  empty = quarters(0)
+  expect registry.take_part(1, 0, 2, empty, has_spare_memory: false) fails :out_of_memory
+  expect registry.take_part(1, 0, 2, empty) == :waiting(1)
+  expect registry.take_part(1, 0, 2, empty, has_spare_memory: false) == :waiting(1)
+  expect registry.take_part(1, 1, 2, empty, has_spare_memory: false) fails :out_of_memory
+  expect registry.take_part(2, 0, 64, empty, has_spare_memory: false) fails :out_of_memory
+  expect registry.take_part(2, 0, 2, empty, has_spare_memory: false) == :waiting(1)
+  expect registry.take_part(2, 1, 2, empty) == :accepted
+
+  // The first part would wait beside the summary, and the last frees that.
+  expect registry.take_part(3, 0, 2, empty, has_spare_memory: false) fails :out_of_memory
+  expect registry.take_part(3, 0, 2, empty) == :waiting(1)
+  expect registry.take_part(3, 1, 2, empty, has_spare_memory: false) == :accepted
 }
