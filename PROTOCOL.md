@@ -20,8 +20,12 @@ The registry and its nodes share a 16-byte key. In a filter with a hash count of
 
 The hash is read as a 64-bit number, as SipHash defines it. Adding a service adds 1 to the counter at each of its positions, so a position that comes up twice gets 2. Removing it takes the same away.
 
+A summary may be split into parts, which are filters of one size and hash count. A service then takes its positions in just one of them, which is the only one that a query for it consults:
+
+    SipHash-2-4(key, the byte 255 followed by the service's name) mod the number of parts
+
 ## The false-positive rate
-A summary's estimated rate is `(counters above zero / size) ^ k`. It's worked out in trillionths, rounding up after each multiplication. A rate that equals the budget is accepted.
+Each part is judged alone. A filter's or a part's estimated rate is `(counters above zero / size) ^ k`. It's worked out in trillionths, rounding up after each multiplication. A rate that equals the budget is accepted.
 
 ## Updates
 An update's id is its signature, which is `SipHash-2-4(key, the kind followed by the body)`. Its body begins with these fields:
@@ -29,18 +33,35 @@ An update's id is its signature, which is `SipHash-2-4(key, the kind followed by
 | Field | Size | |
 |-|-|-|
 | node | `text` | 1 to 64 ASCII characters, from `!` to `~` |
-| version | `u64` | Higher than that of any update that the node has sent before |
+| version | `u64` | Higher than that of any update that the node has sent before. A summary's parts share one |
 
 To keep versions rising when a node restarts, begin from its clock, in microseconds. The last update that was accepted can be sent again, byte for byte. It's accepted again, and isn't applied twice.
 
 ### `S`: a whole summary
-This adds the node, or replaces its summary.
+This adds the node, or replaces its summary, even a split one.
 
 | Field | Size | |
 |-|-|-|
 | hash count | `u8` | How many positions each service takes, from 1 to 16 |
 | size | `u16` | How many counters there are, from 1 to 16,384 |
 | counters | 4 bits each | The first is in the high half of the first byte. If the size is odd, the last half is 0 |
+
+### `P`: one part of a summary
+| Field | Size | |
+|-|-|-|
+| number | `u8` | Which part this is, from 0 |
+| parts | `u8` | How many there are, from 2 to 64. Together they have at most 65,536 counters |
+| the fields of `S` | | This part's hash count, size and counters |
+
+The parts may come in any order. Each gets `W` and waits, while queries and deltas use the node's old summary, if it has one. The last gets `A`, and the new summary replaces the old at once. The exact repeat of a part gets `W` while it waits, and `A` while its summary is the last accepted update.
+
+A node has one waiting set at most. Apart from those repeats:
+- A part with a higher version replaces the set, unless it's refused.
+- A part with a lower version is `out_of_order`, with the set's version. So is one with the same version that disagrees on the number of parts, the size, the hash count, or the counters of a part that has come.
+- Any other part is checked against the stored version, as `S` is.
+- An accepted `S` or `D` discards the set, unless its version is below the set's. So don't send a heartbeat between parts, which renew the lease themselves.
+
+Waiting parts go when the lease ends. If every part has been sent and none got `A`, send them again.
 
 ### `D`: a delta
 | Field | Size | |
@@ -49,14 +70,17 @@ This adds the node, or replaces its summary.
 | increments | a `u16` count, and that many `u16`s | Positions to raise by 1 |
 | decrements | the same | Positions to lower by 1 |
 
-A position may be listed more than once, and in both lists. Only each counter's net change has to keep it from 0 to 15. Wait for a delta's reply before sending the next. Remove only services that the summary holds, or others may stop being listed.
+Position `p` of part `n` is written `n × size + p`, here and in refusals, and one delta may touch several parts. A position may be listed more than once, and in both lists. Only each counter's net change has to keep it from 0 to 15. Wait for a delta's reply before sending the next. Remove only services that the summary holds, or others may stop being listed.
 
 ### `A`: accepted
 The update is on disk. The body is a `u32`, the lease in milliseconds.
 
-A signed update that the registry can read renews the lease if its version is above the stored one, even if it's then refused, though with `unavailable` it may not have. So does the exact repeat of the last accepted update, but no other. A delta with no positions only renews the lease, so send one a few times in each lease.
+A signed update that the registry can read renews the lease if its version is above the stored one, even if it's then refused, though with `unavailable` it may not have. So does the exact repeat of the last accepted update, but no other, and nor does a part that the waiting set puts out of order. A delta with no positions only renews the lease, so send one a few times in each lease.
 
 The time that the registry is down or can't write doesn't count against a lease. Afterwards a node has its whole lease, and its next delta applies as usual.
+
+### `W`: waiting
+The part is on disk. The body is a `u8`, how many parts are still missing. From its first part on, a node has a lease and a place under `--max-nodes`.
 
 ## Queries
 ### `Q`: which nodes may hold a service?
@@ -83,11 +107,11 @@ The body is a `u8` code, followed by a `u64` for each detail.
 |-|-|-|-|
 | 1 | `malformed` | | Mend the request |
 | 2 | `unavailable` | | Send the same request later. The disk or memory is full or failing, or the server is stopping. Unlike with any other code, the update may have been applied |
-| 3 | `out_of_order` | the stored version | Send a whole summary, with a higher version. One with a lower version is only accepted once the lease has ended |
+| 3 | `out_of_order` | the stored version, or the waiting set's | Send a whole summary, with a higher version. One with a lower version is only accepted once the lease has ended |
 | 4 | `registry_full` | | Try later, or have `--max-nodes` raised |
-| 5 | `over_budget` | the rate and the budget, in trillionths | Widen the filter, or split the services among several node names |
+| 5 | `over_budget` | the rate and the budget, in trillionths. For a delta, it's the highest rate of any part | Widen the filter, or split the summary into more parts |
 | 6 | `unknown_node` | | Send a whole summary |
-| 7 | `bad_position` | the position | Keep positions below the filter's size |
+| 7 | `bad_position` | the position | Keep positions below the filter's size, times the number of parts |
 | 8 | `underflow` | the position | Send a whole summary, since the node's own count is wrong |
 | 9 | `overflow` | the position | Send a whole summary with a wider filter |
 | 10 | `bad_signature` | | Use the registry's key |

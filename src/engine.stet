@@ -6,7 +6,7 @@ import tasks
 import server/config
 import server/state_machine
 import ./outages { Outages, lease_time }
-import ./registry { Page, Query, Refusal, Registry, Settings, Update }
+import ./registry { Page, Query, Receipt, Refusal, Registry, Settings, Update }
 
 pub type Command =
   | configure(Settings)
@@ -30,7 +30,8 @@ pub spec fn Command.update(self) -> Update? {
 pub type Question = settings | candidates(Query, Moment) | has_expired(Moment)
 type Finding = settings(Settings) | page(Page) | has_expired(Bool)
 
-pub shared port Engine = state_machine.Machine<Registry, Command, Question, (), Refusal, Finding>
+pub shared port Engine =
+  state_machine.Machine<Registry, Command, Question, Receipt?, Refusal, Finding>
 
 // `judged_at` is the time that leases are judged by, which is only before `now` in an outage.
 pub fn command_for(
@@ -46,7 +47,8 @@ pub fn command_for(
   if has_spare_memory { :accept(update, now) } else { :accept_without_growth(update, now) }
 }
 
-pub fn execute(edit state: Registry, command: Command) fails Refusal {
+// Only an update has a receipt.
+pub fn execute(edit state: Registry, command: Command) -> Receipt? fails Refusal {
   // **Rule 8.** A node that had a place when an outage began doesn't lose it by sending an update
   // in it, and if it was listed, it still is.
   claim if command is :accept_in_outage(update, now, began, _)
@@ -60,16 +62,18 @@ pub fn execute(edit state: Registry, command: Command) fails Refusal {
 
   match command {
     :configure(settings) => state.configure(settings)
-    :accept(update, now) => _ = state.accept(update, now, has_spare_memory: true)
-    :accept_without_growth(update, now) => _ = state.accept(update, now, has_spare_memory: false)
+    :accept(update, now) => return state.accept(update, now, has_spare_memory: true)
+    :accept_without_growth(update, now) => return state.accept(update, now, has_spare_memory: false)
     :forget_expired(now) => state.forget_expired(now)
     :accept_in_outage(update, now, began, has_spare_memory) => {
       state.resume_node(update.node, began, now)
-      _ = state.accept(update, now, has_spare_memory)
+      return state.accept(update, now, has_spare_memory)
     }
     :resume(began, now) => state.resume(began, now)
     :try_disk => {}
   }
+
+  none
 }
 
 fn look_up(state: Registry, question: Question) -> Finding {
@@ -114,14 +118,14 @@ fn are_new(settings: Settings) -> Bool {
 }
 
 fn write_at_start(take command: Command) {
-  write(command, Clock.now()) catch Refusal(_) { panic("only updates are refused") }
+  _ = write(command, Clock.now()) catch Refusal(_) { panic("only updates are refused") }
 }
 
 // Ends outages and clears out expired nodes, until it's canceled.
 pub fn keep_leases() { _ = tasks.all(end_outages, forget_expired_nodes) }
 
 // A failed write begins an outage.
-fn write(take command: Command, now: Moment) {
+fn write(take command: Command, now: Moment) -> Receipt? {
   state_machine.execute(Engine, command) catch error.Error(failure) {
     Outages.note_failure(now)
     fail failure
@@ -132,7 +136,7 @@ fn write(take command: Command, now: Moment) {
 fn end_outages() {
   while Outages.on_change().wait_for_item(() => Outages.ongoing()) is :ok(outage) {
     now = Clock.now()
-    write(:resume(lease_time(now), now), now) catch _ {
+    _ = write(:resume(lease_time(now), now), now) catch _ {
       if Outages.on_change().wait(100ms) is :canceled { return }
       continue
     }
@@ -152,7 +156,7 @@ fn forget_expired_nodes() {
 fn forget_expired() {
   if state_machine.look_up(Engine, :has_expired(lease_time(Clock.now()))) is :has_expired(true) {
     now = Clock.now()
-    write(:forget_expired(lease_time(now)), now)
+    _ = write(:forget_expired(lease_time(now)), now)
   }
 }
 
@@ -168,15 +172,18 @@ fn check_memory() {
   }
 }
 
-pub fn accept(update: Update) {
+pub fn accept(update: Update) -> Receipt {
   // **Rule 3.** Every update is sent on, since the registry renews a lease even as it refuses one.
   claim state_machine.execute called
-  claim before state_machine.execute<Registry, Command, Question, ()>(_, command) {
+  claim before state_machine.execute<Registry, Command, Question, Receipt?>(_, command) {
     command.update() == update
   }
 
   // **Rule 7.** `execute` only returns once the command is on disk.
-  claim if succeeds { state_machine.execute returned _ }
+  claim if succeeds {
+    last state_machine.execute<Registry, Command, Question, Receipt?> returned receipt
+      and receipt == result
+  }
 
   if Outages.ongoing() is not none {
     // The log refuses writes for some 10 ms after one fails, and `end_outages` keeps trying. This
@@ -190,6 +197,7 @@ pub fn accept(update: Update) {
   has_spare_memory = config.has_memory_for_growth(reserved_memory)
   now = Clock.now()
   write(command_for(update, now, lease_time(now), has_spare_memory), now)
+    else panic("an update has a receipt")
 }
 
 pub fn candidates(query: Query) -> Page {

@@ -3,7 +3,7 @@
 import ./engine { Command }
 import ./filter { Holding, Service, Summary }
 import ./parts { WaitingSet }
-import ./registry { NodeName, Query, Refusal, Registry, Room, Settings, Update }
+import ./registry { NodeName, Query, Receipt, Refusal, Registry, Room, Settings, Update }
 
 // `next_page` is the client that's looking for a service, asking for its next page.
 pub type Event = command(Command) | restart_from_snapshot | next_page(Room, Moment)
@@ -58,7 +58,8 @@ spec fn Promise.outlasts_update(self, node: Node, update: Update, now: Moment) -
 }
 
 // Runs the `earlier` events on a new registry, then the update, and then the `later` events.
-// Returns the names that the client collects, or none if it doesn't get to the last page.
+// Returns the names that the client collects, or none if the update is only left waiting, or the
+// client doesn't get to the last page.
 pub fn names_after(
   node: Node,
   earlier: [Event],
@@ -86,7 +87,8 @@ pub fn names_after(
   claim if is_owed and succeeds and result is some(names) { names.has(node.name) }
 
   var registry = replay(node, earlier)
-  run_command(edit registry, node, engine.command_for(update, now, judged_at, has_spare_memory))
+  command = engine.command_for(update, now, judged_at, has_spare_memory)
+  if run_command(edit registry, node, command) != :accepted { return none }
   var names = List<NodeName>()
   for event in later {
     invariant if is_owed {
@@ -175,18 +177,18 @@ fn run_event(edit registry: Registry, node: Node, event: Event) {
   }
 
   match event {
-    :command(command) => run_command(edit registry, node, command) catch _ {}
+    :command(command) => _ = run_command(edit registry, node, command) catch _ {}
     :restart_from_snapshot => { registry = registry.through_snapshot() }
     :next_page(_, _) => {}
   }
 }
 
-fn run_command(edit registry: Registry, node: Node, command: Command) fails Refusal {
+fn run_command(edit registry: Registry, node: Node, command: Command) -> Receipt? fails Refusal {
   spec is_honest = node.is_summarized_in(old registry) and node.is_truthful_in(:command(command))
   claim if is_honest { node.is_summarized_in(registry) }
 
   spec stored = registry.entries.value_of(node.name)?.stored
-  engine.execute(edit registry, command)
+  receipt = engine.execute(edit registry, command)
   prove if is_honest { node.is_summarized_in(registry) } by {
     if command.update() is some(update)
         and update.change is :delta(base, delta)
@@ -200,4 +202,6 @@ fn run_command(edit registry: Registry, node: Node, command: Command) fails Refu
       filter.delta_keeps_the_summary(before.summary, delta, after.summary, held, next)
     }
   }
+
+  receipt
 }

@@ -13,19 +13,24 @@ import ./filter { Rate }
 import ./key { Key }
 import ./outages { Outages, Tracker }
 import ./refusal_log { Allowance, UnsignedLines }
-import ./registry { Lease, Registry, Settings }
+import ./registry { Lease, Receipt, Registry, Settings }
 import ./server
 import ./protocol
 
-// **Rule 7.** A node is only told `accepted` once the engine has taken the update that it signed.
-claim before protocol.accepted_reply(_, _) inside server.answer { engine.accept returned _ }
+// **Rule 7.** A node is only told `accepted`, or that its part is waiting, once the engine has said
+// so of the update that it signed.
+claim before protocol.accepted_reply(_, _) inside server.answer { engine.accept returned :accepted }
+
+claim before protocol.waiting_reply(_, told) inside server.answer {
+  last engine.accept returned receipt and receipt == :waiting(told)
+}
 
 claim before engine.accept(sent) inside server.answer {
   last protocol.read_update returned signed and signed == sent
 }
 
 // **Rule 10.** Until it says that it's listening, the server logs no command that has an effect.
-claim before state_machine.execute<Registry, Command, Question, ()>(_, command) {
+claim before state_machine.execute<Registry, Command, Question, Receipt?>(_, command) {
   Console.line called or command is :try_disk
 }
 

@@ -4,7 +4,7 @@ import server/scenarios {
   becomes_true, checkpoint, kill, move_clock, power_loss, send_sigterm, set_disk_fault, start,
   start_build, udp_connect_to, wait, write_bytes,
 }
-import ./wire { counters_of, delta, positions, query, summary }
+import ./wire { counters_of, delta, part, positions, query, summary }
 
 with scenarios
 
@@ -855,5 +855,149 @@ test "whatever ends a start before it listens, the summaries stay as they were" 
       expect send(query("mail")) == "[a]"
       expect send(delta("a", 2, base: 1)) == "accepted"
     }
+  })
+}
+
+// ## Summaries in parts
+
+// One part of these services, in filters of the Python client's usual shape.
+fn part_of(services: [Str], node: Str, version: u64, number: Int, parts: Int) -> List<u8> {
+  part(node, version, number, parts, wire.part_counters(services, number, parts, 1024, 7), 7)
+}
+
+// Which of the services list the node, and no other.
+fn services_listing(node: Str, services: [Str]) -> Text {
+  services
+    .filter(service => {
+      reply = send(query(service))
+      expect reply == "[]" or reply == "[{node}]"
+      reply != "[]"
+    })
+    .join(" ")
+}
+
+test "parts wait beside the old summary, through a restart, and the last one replaces it" {
+  with_server(() => {
+    all = ["mail", "ntp", "dns", "web"]
+    parts = List.filled_by(3, number => part_of(["dns", "web", "ntp"], "a", 2, number, 3))
+    expect ["dns", "web", "ntp"].map(service => wire.part_of(service, 3)) == [0, 0, 2]
+
+    expect send(summary("a", 1, counters_of(["mail", "ntp"], 1024, 7), 7)) == "accepted"
+    expect send(parts[2]) == "W 2"
+    expect send(parts[0]) == "W 1"
+    expect send(parts[0]) == "W 1"
+    how = each(Stop.all)
+    stop(how)
+    start([])
+    expect services_listing("a", all) == "mail ntp"
+
+    expect send(parts[1]) == "accepted"
+    expect services_listing("a", all) == "ntp dns web"
+    if each(false, true) { start_build(1, []) }
+    expect send(parts[0]) == "accepted"
+    expect send(delta("a", 3, base: 2)) == "accepted"
+    expect send(parts[0]) == "out_of_order 3"
+  })
+}
+
+// Sixteen counters, of which the first few are 1.
+fn first_used(used: Int) -> List<u8> {
+  List.filled_by(16, at => if at < used { 1 } else { 0 })
+}
+
+test "each part is judged alone, and a delta's positions run through all of them" {
+  with_server(["--budget", "0.25"], () => {
+    over_budget = "over_budget 312500000000 250000000000"
+    expect send(part("a", 1, 0, 2, first_used(0), 1)) == "W 1"
+    expect send(part("a", 1, 1, 2, first_used(5), 1)) == over_budget
+    expect send(part("a", 1, 1, 2, first_used(4), 1)) == "accepted"
+
+    expect send(delta("a", 2, 1, up: [0, 20])) == over_budget
+    expect send(delta("a", 3, 1, up: [32])) == "bad_position 32"
+    expect send(delta("a", 4, 1, up: [0], down: [31])) == "underflow 31"
+    expect send(query("mail")) == "[]"
+    expect send(delta("a", 5, 1, up: [0], down: [16])) == "accepted"
+    expect send(query("mail")) == "[a]"
+
+    // Both parts would be over the budget, and the second by more.
+    expect send(delta("a", 6, 5, up: [1, 2, 3, 4, 20, 21, 22]))
+      == "over_budget 375000000000 250000000000"
+  })
+}
+
+test "a node has one waiting set, which only a higher version displaces" {
+  with_server(() => {
+    all = ["mail", "dns", "web"]
+    expect send(summary_of("mail", "a", 1)) == "accepted"
+    expect send(part_of(["dns"], "a", 5, 0, 2)) == "W 1"
+    expect send(part_of(["dns"], "a", 4, 1, 2)) == "out_of_order 5"
+    expect send(part_of(["dns"], "a", 5, 1, 3)) == "out_of_order 5"
+    expect send(part_of(["web"], "a", 7, 0, 2)) == "W 1"
+    expect send(part_of(["dns"], "a", 5, 1, 2)) == "out_of_order 7"
+    expect send(delta("a", 2, base: 1)) == "accepted"
+    expect send(part_of(["web"], "a", 7, 1, 2)) == "accepted"
+    expect services_listing("a", all) == "web"
+
+    expect send(part_of(["dns"], "a", 8, 0, 2)) == "W 1"
+    expect send(summary_of("mail", "a", 9)) == "accepted"
+    expect send(part_of(["dns"], "a", 8, 1, 2)) == "out_of_order 9"
+    expect services_listing("a", all) == "mail"
+  })
+}
+
+test "a node with only waiting parts has a place and a lease, but isn't listed" {
+  with_server(["--lease", "2s", "--max-nodes", "1"], () => {
+    expect wire.part_of("mail", 2) == 0
+    expect send(part_of(["mail"], "a", 1, 0, 2)) == "W 1"
+    expect send(query("mail")) == "[]"
+    expect send(delta("a", 2, base: 1)) == "unknown_node"
+    expect send(summary_of("mail", "b", 1)) == "registry_full"
+    expect send(part_of(["mail"], "b", 1, 0, 2)) == "registry_full"
+
+    wait(3.5s)
+    expect send(part_of(["mail"], "a", 1, 1, 2)) == "W 1"
+    stop(each(Stop.all))
+    wait(3s)
+    start([])
+    expect send(part_of(["mail"], "a", 1, 0, 2)) == "accepted"
+    expect send(query("mail")) == "[a]"
+  })
+}
+
+test "parts that are behind the waiting set don't keep it" {
+  with_server(["--lease", "2s"], () => {
+    expect send(part_of([], "a", 100, 0, 2)) == "W 1"
+    for version in u64(1)..=3 {
+      wait(600ms - send_time)
+      expect send(part_of([], "a", version, 0, 2)) == "out_of_order 100"
+    }
+
+    wait(600ms - send_time)
+    expect send(part_of([], "a", 4, 0, 2)) == "W 1"
+  })
+}
+
+test "a summary has 2 to 64 parts, and at most 65,536 counters" {
+  with_server(() => {
+    widest = List.filled(16_384, u8(0))
+    expect send(part("a", 1, 0, 4, widest, 7)) == "W 3"
+    expect send(part_of([], "b", 1, 63, 64)) == "W 63"
+    expect send(part("c", 1, 0, 5, widest, 7)) == "malformed"
+    expect send(part_of([], "c", 1, 0, 1)) == "malformed"
+    expect send(part("c", 1, 0, 65, first_used(0), 7)) == "malformed"
+    expect send(part_of([], "c", 1, 2, 2)) == "malformed"
+  })
+}
+
+test "a restart with a lower budget drops a whole summary if any of its parts is over it" {
+  with_server(["--budget", "0.25"], () => {
+    mail = counters_of(["mail"], 16, 1)
+    expect send(part("a", 1, 0, 2, mail, 1)) == "W 1"
+    expect send(part("a", 1, 1, 2, first_used(4), 1)) == "accepted"
+    expect send(summary("b", 1, mail, 1)) == "accepted"
+    expect send(query("mail")) == "[a, b]"
+    stop(each(Stop.all))
+    start(["--listen", "127.0.0.1:8090", "--budget", "0.2"])
+    expect send(query("mail")) == "[b]"
   })
 }

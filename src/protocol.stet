@@ -2,8 +2,9 @@
 must only panic explicitly
 
 import cursor { Cursor }
-import ./filter { Counter, Delta, Filter, FilterSize, HashCount }
+import ./filter { Counter, Delta, Filter, FilterSize, HashCount, max_parts, max_summary_size }
 import ./key { Key }
+import ./parts { Part }
 import ./registry { Change, Lease, NodeName, Page, Query, Registry, Room, Update }
 
 const magic = "CB1"
@@ -17,6 +18,7 @@ const max_room = 4096
 pub table RequestKind | letter: u8 {
   summary             | 'S'
   delta               | 'D'
+  part                | 'P'
   query               | 'Q'
 }
 
@@ -46,10 +48,10 @@ pub fn read_update(request: Request, key: Key) -> Update fails Problem {
   update = {
     node = node_name(read_text(edit input))
     version = input.be64()
-    change = if request.kind is :delta {
-      read_delta(edit input)
-    } else {
-      :whole(read_filter(edit input))
+    change = match request.kind {
+      :summary | :query => Change.whole(read_filter(edit input))
+      :delta => read_delta(edit input)
+      :part => :part(read_part(edit input))
     }
 
     Update { node, version, id: request.id, change }
@@ -105,6 +107,15 @@ fn read_positions(edit input: Cursor) -> List<u16> {
   positions
 }
 
+fn read_part(edit input: Cursor) -> Part {
+  number = Size(input.u8())
+  count = Size(input.u8())
+  filter = read_filter(edit input)
+  if not 2 <= count <= max_parts or number >= count { fail Problem.malformed }
+  if count * filter.counters.size > max_summary_size { fail Problem.malformed }
+  Part { number, count, filter }
+}
+
 // Each byte holds two counters, with the earlier one in its high half.
 fn read_filter(edit input: Cursor) -> Filter {
   hash_count = HashCount.of(input.u8()) else fail Problem.malformed
@@ -154,6 +165,14 @@ pub fn accepted_reply(id: u64, lease: Lease) -> List<u8> {
 
   var reply = header('A', id)
   reply.put_be32(u32(lease.ms()))
+  reply
+}
+
+pub fn waiting_reply(id: u64, missing: u8) -> List<u8> {
+  claim is_reply(result, 'W', id, [missing])
+
+  var reply = header('W', id)
+  reply.push(missing)
   reply
 }
 

@@ -12,6 +12,19 @@ test "a summary reads back as it was written" (filter: Filter, version: u64) {
   expect update.node == "ann" and update.version == version and update.change == :whole(filter)
 }
 
+test "a part reads back as it was written, if its number, count and size are in range" {
+  count = each(0, 1, 2, 3, 4, 5, 63, 64, 65, 255)
+  number = each(0, 1, 63, 64, 255)
+  size = each(1, 1024, 1025, 13_107, 13_108, 16_384, 16_385)
+  datagram = wire.part("ann", 1, number, count, List.filled(size, u8(9)), 2)
+  if 2 <= count <= 64 and number < count and size <= 16_384 and count * size <= 65_536 {
+    filter = Filter { hash_count: 2, counters: List.filled(size, Counter(9)) }
+    expect parse_update(datagram).change == :part(Part { number, count, filter })
+  } else {
+    expect parse_update(datagram) fails :malformed
+  }
+}
+
 test "a delta reads back as it was written" (delta: Delta, version: u64, base: u64) {
   up = delta.increments.map(position => Int(position))
   down = delta.decrements.map(position => Int(position))
@@ -20,11 +33,11 @@ test "a delta reads back as it was written" (delta: Delta, version: u64, base: u
 }
 
 test "an update that's cut short is refused" {
-  kind: u8 = each('S', 'D')
-  whole: List<u8> = if kind == 'S' {
-    [3, 0, 3, 0, 0]
-  } else {
-    [0, 0, 0, 0, 0, 0, 0, 1, 0, 1, 0, 5, 0, 1, 0, 6]
+  kind: u8 = each('S', 'D', 'P')
+  whole: List<u8> = match kind {
+    'S' => [3, 0, 3, 0, 0]
+    'P' => [0, 2, 3, 0, 3, 0, 0]
+    else => [0, 0, 0, 0, 0, 0, 0, 1, 0, 1, 0, 5, 0, 1, 0, 6]
   }
 
   _ = parse_update(wire.update(kind, "ann", 2, whole))
@@ -64,6 +77,7 @@ test "a summary's fields have to be in range, and fill the datagram" {
     [3, 0, 1, 1],     // a counter past the end
   )
   expect parse_update(wire.update('S', "ann", 1, change)) fails :malformed
+  expect parse_update(wire.update('P', "ann", 1, concat([[0, 2], change]))) fails :malformed
 }
 
 test "a query has a service, a node's name or none, and then only zeros" {

@@ -68,21 +68,24 @@ fn memory_needed(datagram: [u8]) -> Size {
 
 fn answer(request: Request, key: Key, lease: Lease) -> List<u8> fails Problem {
   match request.kind {
-    :summary | :delta => answer_update(request, key, lease)
+    :summary | :delta | :part => answer_update(request, key, lease)
     :query => answer_query(request, key)
   }
 }
 
 fn answer_update(request: Request, key: Key, lease: Lease) -> List<u8> fails Problem {
   update = protocol.read_update(request, key)
-  engine.accept(update) catch e {
+  receipt = engine.accept(update) catch e {
     match e {
       Refusal(refusal) => fail :refused(refusal)
       error.Error(_) => fail :unavailable
     }
   }
 
-  protocol.accepted_reply(request.id, lease)
+  match receipt {
+    :accepted => protocol.accepted_reply(request.id, lease)
+    :waiting(missing) => protocol.waiting_reply(request.id, missing)
+  }
 }
 
 fn answer_query(request: Request, key: Key) -> List<u8> fails Problem {

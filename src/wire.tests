@@ -32,9 +32,35 @@ pub fn update(kind: u8, node: Str, version: u64, change: [u8]) -> List<u8> {
   datagram(kind, siphash(key, concat([[kind], body])), body)
 }
 
-pub fn summary(node: Str, version: u64, counters: [u8], hash_count: u8 = 3) -> List<u8> {
+// The counters of one part of these services.
+pub fn part_counters(
+  services: [Str],
+  number: Int,
+  parts: Int,
+  size: Int = 64,
+  hash_count: Int = 3,
+) -> List<u8> {
+  counters_of(services.filter(service => part_of(service, parts) == number), size, hash_count)
+}
+
+fn filter_fields(counters: [u8], hash_count: u8) -> List<u8> {
   packed = counters.chunks(2).map(pair => pair[0] * 16 + (pair.get(1) else 0))
-  update('S', node, version, concat([[hash_count], u16(counters.size).be_bytes(), packed]))
+  concat([[hash_count], u16(counters.size).be_bytes(), packed])
+}
+
+pub fn summary(node: Str, version: u64, counters: [u8], hash_count: u8 = 3) -> List<u8> {
+  update('S', node, version, filter_fields(counters, hash_count))
+}
+
+pub fn part(
+  node: Str,
+  version: u64,
+  number: Int,
+  parts: Int,
+  counters: [u8],
+  hash_count: u8 = 3,
+) -> List<u8> {
+  update('P', node, version, concat([[u8(number), u8(parts)], filter_fields(counters, hash_count)]))
 }
 
 pub fn delta(node: Str, version: u64, base: u64, up: [Int] = [], down: [Int] = []) -> List<u8> {
@@ -59,7 +85,7 @@ const reasons: List<Text> = [
   "bad_position", "underflow", "overflow", "bad_signature",
 ]
 
-// Puts a reply in words, such as "accepted", "out_of_order 7" or "[ann, bo] and more".
+// Puts a reply in words, such as "accepted", "W 2", "out_of_order 7" or "[ann, bo] and more".
 pub fn describe(request: [u8], reply: [u8]) -> Text {
   if reply.is_empty() { return "no reply" }
   expect reply.starts_with("CB1") and reply.be64(4) == request.be64(4)
@@ -69,6 +95,10 @@ pub fn describe(request: [u8], reply: [u8]) -> Text {
       "[{names(reply[13..]).join(", ")}]{if reply[12] == 1 { " and more" } else { "" }}"
     }
     'A' => "accepted"
+    'W' => {
+      expect reply.size == 13
+      "W {reply[12]}"
+    }
     'R' => ([copy reasons[reply[12] - 1]] + numbers(reply[13..])).join(" ")
     else => panic("that isn't a reply")
   }
