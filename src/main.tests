@@ -1001,3 +1001,118 @@ test "a restart with a lower budget drops a whole summary if any of its parts is
     expect send(query("mail")) == "[b]"
   })
 }
+
+test "a part with the set's version has to agree with it, and if it doesn't, renews no lease" {
+  with_server(["--lease", "2s"], () => {
+    expect send(summary_of("mail", "a", 1)) == "accepted"
+    expect send(part("a", 5, 0, 2, empty)) == "W 1"
+    wait(1s)
+    rival = each(
+      part("a", 5, 1, 3, empty),
+      part("a", 5, 1, 2, empty[..62]),
+      part("a", 5, 1, 2, empty, hash_count: 4),
+      part("a", 5, 0, 2, [15; 64]),
+      part("a", 1, 0, 2, empty),
+    )
+    expect send(rival) == "out_of_order 5"
+    wait(1s)
+    expect send(query("mail")) == "[]"
+    expect send(part("a", 5, 1, 2, empty)) == "W 1"
+  })
+}
+
+test "a part that's repeated or over the budget renews the lease, and leaves the set as it was" {
+  with_server(["--lease", "2s"], () => {
+    for number in 0..2 { _ = send(part_of(["mail"], "a", 1, number, 2)) }
+
+    expect send(part_of(["dns"], "a", 5, 0, 2)) == "W 1"
+    wait(1.5s)
+    match each(0..4) {
+      0 => expect send(part_of(["dns"], "a", 5, 0, 2)) == "W 1"
+      1 => expect send(part_of(["mail"], "a", 1, 0, 2)) == "accepted"
+      2 => expect send(part("a", 5, 1, 2, [1; 1024], 7)).starts_with("over_budget")
+      else => expect send(part("a", 6, 0, 3, [1])).starts_with("over_budget")
+    }
+
+    wait(1.5s)
+    expect send(query("mail")) == "[a]"
+    expect send(part_of(["dns"], "a", 5, 1, 2)) == "accepted"
+    expect services_listing("a", ["mail", "dns"]) == "dns"
+  })
+}
+
+test "refused parts are logged" {
+  with_server(() => {
+    since = checkpoint()
+    _ = send(part("ann", 5, 0, 2, percent_used(10), 2))
+    _ = send(part("ann", 5, 1, 2, percent_used(11), 2))
+    _ = send(part("ann", 4, 0, 2, empty))
+    _ = send(part("ann", 6, 2, 2, empty))
+    expect refusals_logged(since) == [
+      `node="ann" kind=part reason=over_budget rate=0.012100000000 budget=0.010000000000`,
+      `node="ann" kind=part reason=out_of_order stored_version=5`,
+      `node="ann" kind=part reason=malformed`,
+    ]
+  })
+}
+
+test "a new key drops split summaries and waiting parts" {
+  with_server(() => {
+    for number in 0..2 { _ = send(part_of(["mail"], "a", 1, number, 2)) }
+
+    expect send(part_of(["mail"], "a", 2, 0, 2)) == "W 1"
+    start(["REGISTRY_KEY={"ab".repeat(16)}"])
+    start(["REGISTRY_KEY={wire.key_in_hex}"])
+    expect send(query("mail")) == "[]"
+    expect send(part_of(["mail"], "a", 2, 1, 2)) == "W 1"
+  })
+}
+
+test "waiting parts outlast a full disk, and a part that it refuses isn't counted" {
+  with_server(["--lease", "2s"], () => {
+    expect send(part_of(["mail"], "a", 1, 0, 3)) == "W 2"
+    set_disk_fault(:full)
+    expect send(part_of(["mail"], "a", 1, 1, 3)) == "unavailable"
+    wait(5s)
+    set_disk_fault(:ok)
+    expect send(part_of(["mail"], "a", 1, 2, 3)) == "W 1"
+    expect send(part_of(["mail"], "a", 1, 1, 3)) == "accepted"
+    expect send(query("mail")) == "[a]"
+  })
+}
+
+test "whatever fails while two versions' parts race, a node is listed, and never as a mix" {
+  set_time_limit(120s)
+
+  // Each version has `ntp`, and services of its own in both of its parts.
+  versions: List<List<Text>> = [["ntp", "mail", "smtp"], ["ntp", "dns", "ftp"]]
+  for services in versions {
+    expect Set.of(services[1..].map(service => wire.part_of(service, 2))).size == 2
+  }
+
+  with_server(["--lease", "720h"], () => {
+    expect send(summary_of("ntp", "a", 1)) == "accepted"
+    parts = List.filled_by(4, i => {
+      part_of(versions[i / 2].map(name => name[..]), "a", u64(2 + i / 2), i % 2, 2)
+    })
+
+    replies = simulate(() => tasks.map_index(4, i => {
+      reply = send(parts[i], client: "part-{i}")
+      expect send(query("ntp"), client: "client-{i}") is "[a]" | "unavailable" | "no reply"
+      reply
+    }))
+
+    power_loss()
+    start([])
+    listed = services_listing("a", ["ntp", "mail", "smtp", "dns", "ftp"])
+    expect listed is "ntp" | "ntp mail smtp" | "ntp dns ftp"
+    if replies[..2].has("accepted") { expect listed != "ntp" }
+
+    // A part that was answered needn't be sent again.
+    for i in 2..4 {
+      if replies[i] is not "W 1" | "accepted" { expect send(parts[i]) is "W 1" | "accepted" }
+    }
+
+    expect services_listing("a", ["ntp", "mail", "smtp", "dns", "ftp"]) == "ntp dns ftp"
+  })
+}
