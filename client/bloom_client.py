@@ -49,7 +49,12 @@ def text_field(text):
 
 
 def exchange(address, kind, request_id, body, attempts=5):
-    """Sends a request once a second until it's answered, and returns the reply's body.
+    """Returns just the body of the reply."""
+    return reply_to(address, kind, request_id, body, attempts)[1]
+
+
+def reply_to(address, kind, request_id, body, attempts=5):
+    """Sends a request once a second until it's answered, and returns the reply's kind and body.
 
     A closed port or `unavailable` counts as a lost reply. After the last attempt, this raises
     TimeoutError, ConnectionRefusedError or Refused, for the way in which that one failed.
@@ -77,7 +82,7 @@ def exchange(address, kind, request_id, body, attempts=5):
                 if reply[4:12] != request_id:
                     continue
                 if reply[3:4] != b"R":
-                    return reply[12:]
+                    return reply[3:4], reply[12:]
                 failure = Refused(REASONS[reply[12]], *(n for (n,) in struct.iter_unpack(">Q", reply[13:])))
                 if failure.reason not in RETRIED_REASONS:
                     raise failure
@@ -99,26 +104,39 @@ def query(address, service, datagram_size=1200):
 
 
 class Node:
-    """Advertises a node's services. Each update returns the lease, in seconds."""
+    """Advertises a node's services. Each update returns the lease, in seconds, once it's accepted.
 
-    def __init__(self, address, key, name, size=1024, hash_count=7):
+    `size` is that of each of the summary's parts.
+    """
+
+    def __init__(self, address, key, name, size=1024, hash_count=7, parts=1):
         self.address, self.key, self.name = address, key, name
-        self.size, self.hash_count = size, hash_count
+        self.size, self.hash_count, self.parts = size, hash_count, parts
         self.version = time.time_ns() // 1000
         self.accepted_version = 0
 
     def positions(self, services):
-        return [siphash(self.key, bytes([i]) + service.encode()) % self.size
-                for service in services for i in range(self.hash_count)]
+        """They run on from each part to the next."""
+        positions = []
+        for name in map(str.encode, services):
+            part = siphash(self.key, b"\xff" + name) % self.parts if self.parts > 1 else 0
+            positions += [part * self.size + siphash(self.key, bytes([i]) + name) % self.size
+                          for i in range(self.hash_count)]
+        return positions
 
     def send_summary(self, services):
-        counters = [0] * (self.size + self.size % 2)
+        parts = [[0] * (self.size + self.size % 2) for _ in range(self.parts)]
         for position in self.positions(services):
-            counters[position] += 1
-        if max(counters) > 15:
+            parts[position // self.size][position % self.size] += 1
+        if max(map(max, parts)) > 15:
             raise ValueError("a counter would pass 15, so widen the filter")
-        packed = bytes(high << 4 | low for high, low in zip(counters[::2], counters[1::2]))
-        return self.send_update(b"S", struct.pack(">BH", self.hash_count, self.size) + packed)
+        filters = [struct.pack(">BH", self.hash_count, self.size)
+                   + bytes(high << 4 | low for high, low in zip(counters[::2], counters[1::2]))
+                   for counters in parts]
+        if self.parts == 1:
+            return self.send_update(b"S", *filters)
+        return self.send_update(b"P", *(bytes([number, self.parts]) + fields
+                                        for number, fields in enumerate(filters)))
 
     def send_delta(self, added=(), removed=()):
         """With no arguments, this only renews the lease."""
@@ -127,10 +145,19 @@ class Node:
             change += struct.pack(f">H{len(positions)}H", len(positions), *positions)
         return self.send_update(b"D", change)
 
-    def send_update(self, kind, change):
+    def send_update(self, kind, *changes, rounds=5):
+        """Sends a datagram for each change, all with one new version, until one is accepted.
+
+        If the last part is still left waiting, the registry has dropped earlier ones, as it does
+        when a lease ends. They're then all sent again. After the last round, this raises
+        TimeoutError.
+        """
         self.version += 1
-        body = text_field(self.name) + struct.pack(">Q", self.version) + change
-        signature = struct.pack(">Q", siphash(self.key, kind + body))
-        lease = exchange(self.address, kind, signature, body)
-        self.accepted_version = self.version
-        return int.from_bytes(lease, "big") / 1000
+        for change in changes * rounds:
+            body = text_field(self.name) + struct.pack(">Q", self.version) + change
+            signature = struct.pack(">Q", siphash(self.key, kind + body))
+            reply_kind, lease = reply_to(self.address, kind, signature, body)
+            if reply_kind == b"A":
+                self.accepted_version = self.version
+                return int.from_bytes(lease, "big") / 1000
+        raise TimeoutError("the registry never had all of the parts at once")
