@@ -46,9 +46,12 @@ pub data Stored { summary: Summary, version: u64, update_id: u64? }
 
 // `stored` is none while the node has only waiting parts. `lease` is the length that the node was
 // last given, and paces its updates by, even if the setting has changed since.
+//
+// `waiting` is boxed to keep other nodes' entries small. A Frozen would keep the spare room of the
+// row that it's restored from, and then a full registry couldn't start again.
 pub data Entry {
   stored: Stored?,
-  waiting: Frozen<WaitingSet>? = none,
+  waiting: Box<WaitingSet>? = none,
   lease: Lease,
   lease_ends: Moment,
 }
@@ -407,7 +410,7 @@ fn proposed_entry(current: read Entry?, update: Update, lease: Lease, now: Momen
       }
 
       whole = set.summary()
-        else return Entry { stored: current?.stored, waiting: Frozen.of(set), lease, lease_ends }
+        else return Entry { stored: current?.stored, waiting: Box.of(set), lease, lease_ends }
       return Entry {
         stored: Stored { summary: whole, version, update_id: none },
         lease,

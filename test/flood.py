@@ -44,6 +44,8 @@ FLOODS = {
     "the smallest queries": query_datagram("time", 78),
     "the largest summaries": update_datagram(b"S", struct.pack(">BH", 1, 16384) + bytes(8192)),
     "the smallest summaries": update_datagram(b"S", struct.pack(">BH", 1, 1) + bytes(1)),
+    "the largest parts": update_datagram(b"P", struct.pack(">BBBH", 0, 4, 1, 16384) + bytes(8192)),
+    "the smallest parts": update_datagram(b"P", struct.pack(">BBBH", 0, 64, 1, 1) + bytes(1)),
     "the largest deltas": update_datagram(b"D", struct.pack(">QH", 0, 32736) + bytes(65474)),
     "the smallest deltas": HEARTBEAT,
     "forged updates": b"CB1S".ljust(65507, b"\0"),

@@ -1,0 +1,77 @@
+#!/usr/bin/env python3
+"""Fills the built server's memory with split summaries and waiting parts."""
+import os
+import signal
+import struct
+import sys
+
+sys.dont_write_bytecode = True
+HERE = os.path.dirname(os.path.realpath(__file__))
+sys.path[:0] = [os.path.join(HERE, "helpers"), os.path.join(HERE, "..", "client")]
+from bloom_client import Node, query
+from built_server import ADDRESS, KEY, refusal, retry_no_refusals, server
+
+retry_no_refusals()
+
+MEMORY = {"STET_MEMORY": "16M"}
+
+
+def send_parts(node, numbers):
+    """Sends some parts of an empty summary. Returns "waiting", a refusal, or None if it's accepted."""
+    fields = struct.pack(">BH", node.hash_count, node.size) + bytes((node.size + 1) // 2)
+    parts = [bytes([number, node.parts]) + fields for number in numbers]
+    try:
+        return refusal(lambda: node.send_update(b"P", *parts, rounds=1))
+    except TimeoutError as error:
+        assert "parts" in str(error)
+        return "waiting"
+
+
+def fill_memory(size, parts):
+    """Each node gets a summary, and all but the first part of another if there's room."""
+    nodes, refusals = [], 0
+    while refusals < 20:
+        node = Node(ADDRESS, KEY, f"node-{len(nodes):05}", size=size, hash_count=2, parts=parts)
+        node.version = 0
+        if reason := send_parts(node, range(parts)):
+            assert reason == "unavailable", reason
+            refusals += 1
+            continue
+        nodes.append(node)
+        refusals = 0
+
+        # Its deltas will have lower versions, and so leave the set waiting.
+        node.version = 100
+        assert send_parts(node, range(1, parts)) in ("waiting", "unavailable")
+        node.version = node.accepted_version
+    return nodes
+
+
+def check_deltas_are_taken(nodes, service):
+    for node in nodes:
+        node.send_delta(added=[service])
+    assert query(ADDRESS, service) == [node.name for node in nodes]
+
+
+def check_fleet(size, parts):
+    options = ("--lease", "10m", "--data", f"in-{parts}")
+    with server(*options, environment=MEMORY, stop=signal.SIGKILL):
+        fleet = fill_memory(size, parts)
+        assert len(fleet) * size * (2 * parts - 1) > 6 << 20, "parts were refused too soon"
+
+        # A last part frees the old summary, so it needs no more room.
+        first = fleet.pop(0)
+        first.version = 100
+        assert send_parts(first, [0]) is None
+        check_deltas_are_taken(fleet, "mail")
+
+    # In the same memory, the first start replays the log, and the second loads a snapshot.
+    for service in "dns", "web":
+        with server(*options, environment=MEMORY):
+            assert query(ADDRESS, "mail") == [node.name for node in fleet]
+            check_deltas_are_taken(fleet, service)
+
+
+# Just over a power of two, where a list that grows by doubling would have the most spare room.
+check_fleet(size=8193, parts=5)
+check_fleet(size=1024, parts=64)
