@@ -129,7 +129,11 @@ pub fn Summary.highest_rate(self) -> Rate {
   claim any part in @parts() { part.false_positive_rate() == result }
 
   var highest = Rate(0)
-  for part in @parts() { highest = max(highest, part.false_positive_rate()) }
+  for done, part in @parts() {
+    invariant highest == 0 or any at in 0..done { @parts()[at].false_positive_rate() == highest }
+
+    highest = max(highest, part.false_positive_rate())
+  }
 
   highest
 }

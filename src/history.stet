@@ -89,6 +89,10 @@ pub fn names_after(
   var registry = replay(node, earlier)
   command = engine.command_for(update, now, judged_at, has_spare_memory)
   if run_command(edit registry, node, command) != :accepted { return none }
+  prove registry.settings == promise.settings
+  prove registry.entries.value_of(update.node)?.lease_ends == promise.ends()
+  prove if is_owed { node.is_summarized_in(registry) }
+  prove if is_owed { promise.is_kept_in(node, registry) }
   var names = List<NodeName>()
   for event in later {
     invariant if is_owed {
@@ -157,6 +161,7 @@ proof fn kept_promise_is_found(node: Node, promise: Promise, registry: Registry,
 }
 
 fn replay(node: Node, events: [Event]) -> Registry {
+  // **Rule 11.** Whatever has happened, a node's summary is of all that it held at one version.
   claim if every event in events { node.is_truthful_in(event) } { node.is_summarized_in(result) }
 
   var registry = Registry.new()
@@ -186,6 +191,9 @@ fn run_event(edit registry: Registry, node: Node, event: Event) {
 fn run_command(edit registry: Registry, node: Node, command: Command) -> Receipt? fails Refusal {
   spec is_honest = node.is_summarized_in(old registry) and node.is_truthful_in(:command(command))
   claim if is_honest { node.is_summarized_in(registry) }
+  claim if succeeds and result == :accepted and command.update() is some(update) {
+    registry.entries.value_of(update.node)?.stored?.version == update.version
+  }
 
   spec stored = registry.entries.value_of(node.name)?.stored
   receipt = engine.execute(edit registry, command)

@@ -71,6 +71,8 @@ spec fn Entry.is_within(self, budget: Rate) -> Bool {
 }
 
 fn Entry.highest_rate(self) -> Rate {
+  claim every budget: Rate { @is_within(budget) == (result <= budget) }
+
   max(@stored?.summary.highest_rate() else 0, @waiting?.highest_rate() else 0)
 }
 
@@ -91,6 +93,13 @@ fn Entry.memory_size(self) -> Int {
   size
 }
 
+// So an unsplit summary grows exactly if its filter is widened.
+pub proof fn unsplit_memory_size(entry: Entry) {
+  claim if entry.waiting is none and entry.stored?.summary is some(:unsplit([filter])) {
+    entry.memory_size() == filter.counters.size + part_overhead
+  }
+}
+
 // What a budget leaves of an entry. One part that's over it takes its whole summary or set along.
 spec fn Entry.under(self, budget: Rate) -> Entry? {
   stored = if @stored is some(kept) and kept.summary.highest_rate() <= budget {
@@ -105,6 +114,9 @@ spec fn Entry.under(self, budget: Rate) -> Entry? {
 
 // Returns whether anything is left.
 fn Entry.drop_over(edit self, budget: Rate) -> Bool {
+  claim (old self).under(budget) == if result { self } else { none }
+  claim @is_within(budget)
+
   if @stored is some(stored) and stored.summary.highest_rate() > budget { @stored = none }
   if @waiting is some(set) and set.highest_rate() > budget { @waiting = none }
   @stored is not none or @waiting is not none
@@ -140,7 +152,17 @@ pub fn Registry.configure(edit self, settings: Settings) {
 
   // A list of all the names might not fit in a full memory.
   var next: NodeName? = @entries.first()?.key
+  spec kept = @entries
   while next is some(node) {
+    invariant every other: NodeName {
+      @entries.value_of(other)
+        == if next is some(first) and first <= other {
+          kept.value_of(other)
+        } else {
+          kept.value_of(other)?.under(settings.budget)
+        }
+    }
+
     if edit @entries.get(node) is some(entry) and not entry.drop_over(settings.budget) {
       _ = @entries.remove(node)
     }
@@ -220,6 +242,20 @@ spec fn Update.part_asks_for(self, part: Part, before: Entry?, after: Entry) -> 
       and next.update_id is none
       and next.summary.parts().size == part.count
       and every at in 0..part.count { @part_numbered(at, part, before) == next.summary.parts()[at] }
+  }
+}
+
+// Apart from its lease, an update asks for just one entry.
+proof fn asks_for_one_entry(update: Update, before: Entry?, one: Entry, other: Entry) {
+  require update.asks_for(before, one) and update.asks_for(before, other)
+  claim one.stored == other.stored
+  claim one.waiting == other.waiting
+  claim one.memory_size() == other.memory_size()
+
+  // A set has the shape of the part that has just come.
+  if update.change is :part(part) and one.waiting is some(a) and other.waiting is some(b) {
+    prove a.slots[part.number] == part.filter and b.slots[part.number] == part.filter
+    prove a.slots == b.slots
   }
 }
 
@@ -307,6 +343,11 @@ pub fn Registry.accept(edit self, update: Update, now: Moment, has_spare_memory:
     }
   }
 
+  // **Rules 3 and 11.** Unless it's told `accepted`, a node is listed for just what it was before.
+  claim if fails or result is :waiting(_) {
+    @entries.value_of(update.node)?.stored == before?.stored
+  }
+
   // An update is never refused without cause.
   claim if is_repeat { succeeds }
   claim every wanted: Entry {
@@ -349,6 +390,16 @@ pub fn Registry.accept(edit self, update: Update, now: Moment, has_spare_memory:
   }
 
   next = proposed_entry(current, update, @settings.lease, now)
+  prove update.asks_for(before, next)
+  prove every wanted: Entry {
+    if update.asks_for(before, wanted) {
+      wanted.memory_size() == next.memory_size()
+        and wanted.is_within(@settings.budget) == next.is_within(@settings.budget)
+    }
+  } by {
+    if update.asks_for(before, wanted) { asks_for_one_entry(update, before, wanted, next) }
+  }
+
   rate = next.highest_rate()
   if rate > @settings.budget { fail :over_budget(rate, @settings.budget) }
   if not has_spare_memory and next.memory_size() > (current?.memory_size() else 0) {
@@ -393,6 +444,9 @@ fn Entry.version_ahead_of(self, update: Update) -> u64? {
 // Returns the entry that an update asks for, if it isn't stale.
 fn proposed_entry(current: read Entry?, update: Update, lease: Lease, now: Moment) -> Entry
     fails Refusal {
+  proved require not update.repeats(current) and update.is_behind(current) is none
+  claim if succeeds { update.asks_for(current, result) }
+
   Update { version, id, .. } = update
   lease_ends = now + lease
   summary = match update.change {
