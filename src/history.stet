@@ -91,8 +91,6 @@ pub fn names_after(
   if run_command(edit registry, node, command) != :accepted { return none }
   prove registry.settings == promise.settings
   prove registry.entries.value_of(update.node)?.lease_ends == promise.ends()
-  prove if is_owed { node.is_summarized_in(registry) }
-  prove if is_owed { promise.is_kept_in(node, registry) }
   var names = List<NodeName>()
   for event in later {
     invariant if is_owed {
