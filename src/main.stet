@@ -42,7 +42,7 @@ data Options is cli.Cli {
   data: cli.File?,                // the folder that holds the registry (data by default)
   budget: Rate = 0.01,            // the highest false-positive rate that a summary may have
   lease: Lease = 30s,             // how long a silent node stays listed
-  max_nodes: NodeLimit = 10_000,  // how many nodes may be listed at once
+  max_nodes: NodeLimit = 10_000,  // how many nodes may have a place at once
 }
 
 fn Options.settings(self, key: Key) -> Settings {
