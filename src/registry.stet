@@ -190,7 +190,7 @@ spec fn Update.repeats(self, before: Entry?) -> Bool {
 }
 
 // The version that a stale update is behind, or none if it isn't stale.
-spec fn Update.is_behind(self, before: Entry?) -> u64? {
+spec fn Update.version_in_the_way(self, before: Entry?) -> u64? {
   if @repeats(before) { return none }
   if @change is :part(part) and before?.waiting is some(set) {
     if @version < set.version or (@version == set.version and part.contradicts(set.value)) {
@@ -211,7 +211,7 @@ spec fn Update.part_numbered(self, at: Int, part: Part, before: Entry?) -> Filte
 
 // Whether an update comes in its turn, and asks for exactly this summary and this waiting set.
 spec fn Update.asks_for(self, before: Entry?, after: Entry) -> Bool {
-  if @repeats(before) or @is_behind(before) is not none { return false }
+  if @repeats(before) or @version_in_the_way(before) is not none { return false }
   if @change is :part(part) { return @part_asks_for(part, before, after) }
   next = after.stored else return false
   keeps_set = before?.waiting is some(set) and @version < set.version
@@ -273,7 +273,7 @@ spec fn Refusal.is_true_of(
   has_spare_memory: Bool,
 ) -> Bool {
   match self {
-    :out_of_order(current) => if update.is_behind(before) is some(version) {
+    :out_of_order(current) => if update.version_in_the_way(before) is some(version) {
       current == version
     } else {
       before?.stored?.version == current and update.change is :delta(base, _) and base != current
@@ -304,7 +304,7 @@ pub fn Registry.accept(edit self, update: Update, now: Moment, has_spare_memory:
     fails Refusal {
   spec before = (old self).live_entry(update.node, now)
   spec is_repeat = update.repeats(before)
-  spec is_stale = update.is_behind(before) is not none
+  spec is_stale = update.version_in_the_way(before) is not none
   spec others = old @entries.size - if (old @entries).has(update.node) { 1 } else { 0 }
 
   // **Rule 6.** A stale update changes nothing, so it can't keep what's in its way.
@@ -444,7 +444,7 @@ fn Entry.version_ahead_of(self, update: Update) -> u64? {
 // Returns the entry that an update asks for, if it isn't stale.
 fn proposed_entry(current: read Entry?, update: Update, lease: Lease, now: Moment) -> Entry
     fails Refusal {
-  proved require not update.repeats(current) and update.is_behind(current) is none
+  proved require not update.repeats(current) and update.version_in_the_way(current) is none
   claim if succeeds { update.asks_for(current, result) }
 
   Update { version, id, .. } = update
