@@ -1,12 +1,12 @@
 # Notes
 
 ## Open questions
-- **Should a refused `S` or `D` renew the lease of a node that has only waiting parts, if its version is below theirs?** Here it does, since there's no stored version that it's behind. So a node that restarts with a lower version, and keeps sending deltas though they get `unknown_node`, keeps the set that's in its way. It recovers if it sends only parts.
+- **Should the registry remember a leave's version for a while?** Here it doesn't, so that a node may join again straight away, whatever version it restarts with, and a leave takes no room. So a summary or a part that was sent before the leave, and arrives after it, gives the node its place again for one lease, and such a summary lists it. Remembering would stop that, but would keep a node that restarts with a lower version out meanwhile.
 
 ## Rules that must always hold
 1. A delta that would take any counter below 0 or above 15 is refused whole, and my node's summary stays as it was.
 2. A summary or a part whose estimated false-positive rate is over the budget is never stored.
-3. While my node's lease lasts, a query lists it for every service that it has added and not removed, even while its parts are arriving.
+3. While my node's lease lasts, a query lists it for every service that it has added and not removed, even while its parts are arriving. A leave ends the lease.
 4. A position computed from a service name is always below the filter's size.
 5. A node that stays silent for a whole lease, while the registry is working, is no longer listed.
 6. A datagram that's repeated or late never applies a delta twice, or replaces a listed node's newer summary.
@@ -15,8 +15,12 @@
 9. A server that prints `listening on` can answer, and one that has filled its memory starts again under the same limit.
 10. A start that fails before `listening on` leaves every stored summary as it was.
 11. A node's summary is always one that it sent in full, with its later deltas: never half of one, or a mix of two.
+12. A leave that has been accepted survives a crash or a restart.
+13. One node's leave never changes another node.
 
 ## Other rules
+- A leave drops its node's summary and waiting parts, frees its place at once, and gets `A` with a lease of 0. So does one from a node that the registry doesn't know, and so a repeat. It's taken when the registry is full or memory is short.
+- A leave whose version isn't above both the stored one and the waiting set's is `out_of_order`, with the higher of them, and changes nothing. Otherwise a late or repeated one would drop a node that has joined again, against rules 3 and 6.
 - A summary may have 2 to 64 parts of one size and hash count, with at most 65,536 counters in all. A query consults only the service's part, and lists the node once.
 - Parts wait until all of their version have come, and then replace the summary at once. Until then, queries and deltas use the old one. A node that has none isn't listed, and its deltas get `unknown_node`.
 - A node has one waiting set at most. A part with a higher version replaces it, unless that part is refused. An accepted `S` or `D` discards it, unless its version is below the set's.
@@ -34,11 +38,12 @@
 - A start that succeeds with a new key or a lower budget drops the summaries and the waiting sets that don't fit, and their nodes are told at their next update. One part that's over the budget drops its whole summary or its whole set, and the node keeps the other.
 - A start with a new key, `--budget`, `--lease` or `--max-nodes` fails if it can't write. It saves them just after `listening on`, and exits with status 1 if the disk fails right then.
 - A new `--lease` applies to each node from its next update. A lower `--max-nodes` drops nobody, and only keeps new nodes out.
-- An update whose version isn't above the stored one doesn't renew the lease, unless it's the exact repeat of the last that was accepted. Any other signed update that can be read does, even if it's refused, unless it's a part that the waiting set puts out of order. Its node then stays listed with its last accepted summary, and a service in the refused update doesn't count as added.
-- A node's version is forgotten when it drops out. So a late or replayed summary, or all of one's parts, can list it again, and a node that restarts with a lower version is accepted once its old lease has ended.
+- An update whose version isn't above the stored one doesn't renew the lease, unless it's the exact repeat of the last that was accepted. Any other signed update that can be read does, even if it's refused, unless it's a leave, or a part that the waiting set puts out of order. Its node then stays listed with its last accepted summary, and a service in the refused update doesn't count as added.
+- If a node has only waiting parts, a refused `S` or `D` whose version is below theirs renews no lease.
+- A node's version is forgotten when it drops out or leaves. So a late or replayed summary, or all of one's parts, can list it again, and a node that restarts with a lower version is accepted once its old lease has ended.
 - Removing a service that was never added is only caught if a counter would go below zero. Otherwise the node can hide its own services, and rule 3 relies on it not doing so.
 - Anyone who has the key can send updates in any node's name.
 - Updates with a bad signature are logged ten times a second at most, after a first burst of ten, and the node that they name may be forged. Every other refused update is logged, and refused queries aren't.
-- When memory is short, from 2 MB below 70% of its limit, a summary or a part that would add a node, or leave it taking more memory, is refused as `unavailable`, which still renews the node's lease. What it would replace counts as freed. So a split summary can't be sent afresh then, even at the same size, since its parts would wait beside the old ones. Other updates are taken, and queries are answered.
+- When memory is short, from 2 MB below 70% of its limit, a summary or a part that would add a node, or leave it taking more memory, is refused as `unavailable`, which renews the node's lease as other refusals do. What it would replace counts as freed. So a split summary can't be sent afresh then, even at the same size, since its parts would wait beside the old ones. Other updates are taken, and queries are answered.
 - The requests in progress may take a twentieth of the memory limit. Others wait in the socket's buffer, or are lost and have to be sent again.
 - If the saved summaries come within 2 MB of 75% of the memory limit, or pass it, the server exits with status 1 and says that the limit is too low. It loads them to find out, so a container's limit that they don't fit in at all may kill it first.
