@@ -75,7 +75,7 @@ Position `p` of part `n` is written `n × size + p`, here and in refusals, and o
 ### `A`: accepted
 The update is on disk. The body is a `u32`, the lease in milliseconds.
 
-A signed update that the registry can read renews the lease if its version is above the stored one, even if it's then refused, though with `unavailable` it may not have. So does the exact repeat of the last accepted update, but no other, and nor does a part that the waiting set puts out of order. A delta with no positions only renews the lease, so send one a few times in each lease.
+A signed update that the registry can read renews the lease if its version is above the stored one, even if it's then refused, though with `unavailable` it may not have. So does the exact repeat of the last accepted update, but no other, and nor does a part that the waiting set puts out of order. If a node has only waiting parts, a refused `S` or `D` whose version is below theirs renews no lease. A delta with no positions only renews the lease, so send one a few times in each lease.
 
 The time that the registry is down or can't write doesn't count against a lease. Afterwards a node has its whole lease, and its next delta applies as usual.
 

@@ -977,6 +977,41 @@ test "parts that are behind the waiting set don't keep it" {
   })
 }
 
+test "nor does a refused summary or delta that's behind it, if the node has nothing else" {
+  with_server(["--lease", "2s"], () => {
+    is_delta = each(true, false)
+    expect send(part_of([], "a", 100, 0, 2)) == "W 1"
+    for version in u64(1)..=3 {
+      wait(600ms - send_time)
+      if is_delta {
+        expect send(delta("a", version, base: 0)) == "unknown_node"
+      } else {
+        expect send(summary("a", version, [1], 1)) == "over_budget 1000000000000 10000000000"
+      }
+    }
+
+    wait(600ms - send_time)
+    expect send(part_of([], "a", 4, 0, 2)) == "W 1"
+  })
+}
+
+test "a refused delta renews the lease if it isn't behind the set, or the node has a summary" {
+  with_server(["--lease", "2s"], () => {
+    has_summary = each(false, true)
+    if has_summary { expect send(summary_of("mail", "a", 1)) == "accepted" }
+    expect send(part_of([], "a", 100, 0, 2)) == "W 1"
+    wait(1.5s)
+    if has_summary {
+      expect send(delta("a", 2, base: 0)) == "out_of_order 1"
+    } else {
+      expect send(delta("a", each(100, 101), base: 0)) == "unknown_node"
+    }
+
+    wait(1.5s)
+    expect send(part_of([], "a", 100, 1, 2)) == "accepted"
+  })
+}
+
 test "a summary has 2 to 64 parts, and at most 65,536 counters" {
   with_server(() => {
     widest = List.filled(16_384, u8(0))

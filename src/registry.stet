@@ -202,6 +202,11 @@ spec fn Update.version_in_the_way(self, before: Entry?) -> u64? {
   if @version <= last.version { last.version } else { none }
 }
 
+// Whether the node has only waiting parts, and their version is above this update's.
+spec fn Update.is_behind_lone_set(self, before: Entry?) -> Bool {
+  before?.stored is none and before?.waiting is some(set) and @version < set.version
+}
+
 // The part of this update's version that has come under a number, once `part` has.
 spec fn Update.part_numbered(self, at: Int, part: Part, before: Entry?) -> Filter? {
   if at == part.number { return part.filter }
@@ -299,7 +304,8 @@ spec fn Refusal.is_true_of(
 }
 
 // Even a refused update renews the node's lease, since the node isn't silent. A stale one doesn't,
-// so that a node which has restarted with a lower version drops out, and can join again.
+// so that a node which has restarted with a lower version drops out, and can join again. Nor does a
+// refused one that's behind the waiting parts, if those are all that the node has.
 pub fn Registry.accept(edit self, update: Update, now: Moment, has_spare_memory: Bool) -> Receipt
     fails Refusal {
   spec before = (old self).live_entry(update.node, now)
@@ -315,10 +321,10 @@ pub fn Registry.accept(edit self, update: Update, now: Moment, has_spare_memory:
   // **Rules 1 and 6.** Any other that's refused or repeated changes nothing but the lease.
   claim if (fails or is_repeat) and not is_stale {
     after = @entries.value_of(update.node)
-    if before is some(entry) {
+    if before is some(entry) and not update.is_behind_lone_set(before) {
       after == Entry { ..entry, lease: @settings.lease, lease_ends: now + @settings.lease }
     } else {
-      after is none
+      after == before
     }
   }
 
@@ -411,15 +417,21 @@ pub fn Registry.accept(edit self, update: Update, now: Moment, has_spare_memory:
   receipt
 }
 
-// Renews a node's lease unless the update is stale, or forgets the node if it's too late for that.
+// Renews a node's lease if the update does, or forgets the node if it's too late for that.
 fn Registry.hear_from(edit self, update: Update, now: Moment) {
   edit entry = @entries.get(update.node) else return
   if not entry.is_live(now) {
     _ = @entries.remove(update.node)
-  } else if entry.was_made_by(update) or entry.version_ahead_of(update) is none {
+  } else if entry.is_renewed_by(update) {
     entry.lease = @settings.lease
     entry.lease_ends = now + @settings.lease
   }
+}
+
+// Whether an update renews the lease even if it's then refused.
+fn Entry.is_renewed_by(self, update: Update) -> Bool {
+  if @stored is none and @waiting is some(set) and update.version < set.version { return false }
+  @was_made_by(update) or @version_ahead_of(update) is none
 }
 
 fn Entry.was_made_by(self, update: Update) -> Bool {

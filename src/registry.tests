@@ -110,7 +110,11 @@ fn Trial.send(edit self, node: Node, version: u64, take change: Change, wanted: 
     }
   }
 
-  if edit @members.get(node) is some(member) { member.last_heard = @seconds }
+  if edit @members.get(node) is some(member) {
+    is_behind_parts = member.waiting is some(set) and version < set.version
+    if member.listed is not none or not is_behind_parts { member.last_heard = @seconds }
+  }
+
   update = Update { node: node.name, version, id: version, change }
   receipt: Receipt? = @registry.accept(update, @now(), @has_spare_memory) catch _ { none }
   expect receipt == expected
@@ -282,6 +286,22 @@ test "a lease includes its last instant" {
     :sweep,
     :add(:ann, :mail, 1),
     :wait(31),
+  ]
+  for step in steps {
+    trial.take_step(step)
+    trial.check_queries()
+  }
+}
+
+test "an update that's behind a node's only parts renews its lease just if it's accepted" {
+  var trial = new_trial()
+  steps: List<Step> = [
+    :send_missing_part(:ann, []),
+    :set_spare_memory(each(false, true)),
+    :wait(20),
+    :send_beside_set(:ann, each(0, 1), is_whole: each(false, true)),
+    :wait(20),
+    :sweep,
   ]
   for step in steps {
     trial.take_step(step)
