@@ -72,10 +72,17 @@ Waiting parts go when the lease ends. If every part has been sent and none got `
 
 Position `p` of part `n` is written `n × size + p`, here and in refusals, and one delta may touch several parts. A position may be listed more than once, and in both lists. Only each counter's net change has to keep it from 0 to 15. Wait for a delta's reply before sending the next. Remove only services that the summary holds, or others may stop being listed.
 
-### `A`: accepted
-The update is on disk. The body is a `u32`, the lease in milliseconds.
+### `L`: leave
+The body has only the node and the version. The node's summary and its waiting parts go, and its place under `--max-nodes` is free at once. It gets `A` with a lease of 0, even if the registry is full, is short of memory or doesn't know the node. So does a repeat.
 
-A signed update that the registry can read renews the lease if its version is above the stored one, even if it's then refused, though with `unavailable` it may not have. So does the exact repeat of the last accepted update, but no other, and nor does a part that the waiting set puts out of order. If a node has only waiting parts, a refused `S` or `D` whose version is below theirs renews no lease. A delta with no positions only renews the lease, so send one a few times in each lease.
+A leave whose version isn't above both the stored one and the waiting set's is `out_of_order`, with the higher of them, and changes nothing. So a late or repeated one can't drop a node that has joined again with a higher version.
+
+The node may join again straight away, by `S` or `P`, and its deltas get `unknown_node` until it has. Its version is forgotten, so an earlier `S` or `P` that arrives after the leave counts as joining too. Stop sending updates, and wait for the last one's reply, before leaving.
+
+### `A`: accepted
+The update is on disk. The body is a `u32`, the lease in milliseconds, which is 0 for a leave.
+
+Apart from a leave, a signed update that the registry can read renews the lease if its version is above the stored one, even if it's then refused, though with `unavailable` it may not have. So does the exact repeat of the last accepted update, but no other, and nor does a part that the waiting set puts out of order. If a node has only waiting parts, a refused `S` or `D` whose version is below theirs renews no lease. A delta with no positions only renews the lease, so send one a few times in each lease.
 
 The time that the registry is down or can't write doesn't count against a lease. Afterwards a node has its whole lease, and its next delta applies as usual.
 
@@ -107,7 +114,7 @@ The body is a `u8` code, followed by a `u64` for each detail.
 |-|-|-|-|
 | 1 | `malformed` | | Mend the request |
 | 2 | `unavailable` | | Send the same request later. The disk or memory is full or failing, or the server is stopping. Unlike with any other code, the update may have been applied |
-| 3 | `out_of_order` | the stored version, or the waiting set's | Send a whole summary, with a higher version. One with a lower version is only accepted once the lease has ended |
+| 3 | `out_of_order` | the stored version, or the waiting set's | Send a whole summary, or the leave, with a higher version. One with a lower version is only accepted once the lease has ended |
 | 4 | `registry_full` | | Try later, or have `--max-nodes` raised |
 | 5 | `over_budget` | the rate and the budget, in trillionths. For a delta, it's the highest rate of any part | Widen the filter, or split the summary into more parts |
 | 6 | `unknown_node` | | Send a whole summary |

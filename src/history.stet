@@ -23,6 +23,7 @@ spec fn Node.is_truthful_in(self, event: Event) -> Bool {
     :delta(base, delta) => @holdings.get(base) is some(before) and delta.describes(before, holding)
     :part(part) =>
       part.count == holding.shape.part_count and part.filter.is_part_of(holding, part.number)
+    :leave => true
   }
 }
 

@@ -4,7 +4,7 @@ import server/scenarios {
   becomes_true, checkpoint, kill, move_clock, power_loss, send_sigterm, set_disk_fault, start,
   start_build, udp_connect_to, wait, write_bytes,
 }
-import ./wire { counters_of, delta, part, positions, query, summary }
+import ./wire { counters_of, delta, leave, part, positions, query, summary }
 
 with scenarios
 
@@ -1149,5 +1149,89 @@ test "whatever fails while two versions' parts race, a node is listed, and never
     }
 
     expect services_listing("a", ["ntp", "mail", "smtp", "dns", "ftp"]) == "ntp dns ftp"
+  })
+}
+
+// ## Leaving
+
+// The lease, in milliseconds, that an update is accepted with.
+fn lease_given(update: [u8]) -> u32? {
+  udp_connect_to("client", 8090)
+  reply = write_bytes("client", update, 1s)
+  expect reply.bytes().size == 16 and reply.bytes().starts_with(concat(["CB1A", update[4..12]]))
+  reply.bytes().be32(12)
+}
+
+test "a node that leaves is no longer listed, and may join again" {
+  with_server(() => {
+    expect send(summary("a", 1, counters_of(["mail", "dns"], 1024, 7), 7)) == "accepted"
+    expect send(summary_of("mail", "b", 1)) == "accepted"
+    expect lease_given(leave("a", 2)) == 0
+    expect send(query("mail")) == "[b]"
+    expect send(query("dns")) == "[]"
+    expect send(delta("a", 3, base: 1)) == "unknown_node"
+
+    expect lease_given(summary_of("web", "a", 4)) == 30_000
+    expect send(query("web")) == "[a]"
+    expect send(query("mail")) == "[b]"
+  })
+}
+
+test "a leave frees a place in a full registry at once, and an unknown node's frees none" {
+  with_server(["--max-nodes", "1"], () => {
+    expect send(summary_of("mail", "a", 1)) == "accepted"
+    expect send(summary_of("mail", "b", 1)) == "registry_full"
+    expect send(leave("ghost", 1)) == "left"
+    expect send(query("mail")) == "[a]"
+
+    expect send(leave("a", 2)) == "left"
+    expect send(summary_of("mail", "b", 2)) == "accepted"
+    expect send(query("mail")) == "[b]"
+  })
+}
+
+test "a leave takes the waiting parts too, and outlasts a kill, a power failure and a shutdown" {
+  with_server(["--max-nodes", "1"], () => {
+    expect send(summary_of("mail", "a", 1)) == "accepted"
+    expect send(part_of(["dns"], "a", 2, 0, 2)) == "W 1"
+    expect send(leave("a", 3)) == "left"
+    stop(each(Stop.all))
+    start([])
+    expect services_listing("a", ["mail", "dns"]) == ""
+
+    expect send(part_of([], "b", 1, 0, 2)) == "W 1"
+    expect send(leave("b", 2)) == "left"
+    expect send(summary_of("mail", "c", 1)) == "accepted"
+  })
+}
+
+test "a forged, malformed or stale leave is refused and logged" {
+  with_server(() => {
+    expect send(summary_of("mail", "a", 1)) == "accepted"
+    since = checkpoint()
+    body = leave("a", 2)[12..]
+    other_key = Key.from_hex("ab".repeat(16)) else panic("that's a key")
+    expect send(wire.datagram('L', other_key.signature('L', body), body)) == "bad_signature"
+    expect send(wire.update('L', "a", 3, [0])) == "malformed"
+    expect send(leave("a", 1)) == "out_of_order 1"
+    expect refusals_logged(since) == [
+      `node="a" kind=leave reason=bad_signature`,
+      `node="a" kind=leave reason=malformed`,
+      `node="a" kind=leave reason=out_of_order stored_version=1`,
+    ]
+    expect send(query("mail")) == "[a]"
+  })
+}
+
+test "a leave can be repeated, but doesn't drop a node that has joined again or begun to" {
+  with_server(() => {
+    expect send(summary_of("mail", "a", 1)) == "accepted"
+    for _ in 0..2 { expect send(leave("a", 2)) == "left" }
+
+    expect send(part_of(["web"], "a", 3, 0, 2)) == "W 1"
+    expect send(leave("a", 2)) == "out_of_order 3"
+    expect send(part_of(["web"], "a", 3, 1, 2)) == "accepted"
+    expect send(leave("a", 2)) == "out_of_order 3"
+    expect send(query("web")) == "[a]"
   })
 }

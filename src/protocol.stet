@@ -19,6 +19,7 @@ pub table RequestKind | letter: u8 {
   summary             | 'S'
   delta               | 'D'
   part                | 'P'
+  leave               | 'L'
   query               | 'Q'
 }
 
@@ -52,6 +53,7 @@ pub fn read_update(request: Request, key: Key) -> Update fails Problem {
       :summary | :query => Change.whole(read_filter(edit input))
       :delta => read_delta(edit input)
       :part => :part(read_part(edit input))
+      :leave => :leave
     }
 
     Update { node, version, id: request.id, change }
@@ -165,6 +167,15 @@ pub fn accepted_reply(id: u64, lease: Lease) -> List<u8> {
 
   var reply = header('A', id)
   reply.put_be32(u32(lease.ms()))
+  reply
+}
+
+// A leave is accepted with a lease of 0.
+pub fn left_reply(id: u64) -> List<u8> {
+  claim is_reply(result, 'A', id, big_endian_bytes(0, 4))
+
+  var reply = header('A', id)
+  reply.put_be32(0)
   reply
 }
 

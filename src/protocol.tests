@@ -32,6 +32,12 @@ test "a delta reads back as it was written" (delta: Delta, version: u64, base: u
   expect parse_update(datagram).change == :delta(base, delta)
 }
 
+test "a leave has a node and a version, and nothing else" (version: u64, extra: u8) {
+  update = parse_update(wire.leave("ann", version))
+  expect update.node == "ann" and update.version == version and update.change == :leave
+  expect parse_update(wire.update('L', "ann", version, [extra])) fails :malformed
+}
+
 test "an update that's cut short is refused" {
   kind: u8 = each('S', 'D', 'P')
   whole: List<u8> = match kind {

@@ -15,13 +15,13 @@ pub type NodeName = Text
   where 1 <= it.size <= max_name_size and it.bytes.all(c => name_characters.has(c))
 
 // A delta only applies to the summary whose version is its `base`.
-pub type Change = whole(Filter) | delta(base: u64, Delta) | part(Part)
+pub type Change = whole(Filter) | delta(base: u64, Delta) | part(Part) | leave
 
 // A node gives each update a higher version than its last, except that a summary's parts share one.
 // A repeated datagram has the same id.
 pub data Update { node: NodeName, version: u64, id: u64, change: Change }
 
-pub type Receipt = accepted | waiting(missing: u8)
+pub type Receipt = accepted | waiting(missing: u8) | left
 
 pub type Refusal =
   | out_of_order(current: u64)
@@ -181,6 +181,7 @@ pub spec fn Registry.live_entry(self, node: NodeName, now: Moment) -> Entry? {
 
 // Whether an update is the last that was accepted, or one of its parts.
 spec fn Update.repeats(self, before: Entry?) -> Bool {
+  if @change is :leave { return false }
   last = before?.stored else return false
   :part(part) = @change else return last.version == @version and last.update_id == @id
   last.version == @version
@@ -196,6 +197,10 @@ spec fn Update.version_in_the_way(self, before: Entry?) -> u64? {
     if @version < set.version or (@version == set.version and part.contradicts(set.value)) {
       return set.version
     }
+  }
+
+  if @change is :leave and before?.waiting is some(set) and @version <= set.version {
+    return set.version
   }
 
   last = try before?.stored
@@ -216,6 +221,7 @@ spec fn Update.part_numbered(self, at: Int, part: Part, before: Entry?) -> Filte
 
 // Whether an update comes in its turn, and asks for exactly this summary and this waiting set.
 spec fn Update.asks_for(self, before: Entry?, after: Entry) -> Bool {
+  if @change is :leave { return false }
   if @repeats(before) or @version_in_the_way(before) is not none { return false }
   if @change is :part(part) { return @part_asks_for(part, before, after) }
   next = after.stored else return false
@@ -328,8 +334,8 @@ pub fn Registry.accept(edit self, update: Update, now: Moment, has_spare_memory:
     }
   }
 
-  // **Rules 3, 6 and 11.** Any other is stored as it was asked for, with a new lease.
-  claim if succeeds and not is_repeat {
+  // **Rules 3, 6 and 11.** Any other but a leave is stored as it was asked for, with a new lease.
+  claim if succeeds and not is_repeat and update.change is not :leave {
     @entries.value_of(update.node) is some(entry)
       and update.asks_for(before, entry)
       and entry.lease == @settings.lease
@@ -337,7 +343,7 @@ pub fn Registry.accept(edit self, update: Update, now: Moment, has_spare_memory:
   }
 
   // A node is told `accepted` exactly if its summary now has the update's version. Otherwise it's
-  // told how many parts of that version are missing.
+  // told how many parts of that version are missing, or that it has left.
   claim if succeeds {
     after = @entries.value_of(update.node)
     match result {
@@ -346,10 +352,11 @@ pub fn Registry.accept(edit self, update: Update, now: Moment, has_spare_memory:
         and after?.waiting is some(set)
         and set.version == update.version
         and 0 < missing == set.slots.count(slot => slot is none)
+      :left => update.change is :leave and after is none
     }
   }
 
-  // **Rules 3 and 11.** Unless it's told `accepted`, a node is listed for just what it was before.
+  // **Rules 3 and 11.** If it's refused or left waiting, a node is listed for just what it was.
   claim if fails or result is :waiting(_) {
     @entries.value_of(update.node)?.stored == before?.stored
   }
@@ -372,7 +379,7 @@ pub fn Registry.accept(edit self, update: Update, now: Moment, has_spare_memory:
   }
 
   // A full registry takes no new node.
-  claim if succeeds and before is none { others < @settings.max_nodes }
+  claim if succeeds and before is none and result is not :left { others < @settings.max_nodes }
 
   // With no memory to spare, no node is added and none grows.
   claim if not has_spare_memory and @entries.value_of(update.node) is some(entry) {
@@ -391,11 +398,15 @@ pub fn Registry.accept(edit self, update: Update, now: Moment, has_spare_memory:
   if current is some(entry) {
     if entry.was_made_by(update) { return :accepted }
     if entry.version_ahead_of(update) is some(version) { fail :out_of_order(version) }
-  } else if update.change is not :delta(_, _) and @entries.size >= @settings.max_nodes {
+  } else if update.change is :whole(_) | :part(_) and @entries.size >= @settings.max_nodes {
     fail :registry_full
   }
 
-  next = proposed_entry(current, update, @settings.lease, now)
+  next = proposed_entry(current, update, @settings.lease, now) else {
+    _ = @entries.remove(update.node)
+    return :left
+  }
+
   prove update.asks_for(before, next)
   prove every wanted: Entry {
     if update.asks_for(before, wanted) {
@@ -436,7 +447,7 @@ fn Entry.is_renewed_by(self, update: Update) -> Bool {
 
 fn Entry.was_made_by(self, update: Update) -> Bool {
   Stored { summary, version, update_id } = @stored else return false
-  if version != update.version { return false }
+  if version != update.version or update.change is :leave { return false }
   :part(part) = update.change else return update_id == update.id
   update_id is none
     and summary.parts().size == part.count
@@ -449,15 +460,22 @@ fn Entry.version_ahead_of(self, update: Update) -> u64? {
     if update.version < set.version or not set.agrees_with(part) { return set.version }
   }
 
+  // A late leave mustn't take the parts by which its node is joining again.
+  if update.change is :leave and @waiting is some(set) and update.version <= set.version {
+    return set.version
+  }
+
   stored = try @stored
   if update.version <= stored.version { stored.version } else { none }
 }
 
-// Returns the entry that an update asks for, if it isn't stale.
-fn proposed_entry(current: read Entry?, update: Update, lease: Lease, now: Moment) -> Entry
+// Returns the entry that an update asks for, if it isn't stale. A leave asks for none.
+fn proposed_entry(current: read Entry?, update: Update, lease: Lease, now: Moment) -> Entry?
     fails Refusal {
   proved require not update.repeats(current) and update.version_in_the_way(current) is none
-  claim if succeeds { update.asks_for(current, result) }
+  claim if succeeds {
+    if result is some(next) { update.asks_for(current, next) } else { update.change is :leave }
+  }
 
   Update { version, id, .. } = update
   lease_ends = now + lease
@@ -483,6 +501,7 @@ fn proposed_entry(current: read Entry?, update: Update, lease: Lease, now: Momen
         lease_ends,
       }
     }
+    :leave => return none
   }
 
   waiting = if current?.waiting is some(set) and version < set.version { set } else { none }

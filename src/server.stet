@@ -68,7 +68,7 @@ fn memory_needed(datagram: [u8]) -> Size {
 
 fn answer(request: Request, key: Key, lease: Lease) -> List<u8> fails Problem {
   match request.kind {
-    :summary | :delta | :part => answer_update(request, key, lease)
+    :summary | :delta | :part | :leave => answer_update(request, key, lease)
     :query => answer_query(request, key)
   }
 }
@@ -85,6 +85,7 @@ fn answer_update(request: Request, key: Key, lease: Lease) -> List<u8> fails Pro
   match receipt {
     :accepted => protocol.accepted_reply(request.id, lease)
     :waiting(missing) => protocol.waiting_reply(request.id, missing)
+    :left => protocol.left_reply(request.id)
   }
 }
 

@@ -74,6 +74,8 @@ pub fn delta(node: Str, version: u64, base: u64, up: [Int] = [], down: [Int] = [
   update('D', node, version, change)
 }
 
+pub fn leave(node: Str, version: u64) -> List<u8> { update('L', node, version, []) }
+
 pub fn query(service: Str, after: Str = "", size: Size = 1200) -> List<u8> {
   var request = datagram('Q', 7, text_field(service) + text_field(after))
   request.grow_to(size, 0)
@@ -85,7 +87,8 @@ const reasons: List<Text> = [
   "bad_position", "underflow", "overflow", "bad_signature",
 ]
 
-// Puts a reply in words, such as "accepted", "W 2", "out_of_order 7" or "[ann, bo] and more".
+// Puts a reply in words, such as "accepted", "left", "W 2", "out_of_order 7" or "[ann, bo] and
+// more".
 pub fn describe(request: [u8], reply: [u8]) -> Text {
   if reply.is_empty() { return "no reply" }
   expect reply.starts_with("CB1") and reply.be64(4) == request.be64(4)
@@ -94,7 +97,7 @@ pub fn describe(request: [u8], reply: [u8]) -> Text {
       expect reply.size <= request.size
       "[{names(reply[13..]).join(", ")}]{if reply[12] == 1 { " and more" } else { "" }}"
     }
-    'A' => "accepted"
+    'A' => if reply[12..] == [0, 0, 0, 0] { "left" } else { "accepted" }
     'W' => {
       expect reply.size == 13
       "W {reply[12]}"
