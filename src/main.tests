@@ -980,9 +980,10 @@ test "parts that are behind the waiting set don't keep it" {
 test "nor does a refused summary or delta that's behind it, if the node has nothing else" {
   with_server(["--lease", "2s"], () => {
     is_delta = each(true, false)
+    began = Clock.now()
     expect send(part_of([], "a", 100, 0, 2)) == "W 1"
     for version in u64(1)..=3 {
-      wait(600ms - send_time)
+      wait(began + 600ms * Int(version) - Clock.now())
       if is_delta {
         expect send(delta("a", version, base: 0)) == "unknown_node"
       } else {
@@ -990,7 +991,7 @@ test "nor does a refused summary or delta that's behind it, if the node has noth
       }
     }
 
-    wait(600ms - send_time)
+    wait(began + 2.4s - Clock.now())
     expect send(part_of([], "a", 4, 0, 2)) == "W 1"
   })
 }
@@ -1233,5 +1234,78 @@ test "a leave can be repeated, but doesn't drop a node that has joined again or 
     expect send(part_of(["web"], "a", 3, 1, 2)) == "accepted"
     expect send(leave("a", 2)) == "out_of_order 3"
     expect send(query("web")) == "[a]"
+  })
+}
+
+test "a leave has to be above the summary and the waiting set, and if it isn't, renews no lease" {
+  with_server(["--lease", "2s"], () => {
+    expect send(summary_of("mail", "a", 3)) == "accepted"
+    expect send(part_of([], "a", 5, 0, 2)) == "W 1"
+    wait(1s)
+    stale = leave("a", each(2, 3, 4, 5))
+    expect send(stale) == "out_of_order 5"
+    expect send(query("mail")) == "[a]"
+    wait(1s)
+    expect send(query("mail")) == "[]"
+
+    // Once the lease has ended, no version is in its way.
+    expect send(stale) == "left"
+  })
+}
+
+test "a node that has left may join again at any version, and its old parts don't count" {
+  with_server(() => {
+    expect send(part_of(["mail"], "a", 100, 0, 2)) == "W 1"
+    expect send(leave("a", 101)) == "left"
+    version: u64 = each(1, 100, 102)
+    expect send(part_of(["dns"], "a", version, 1, 2)) == "W 1"
+    expect send(part_of(["dns"], "a", version, 0, 2)) == "accepted"
+    expect services_listing("a", ["mail", "dns"]) == "dns"
+  })
+}
+
+test "a leave waits out a full disk, and the outage's end doesn't bring its node back" {
+  with_server(["--lease", "2s"], () => {
+    for node in ["a", "b"] { expect send(summary_of("mail", node, 1)) == "accepted" }
+
+    set_disk_fault(:full)
+    expect send(leave("a", 2)) == "unavailable"
+    wait(5s)
+    expect send(query("mail")) == "[a, b]"
+    set_disk_fault(:ok)
+    expect send(leave("a", 2)) == "left"
+    expect send(query("mail")) == "[b]"
+
+    stop(each(Stop.all))
+    start([])
+    expect send(query("mail")) == "[b]"
+  })
+}
+
+test "whatever fails while nodes leave and join at once, each accepted update is kept" {
+  set_time_limit(120s)
+  with_server(["--lease", "720h"], () => {
+    for node in ["gone", "back", "stays"] { expect send(summary_of("mail", node, 1)) == "accepted" }
+
+    // The leave of `back` races with the summary that it sends once it has restarted.
+    updates = [leave("gone", 2), leave("back", 2), summary_of("web", "back", 3)]
+    replies = simulate(() => tasks.map_index(3, i => send(updates[i], client: "node-{i}")))
+    expect replies[0] is "left" | "unavailable" | "no reply"
+    expect replies[1] is "left" | "out_of_order 3" | "unavailable" | "no reply"
+    expect replies[2] is "accepted" | "unavailable" | "no reply"
+
+    power_loss()
+    start([])
+    listed = send(query("mail"))
+    expect listed.contains("stays")
+    if replies[0] == "left" { expect not listed.contains("gone") }
+    if replies[1] == "left" { expect not listed.contains("back") }
+    if replies[2] == "accepted" { expect send(query("web")) == "[back]" }
+
+    // Whichever of them got through, sending them all again comes to the same.
+    expect [0, 2, 1].map(i => send(updates[i])) == ["left", "accepted", "out_of_order 3"]
+    expect send(query("mail")) == "[stays]"
+    expect send(query("web")) == "[back]"
+    expect send(delta("stays", 2, base: 1)) == "accepted"
   })
 }

@@ -27,6 +27,7 @@ type Step =
   | send_missing_part(Node, Listing)
   | send_beside_set(Node, Lag, is_whole: Bool)
   | send_stale(Node, Lag, is_whole: Bool)
+  | leave(Node, Turn)
   | wait(Pause)
   | set_spare_memory(Bool)
   | sweep
@@ -202,21 +203,38 @@ fn Trial.send_stale(edit self, node: Node, lag: Lag, is_whole: Bool) {
   expect @registry.accept(update, @now(), @has_spare_memory) fails :out_of_order(_)
 }
 
+// A leave has to be newer than all that the node has.
+fn Trial.leave(edit self, node: Node, version: u64) {
+  update = Update { node: node.name, version, id: version, change: :leave }
+  held = [@listed(node)?.version, @waiting(node)?.version].filter_map(each => each)
+  if held.max() is some(newest) and version <= newest {
+    expect @registry.accept(update, @now(), @has_spare_memory) fails :out_of_order(told)
+      and told == newest
+  } else {
+    expect @registry.accept(update, @now(), @has_spare_memory) == :left
+    expect not @registry.entries.has(node.name)
+    _ = @members.swap_remove(node)
+  }
+}
+
+fn Trial.version_for(edit self, node: Node, turn: Turn) -> u64 {
+  version = match turn {
+    :next => none
+    :with_set => @waiting(node)?.version
+    :before_set => @waiting(node).map(set => set.version - 1)
+    :with_summary => @listed(node)?.version
+  }
+
+  version else @next_version()
+}
+
 fn Trial.take_step(edit self, step: Step) {
   match step {
     :send_whole(node, services) => @send_whole(node, @next_version(), services)
     :add(node, name, copies) => @send_delta(node, @next_version(), List.filled(copies, name), none)
     :remove(node, name) => @send_delta(node, @next_version(), [], name)
-    :send_part(node, turn, count, number, services) => {
-      version = match turn {
-        :next => none
-        :with_set => @waiting(node)?.version
-        :before_set => @waiting(node).map(set => set.version - 1)
-        :with_summary => @listed(node)?.version
-      }
-
-      @send_part(node, version else @next_version(), count, Int(number) % count, services)
-    }
+    :send_part(node, turn, count, number, services) =>
+      @send_part(node, @version_for(node, turn), count, Int(number) % count, services)
     :send_missing_part(node, services) => {
       set = @waiting(node) else Waiting { version: @next_version(), count: 2 }
       var number = 0
@@ -234,6 +252,7 @@ fn Trial.take_step(edit self, step: Step) {
       }
     }
     :send_stale(node, lag, is_whole) => @send_stale(node, lag, is_whole)
+    :leave(node, turn) => @leave(node, @version_for(node, turn))
     :wait(pause) => {
       @seconds += pause
       @members.retain((_, member) => @seconds - member.last_heard <= lease_seconds)
