@@ -145,6 +145,10 @@ class Node:
             change += struct.pack(f">H{len(positions)}H", len(positions), *positions)
         return self.send_update(b"D", change)
 
+    def leave(self):
+        """Gives up the node's summary and its place, so its lease is 0. A summary joins it again."""
+        return self.send_update(b"L", b"")
+
     def send_update(self, kind, *changes, rounds=5):
         """Sends a datagram for each change, all with one new version, until one is accepted.
 

@@ -48,6 +48,7 @@ FLOODS = {
     "the smallest parts": update_datagram(b"P", struct.pack(">BBBH", 0, 64, 1, 1) + bytes(1)),
     "the largest deltas": update_datagram(b"D", struct.pack(">QH", 0, 32736) + bytes(65474)),
     "the smallest deltas": HEARTBEAT,
+    "leaves": update_datagram(b"L", b""),
     "forged updates": b"CB1S".ljust(65507, b"\0"),
 }
 

@@ -29,11 +29,11 @@ def is_refused(node):
     return reason is not None
 
 
-def fill_memory():
+def fill_memory(prefix="node"):
     """Adds nodes until many in a row are refused, and returns those that got in."""
     nodes, refusals = [], 0
     for number in range(10_000):
-        node = Node(ADDRESS, KEY, f"node-{number:05}", size=SIZE, hash_count=2)
+        node = Node(ADDRESS, KEY, f"{prefix}-{number:05}", size=SIZE, hash_count=2)
         if not is_refused(node):
             nodes.append(node)
             refusals = 0
@@ -66,3 +66,11 @@ for service in "dns", "web":
     with server(*OPTIONS, environment=MEMORY):
         assert query(ADDRESS, "mail") == [node.name for node in fleet]
         check_deltas_are_taken(fleet, service)
+
+# Nodes can leave when memory is short, and others can then have their room.
+with server(*OPTIONS, environment=MEMORY):
+    fill_memory("extra")
+    with ThreadPoolExecutor(8) as pool:
+        assert set(pool.map(Node.leave, [Node(ADDRESS, KEY, "ghost"), *fleet])) == {0}
+    assert query(ADDRESS, "mail") == []
+    assert len(fill_memory("next")) > 0.9 * len(fleet), "the nodes that left still take memory"

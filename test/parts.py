@@ -30,6 +30,22 @@ def check_large_node():
         assert [query(ADDRESS, name) for name in ("mail", "dns", "svc-0")] == [["big"], ["big"], []]
 
 
+def check_large_node_leaves():
+    big = Node(ADDRESS, KEY, "big", size=2048, parts=32)
+    services = [f"svc-{number}" for number in range(5000)]
+    with server("--data", "leaving"):
+        big.send_summary(services)
+        assert big.leave() == 0
+        assert query(ADDRESS, "svc-7") == []
+        assert refusal(big.send_delta) == "unknown_node"
+        assert big.send_summary(services) == 30
+        assert query(ADDRESS, "svc-7") == ["big"]
+
+        # A shutdown script has a client of its own.
+        assert Node(ADDRESS, KEY, "big").leave() == 0
+        assert query(ADDRESS, "svc-7") == []
+
+
 def empty_part(node, number):
     return struct.pack(">BBBH", number, node.parts, node.hash_count, node.size) + bytes(node.size // 2)
 
@@ -103,6 +119,7 @@ def check_only_acceptance_is_success():
 
 
 check_large_node()
+check_large_node_leaves()
 check_largest_summaries()
 check_parts_are_sent_again()
 check_only_acceptance_is_success()

@@ -104,7 +104,8 @@ def check_every_series_of_failures():
     final = ["answered", *(reason for reason in REASONS[1:] if reason not in passing)]
     calls = [lambda: query(ADDRESS, "mail"),
              lambda: Node(ADDRESS, KEY, "ann", size=2).send_summary([]),
-             lambda: Node(ADDRESS, KEY, "ann").send_delta()]
+             lambda: Node(ADDRESS, KEY, "ann").send_delta(),
+             lambda: Node(ADDRESS, KEY, "ann").leave()]
     for tries in range(1, 6):
         endings = final + passing if tries == 5 else final
         for call, *outcomes in itertools.product(calls, *[passing] * (tries - 1), endings):

@@ -59,6 +59,18 @@ def check_full_fleet():
             assert query(ADDRESS, "mail") == names
             assert query(ADDRESS, "mail", 65507) == names
 
+    # At a deploy, each node's replacement takes its place at once.
+    def replace(name):
+        Node(ADDRESS, KEY, name).leave()
+        join("r" + name[1:])
+
+    with server("--data", "fleet", "--lease", "10m", stop=signal.SIGKILL):
+        with ThreadPoolExecutor(32) as pool:
+            list(pool.map(replace, names))
+
+    with server("--data", "fleet", "--lease", "10m"):
+        assert query(ADDRESS, "mail") == ["r" + name[1:] for name in names]
+
 
 assert siphash(KEY, bytes(range(15))) == 0xA129CA6149BE45E5  # from the SipHash paper
 check_one_node()
