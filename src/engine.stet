@@ -6,7 +6,7 @@ import tasks
 import server/config
 import server/state_machine
 import ./outages { Outages, lease_time }
-import ./registry { Page, Query, Receipt, Refusal, Registry, Settings, Update }
+import ./registry { NodeName, Page, Query, Receipt, Refusal, Registry, Settings, Update }
 
 pub type Command =
   | configure(Settings)
@@ -50,11 +50,19 @@ pub fn command_for(
 // Only an update has a receipt.
 pub fn execute(edit state: Registry, command: Command) -> Receipt? fails Refusal {
   // **Rule 8.** A node that had a place when an outage began doesn't lose it by sending an update
-  // in it, and if it was listed, it still is.
+  // in it, and if it was listed, it still is, unless it has left.
   claim if command is :accept_in_outage(update, now, began, _)
+      and not (succeeds and result == :left and update.change is :leave)
       and (old state).live_entry(update.node, began) is some(before) {
     state.live_entry(update.node, now) is some(after)
       and if before.stored is not none { after.stored is not none }
+  }
+
+  // **Rule 13.** No update changes another node, even in an outage.
+  claim every other: NodeName {
+    if command.update() is some(update) and other != update.node {
+      state.entries.value_of(other) == (old state).entries.value_of(other)
+    }
   }
 
   // **Rule 10.** A start may log this before it knows that it will succeed.
@@ -179,7 +187,7 @@ pub fn accept(update: Update) -> Receipt {
     command.update() == update
   }
 
-  // **Rule 7.** `execute` only returns once the command is on disk.
+  // **Rules 7 and 12.** `execute` only returns once the command is on disk.
   claim if succeeds {
     last state_machine.execute<Registry, Command, Question, Receipt?> returned receipt
       and receipt == result

@@ -1,5 +1,5 @@
-// Proves rule 3 from a node's updates to a client's answer, for any history of the engine's
-// commands. The server doesn't call this module.
+// Proves rule 3 from a node's updates to a client's answer, and rules 11 and 12, for any history of
+// the engine's commands. The server doesn't call this module.
 import ./engine { Command }
 import ./filter { Holding, Service, Summary }
 import ./parts { WaitingSet }
@@ -16,7 +16,7 @@ pub data Node { name: NodeName, holdings: Map<u64, Holding> }
 spec fn Node.is_truthful_in(self, event: Event) -> Bool {
   :command(command) = event else return true
   update = command.update() else return true
-  if update.node != @name { return true }
+  if update.node != @name or update.change is :leave { return true }
   holding = @holdings.get(update.version) else return false
   match update.change {
     :whole(filter) => Summary.of(filter).summarizes(holding)
@@ -36,8 +36,9 @@ data Promise { service: Service, version: u64, accepted_at: Moment, settings: Se
 
 spec fn Promise.ends(self) -> Moment { @accepted_at + @settings.lease }
 
-// Whether a later event leaves the promise standing. It doesn't if the node removes the service,
-// the clock is outside the lease, or the operator changes the key or the budget or cuts the lease.
+// Whether a later event leaves the promise standing. It doesn't if the node removes the service or
+// leaves at a higher version, the clock is outside the lease, or the operator changes the key or
+// the budget or cuts the lease.
 spec fn Promise.outlasts(self, node: Node, event: Event) -> Bool {
   match event {
     :command(:accept(update, now) | :accept_without_growth(update, now)) =>
@@ -55,12 +56,13 @@ spec fn Promise.outlasts(self, node: Node, event: Event) -> Bool {
 spec fn Promise.outlasts_update(self, node: Node, update: Update, now: Moment) -> Bool {
   update.node != node.name
     or (@accepted_at <= now <= @ends()
-      and (update.version <= @version or node.holds(@service, update.version)))
+      and (update.version <= @version
+        or (update.change is not :leave and node.holds(@service, update.version))))
 }
 
 // Runs the `earlier` events on a new registry, then the update, and then the `later` events.
-// Returns the names that the client collects, or none if the update is only left waiting, or the
-// client doesn't get to the last page.
+// Returns the names that the client collects, or none if the update is a leave or only left
+// waiting, or the client doesn't get to the last page.
 pub fn names_after(
   node: Node,
   earlier: [Event],
@@ -118,7 +120,38 @@ pub fn names_after(
   none
 }
 
-// ## The steps of that proof
+// Whether an event is a summary from this node, whole or in part.
+spec fn Node.joins_in(self, event: Event) -> Bool {
+  event is :command(command)
+    and command.update() is some(update)
+    and update.node == @name
+    and update.change is :whole(_) | :part(_)
+}
+
+// Runs a command and then the `later` events. Returns the registry, or none if it wasn't a leave.
+pub fn after_leave(
+  take registry: Registry,
+  node: Node,
+  command: Command,
+  later: [Event],
+) -> Registry? fails Refusal {
+  spec stays_away = command.update()?.node == node.name
+    and every event in later { not node.joins_in(event) }
+
+  // **Rule 12.** Nothing but its own summary or part brings back a node that has left.
+  claim if stays_away and succeeds and result is some(after) { not after.entries.has(node.name) }
+
+  if engine.execute(edit registry, command) != :left { return none }
+  for event in later {
+    invariant if stays_away { not registry.entries.has(node.name) }
+
+    run_event(edit registry, node, event)
+  }
+
+  registry
+}
+
+// ## The steps of those proofs
 
 // Whatever summary is stored for the node is that of what it held at the stored version, and any
 // waiting parts are of what it held at theirs.
@@ -178,6 +211,10 @@ fn run_event(edit registry: Registry, node: Node, event: Event) {
     if promise.is_kept_in(node, old registry) and promise.outlasts(node, event) {
       promise.is_kept_in(node, registry)
     }
+  }
+
+  claim if not (old registry).entries.has(node.name) and not node.joins_in(event) {
+    not registry.entries.has(node.name)
   }
 
   match event {

@@ -17,9 +17,11 @@ import ./registry { Lease, Receipt, Registry, Settings }
 import ./server
 import ./protocol
 
-// **Rule 7.** A node is only told `accepted`, or that its part is waiting, once the engine has said
-// so of the update that it signed.
+// **Rules 7 and 12.** A node is only told `accepted`, that its part is waiting or that it has left,
+// once the engine has said so of the update that it signed.
 claim before protocol.accepted_reply(_, _) inside server.answer { engine.accept returned :accepted }
+
+claim before protocol.left_reply(_) inside server.answer { engine.accept returned :left }
 
 claim before protocol.waiting_reply(_, told) inside server.answer {
   last engine.accept returned receipt and receipt == :waiting(told)

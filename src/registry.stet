@@ -58,6 +58,12 @@ pub data Entry {
 
 pub fn Entry.is_live(self, now: Moment) -> Bool { now <= @lease_ends }
 
+// Whether its summary or its waiting parts have this version, or a higher one.
+spec fn Entry.has_reached(self, version: u64) -> Bool {
+  (@stored is some(stored) and stored.version >= version)
+    or (@waiting is some(set) and set.version >= version)
+}
+
 // Whether every part is within the budget, be it stored or waiting.
 spec fn Entry.is_within(self, budget: Rate) -> Bool {
   (if @stored is some(stored) {
@@ -361,6 +367,16 @@ pub fn Registry.accept(edit self, update: Update, now: Moment, has_spare_memory:
     @entries.value_of(update.node)?.stored == before?.stored
   }
 
+  // A leave that isn't stale is taken, however full the registry or its memory, and frees a place.
+  claim if update.change is :leave and not is_stale {
+    succeeds and result == :left and @entries.size == others
+  }
+
+  // **Rules 3 and 6.** No leave takes anything from a node that has sent something as new as it.
+  claim if update.change is :leave and before is some(entry) and entry.has_reached(update.version) {
+    @entries.value_of(update.node) == before
+  }
+
   // An update is never refused without cause.
   claim if is_repeat { succeeds }
   claim every wanted: Entry {
@@ -386,7 +402,7 @@ pub fn Registry.accept(edit self, update: Update, now: Moment, has_spare_memory:
     not is_larger(entry, before)
   }
 
-  // One node's update never touches another node.
+  // **Rule 13.** One node's update never touches another node.
   claim every other: NodeName {
     other == update.node or @entries.value_of(other) == (old @entries).value_of(other)
   }
