@@ -1191,13 +1191,14 @@ test "a leave frees a place in a full registry at once, and an unknown node's fr
   })
 }
 
-test "a leave takes the waiting parts too, and outlasts a kill, a power failure and a shutdown" {
+test "a leave takes the waiting parts too, and outlasts any stop, and an upgrade" {
   with_server(["--max-nodes", "1"], () => {
     expect send(summary_of("mail", "a", 1)) == "accepted"
     expect send(part_of(["dns"], "a", 2, 0, 2)) == "W 1"
     expect send(leave("a", 3)) == "left"
     stop(each(Stop.all))
     start([])
+    if each(false, true) { start_build(1, []) }
     expect services_listing("a", ["mail", "dns"]) == ""
 
     expect send(part_of([], "b", 1, 0, 2)) == "W 1"
