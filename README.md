@@ -1,5 +1,5 @@
 # Counting Bloom service registry
-A UDP server that tells clients which nodes may hold a service. Each node sends a counting Bloom filter of its service names, either whole or as increments and decrements. A node with many services may split its summary into parts. The registry refuses a summary that's too full to be useful, with the reason, and drops a node that stays silent past its lease. Summaries are kept across restarts, and the time that the registry is down or can't write doesn't count against a lease.
+A UDP server that tells clients which nodes may hold a service. Each node sends a counting Bloom filter of its service names, either whole or as increments and decrements. A node with many services may split its summary into parts. The registry refuses a summary that's too full to be useful, with the reason, and drops a node that leaves, or stays silent past its lease. Summaries are kept across restarts, and the time that the registry is down or can't write doesn't count against a lease.
 
 [PROTOCOL.md](PROTOCOL.md) has the datagrams, and [NOTES.md](NOTES.md) has the rules and the open questions.
 
@@ -31,17 +31,21 @@ node = Node(registry, bytes.fromhex(os.environ["REGISTRY_KEY"]), "worker-1")
 node.send_summary(["mail", "dns"])
 node.send_delta(added=["web"], removed=["dns"])
 print(query(registry, "web"), query(registry, "dns"))  # ['worker-1'] []
+node.leave()
+print(query(registry, "web"))  # []
 END
 ```
+
+Call `leave()` when a node shuts down, once it has stopped sending updates. It's then no longer listed, and its place is free for its replacement. It may join again straight away, by `send_summary`. A shutdown script can make a `Node` of its own with the same name, and needn't care whether the lease has run out. Its version comes from the clock, so the leave is refused as `out_of_order` if that's behind the node's version.
 
 One filter takes about 1,700 services at most. For more, split the summary into 2 to 64 parts, with at most 65,536 counters in all. `Node(registry, key, "big", size=2048, parts=32)` takes 5,000, in datagrams of about 1 KB. The node keeps its one name, and its old summary is used until every part has come. `send_summary` only returns once the new one is accepted. If the registry has dropped parts meanwhile, it sends them all again, and raises `TimeoutError` after five rounds.
 
 If a reply is lost, the server is down or it answers `unavailable`, the client sends the same datagram again a second later. After five tries, it raises an error for the last failure. Any other refusal raises `Refused` at once.
 
-Refused updates are logged to standard error, with their node and reason. SIGTERM stops the server. Stop it that way before an upgrade or a rollback, since another build won't replay the log that a killed one left, unless you set `DATA_NEW_RULES=1` for that start. After a change of `--lease`, older builds can't open the data until each node has sent an update or dropped out. Builds from before parts can't open it while any node has a split summary or waiting parts.
+Refused updates are logged to standard error, with their node and reason. SIGTERM stops the server. Stop it that way before an upgrade or a rollback, since another build won't replay the log that a killed one left, unless you set `DATA_NEW_RULES=1` for that start. After a change of `--lease`, older builds can't open the data until each node has sent an update or dropped out. Builds from before parts can't open it while any node has a split summary or waiting parts. Builds from before leaves don't answer one.
 
 Updates are signed, but anyone who can reach the port can query, and nothing is encrypted. So run it on the fleet's own network, where these two limits remain:
-- Someone who has captured a node's last accepted update can keep it listed after it has died, by replaying that, with no key. A newer update that was refused does the same, and so does a part that's waiting.
+- Someone who has captured a node's last accepted update can keep it listed after it has died, by replaying that, with no key. A newer update that was refused does the same, and so does a part that's waiting. Replaying a summary also lists a node again after it has left.
 - A flood of queries can crowd out heartbeats, so that live nodes drop out. With 10,000 nodes, 10,000 queries a second were fine, and 50,000 made some heartbeats time out. It takes fewer for a service that few nodes hold: for one that 1 in 100 held, 2,000 a second were fine, 10,000 cost about a tenth of the heartbeats, and 50,000 over half.
 
 With 10,000 nodes that each have the largest filter, it runs within 256 MB of memory, though it uses up to 400 MB if it may, and a query takes about 0.6 ms. With 10,000 that each have the largest split summary, it takes about 660 MB and runs within a limit of 1 GB, a delta takes 0.25 ms, and a stop takes 10 s. Waiting parts take a byte for each counter too, so leave room for nodes to hold two summaries while they send one. Its memory limit is the container's or the machine's, unless you set one, as in `STET_MEMORY=512M`. If that's too low for the saved summaries, it says so and exits with status 1.
@@ -50,9 +54,10 @@ With 10,000 nodes that each have the largest filter, it runs within 256 MB of me
 These hold for every input.
 
 **Updates** (src/filter.stet, src/parts.stet and src/registry.stet)
-- A delta that would take a counter below 0 or above 15 is refused. An update whose version isn't above the stored one changes nothing, unless it's the exact repeat of the last, or of one of its parts. That, or any other refused update, only renews the lease, except as below for parts. No update changes another node.
-- Any other update is accepted and stored exactly, if it comes in its turn, is within the summary's size and the budget, and there's room and memory for it. While a node is listed, its summary is only replaced by one with a higher version. A full registry takes no new node. With no memory to spare, no node is added and none grows, by an estimate from its counters and parts, but every other update is treated as usual.
-- A part leaves the summary as it was until every part of its version has come, and the summary is then exactly those parts. It's `accepted` just then, or as a repeat, and otherwise the count of missing parts is right. A part that's behind the waiting set, or disagrees with it, changes nothing. The set is kept, replaced and discarded as PROTOCOL.md says.
+- A delta that would take a counter below 0 or above 15 is refused. An update whose version isn't above the stored one changes nothing, unless it's the exact repeat of the last, or of one of its parts. That, or any other refused update, only renews the lease, except as below for parts and leaves. No update changes another node, and nor does a leave, even in an outage.
+- Any other summary, part or delta is accepted and stored exactly, if it comes in its turn, is within the summary's size and the budget, and there's room and memory for it. While a node is listed, its summary is only replaced by one with a higher version. A full registry takes no new node. With no memory to spare, no node is added and none grows, by an estimate from its counters and parts, but every other update is treated as usual.
+- A part leaves the summary as it was until every part of its version has come, and the summary is then exactly those parts. It's `accepted` just then, or as a repeat, and otherwise the count of missing parts is right. A part that's behind the waiting set, or disagrees with it, changes nothing. The set is kept, replaced and discarded as PROTOCOL.md says. If a node has only waiting parts, a refused update whose version is below theirs changes nothing, not even the lease.
+- A leave removes its node's summary, waiting parts and place, even if the registry is full or has no memory to spare, and is taken from an unknown node too. But if the node's lease hasn't ended, and its summary or its waiting parts have the leave's version or a higher one, it's refused and changes nothing.
 - Each reason that the registry gives is true, and so are its details: the stored version or the waiting set's, the highest rate and the budget, or a position that really is outside the summary, or would underflow or overflow. If several reasons are true, which one it gives isn't proved.
 - No filter or part is over the budget, whether it's in a summary or waiting. A lower budget drops just the summaries and the waiting sets that have one over it, and a new key drops them all. The estimate is never below `(share of counters in use) ^ (hash count)`, and is above it by at most 16 trillionths.
 - A position is always below the filter's size.
@@ -61,13 +66,15 @@ These hold for every input.
 - A page's names are in byte order, each once. It says that there's more exactly when a candidate is left, and then some candidate that's left wouldn't have fitted in the query's length or in 4,096 bytes.
 - If the registry and the time stay the same, a client that follows the pages reaches the last, and gets exactly the nodes whose summaries match, in the service's part, and whose leases haven't ended. Clearing out expired nodes removes no others.
 
-**A held service is listed** (src/history.stet). Once a node's update has been accepted, a client that follows the pages to the last within that lease gets the node's name, for each service that the node held then and hasn't removed since. That's so whatever came before, and whatever comes in between: other nodes' updates, its own repeated, late or refused ones, the parts of its next summary, clearing out, the ends of outages, and restarts from a snapshot. It assumes that:
+**A held service is listed** (src/history.stet). Once a node's update has been accepted, a client that follows the pages to the last within that lease gets the node's name, for each service that the node held then and hasn't removed since. That's so whatever came before, and whatever comes in between: other nodes' updates, its own repeated, late or refused ones, late leaves among them, the parts of its next summary, clearing out, the ends of outages, and restarts from a snapshot. It assumes that:
 - the updates in the node's name count its services' positions as PROTOCOL.md says, remove only what it holds, and never use one version for two different sets of services;
-- during that lease, the key and the budget aren't changed, `--lease` isn't lowered, and the clock isn't set back to before the update.
+- during that lease, the node doesn't leave at a higher version, the key and the budget aren't changed, `--lease` isn't lowered, and the clock isn't set back to before the update.
 
 **A summary is never half of one, or a mix** (src/history.stet). After any series of commands and restarts from a snapshot, every part of a node's summary counts exactly what the node held at the stored version. It makes the first of those two assumptions.
 
-**Outages** (src/registry.stet and src/engine.stet). Ending an outage keeps exactly the nodes whose leases hadn't ended when it began, with their summaries, versions and waiting parts. Each gets the whole lease that it was last given, unless it had longer left. After any update that such a node sends during the outage, it still has its place, and is still listed if it was. Telling when an outage begins and ends is only tested.
+**A node that has left stays out** (src/history.stet). Once its leave has been accepted, the registry has nothing of it until a summary or a part arrives in its name, even an old one. That's so through any other commands, the ends of outages, and restarts from a snapshot.
+
+**Outages** (src/registry.stet and src/engine.stet). Ending an outage keeps exactly the nodes whose leases hadn't ended when it began, with their summaries, versions and waiting parts. Each gets the whole lease that it was last given, unless it had longer left. After any update that such a node sends during the outage, other than an accepted leave, it still has its place, and is still listed if it was. Telling when an outage begins and ends is only tested.
 
 **Starts** (src/main.stet). Until it has printed `listening on`, the server logs no command that changes the registry. That the engine's loading and last snapshot lose nothing is only tested.
 
@@ -75,7 +82,7 @@ These hold for every input.
 
 **Replies** (src/protocol.stet, src/engine.stet and src/main.stet)
 - Each reply has the bytes that PROTOCOL.md gives for its lease, its count of missing parts, its page, or its reason and details. The page that the registry finds for a query, or a refusal of one, is no longer than the query.
-- An update is only read if its id is the signature that the server works out for it. The server only writes `accepted` after it has passed that update to the engine, and the engine has accepted it. It only writes `waiting` with the count that the engine gave. The command that it logs holds that same update.
+- An update is only read if its id is the signature that the server works out for it. The server only writes `accepted` after it has passed that update to the engine, and the engine has accepted it, and only with a lease of 0 if the engine said that the node has left. It only writes `waiting` with the count that the engine gave. The command that it logs holds that same update.
 
 The registry's proofs take the time, a service's hashes and the order of commands as given. They don't cover the engine, which is the library that logs the commands and runs them.
 
@@ -87,11 +94,11 @@ The ranges of sizes, counters, hash counts and parts, and the characters of name
 - That requests in progress take turns within their part of the memory. What each one needs is an estimate.
 - That the server gives the registry the right query, settings and time, tells it when memory is short, sends the registry's answer back to the sender, and logs refusals.
 - That through stops, crashes and disks that are full, fail or hang, a node that keeps sending stays listed, and a silent one drops out on time. Those run in simulation, and test/full_disk.py stops the built server's writes.
-- That an accepted update or a waiting part survives a crash, a power failure, a full disk or an upgrade. Those run the real server in simulation.
-- That racing deltas on the real server form one history and keep the counters in bounds, with crashes and disk faults too. The same for two summaries' racing parts, which never mix.
-- The built server, with an independent client, at 10,000 nodes and with the largest datagrams (test/run.py).
-- The client's parts, with a node of 5,000 services and with the largest summaries (test/parts.py).
-- That with its memory full, the built server refuses new nodes, takes listed nodes' summaries and deltas, answers queries and restarts (test/memory.py). With it full of split summaries and waiting parts, it refuses new parts, takes deltas and restarts (test/split_memory.py).
+- That an accepted update, a leave or a waiting part survives a crash, a power failure, a full disk or an upgrade. Those run the real server in simulation.
+- That racing deltas on the real server form one history and keep the counters in bounds, with crashes and disk faults too. The same for two summaries' racing parts, which never mix, and for a leave that races with its node's next summary.
+- The built server, with an independent client, at 10,000 nodes, as they all leave and are replaced, and with the largest datagrams (test/run.py).
+- The client's parts and its leave, with a node of 5,000 services and with the largest summaries (test/parts.py).
+- That with its memory full, the built server refuses new nodes, takes listed nodes' summaries and deltas, answers queries, restarts, and lets nodes leave and others have their room (test/memory.py). With it full of split summaries and waiting parts, it refuses new parts, takes deltas and restarts (test/split_memory.py).
 - That under a lower memory limit, it either answers or exits with an error (test/low_limit.py).
 - The Python client's retries (test/retries.py).
 - That a flood of any kind of request doesn't use up its memory (test/flood.py).

@@ -372,7 +372,7 @@ pub fn Registry.accept(edit self, update: Update, now: Moment, has_spare_memory:
     succeeds and result == :left and @entries.size == others
   }
 
-  // **Rules 3 and 6.** No leave takes anything from a node that has sent something as new as it.
+  // **Rules 3 and 6.** No leave takes anything from a node whose summary or parts are as new.
   claim if update.change is :leave and before is some(entry) and entry.has_reached(update.version) {
     @entries.value_of(update.node) == before
   }
