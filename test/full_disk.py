@@ -29,11 +29,19 @@ with server("--lease", "2s", log=subprocess.DEVNULL) as process:
     assert refusal(ann.send_delta) == "unavailable"
     time.sleep(3)
     assert query(ADDRESS, "mail") == ["ann", "bo"]
-    assert refusal(ann.send_delta) == "unavailable"
 
-    # The very next try is accepted, though a write has only just failed.
-    resource.prlimit(process.pid, resource.RLIMIT_FSIZE, usual)
-    ann.send_delta(added=["web"])
+    # The very next try is accepted, though a write has only just failed. But the engine refuses
+    # writes for ten times as long as it took to undo that one, and on a busy machine that can be
+    # longer than the server waits. The disk is then filled again, for another round.
+    for _ in range(20):
+        assert refusal(ann.send_delta) == "unavailable"
+        resource.prlimit(process.pid, resource.RLIMIT_FSIZE, usual)
+        reason = refusal(lambda: ann.send_delta(added=["web"]))
+        if reason != "unavailable":
+            break
+        resource.prlimit(process.pid, resource.RLIMIT_FSIZE, (0, usual[1]))
+        time.sleep(0.3)
+    assert reason is None, reason
     assert query(ADDRESS, "web") == ["ann"]
 
     for _ in range(5):
