@@ -51,46 +51,69 @@ Updates are signed, but anyone who can reach the port can query, and nothing is 
 With 10,000 nodes that each have the largest filter, it runs within 256 MB of memory, though it uses up to 400 MB if it may, and a query takes about 0.6 ms. With 10,000 that each have the largest split summary, it takes about 660 MB and runs within a limit of 1 GB, a delta takes 0.25 ms, and a stop takes 10 s. Waiting parts take a byte for each counter too, so leave room for nodes to hold two summaries while they send one. Its memory limit is the container's or the machine's, unless you set one, as in `STET_MEMORY=512M`. If that's too low for the saved summaries, it says so and exits with status 1.
 
 ## What's proved
-These hold for every input.
+These hold for every input. Most are about the registry's rules, and begin once a request has been read. They take the time, the settings, a service's hashes and the order of updates as given. They don't cover the Python client, or the engine, which is the library that saves updates and runs them again after a crash. So surviving a crash is [only tested](#whats-only-tested).
 
 **Updates** (src/filter.stet, src/parts.stet and src/registry.stet)
-- A delta that would take a counter below 0 or above 15 is refused. An update whose version isn't above the stored one changes nothing, unless it's the exact repeat of the last, or of one of its parts. That, or any other refused update, only renews the lease, except as below for parts and leaves. No update changes another node, and nor does a leave, even in an outage.
-- Any other summary, part or delta is accepted and stored exactly, if it comes in its turn, is within the summary's size and the budget, and there's room and memory for it. While a node is listed, its summary is only replaced by one with a higher version. A full registry takes no new node. With no memory to spare, no node is added and none grows, by an estimate from its counters and parts, but every other update is treated as usual.
-- A part leaves the summary as it was until every part of its version has come, and the summary is then exactly those parts. It's `accepted` just then, or as a repeat, and otherwise the count of missing parts is right. A part that's behind the waiting set, or disagrees with it, changes nothing. The set is kept, replaced and discarded as PROTOCOL.md says. If a node has only waiting parts, a refused update whose version is below theirs changes nothing, not even the lease.
-- A leave removes its node's summary, waiting parts and place, even if the registry is full or has no memory to spare, and is taken from an unknown node too. But if the node's lease hasn't ended, and its summary or its waiting parts have the leave's version or a higher one, it's refused and changes nothing.
-- Each reason that the registry gives is true, and so are its details: the stored version or the waiting set's, the highest rate and the budget, or a position that really is outside the summary, or would underflow or overflow. If several reasons are true, which one it gives isn't proved.
-- No filter or part is over the budget, whether it's in a summary or waiting. A lower budget drops just the summaries and the waiting sets that have one over it, and a new key drops them all. The estimate is never below `(share of counters in use) ^ (hash count)`, and is above it by at most 16 trillionths.
+- A delta that would take a counter below 0 or above 15 is refused.
+- A refused update can renew its node's lease, but changes nothing else. The same goes for an exact repeat of the last accepted update, or of one of its parts.
+- While a node is listed, its summary is only replaced by one with a higher version. An update whose version isn't higher doesn't even renew the lease, unless it's such a repeat.
+- A summary, part or delta is accepted and stored exactly as sent, if it comes in its turn, keeps within the summary's size, the counters' range and the budget, and there's a place and memory for it.
+- A full registry takes no new node.
+- With no memory to spare, no node is added and none grows, and every other update is treated as usual. A node's size is an estimate, from its counters and parts.
+- No update changes another node, even in an outage. That includes a leave.
+- The reason for a refusal is true, and so are its details, such as the position that would underflow. That isn't proved of `malformed`, `bad_signature` or `unavailable`, and nor is which reason is given when several are true.
+
+**Parts** (src/parts.stet and src/registry.stet)
+- A node's summary stays as it was until every part of the new one has come, and is then exactly those parts.
+- A part is only `accepted` once all have come. Until then, the count of missing parts is right.
+- Waiting parts are kept, replaced and discarded as PROTOCOL.md says. A part that's older than them, or disagrees with them, changes nothing.
+- If a node has only waiting parts, a refused update with a lower version than theirs doesn't renew its lease.
+
+**Leaves** (src/registry.stet and src/history.stet)
+- A leave removes its node's summary, waiting parts and place, even if the registry is full or has no memory to spare. One from an unknown node is accepted too.
+- But while the node's lease lasts, a leave needs a higher version than its summary and its waiting parts. Otherwise it's refused, and changes nothing.
+- A node that has left stays out, through outages and restarts from a snapshot, until a summary or a part arrives in its name. An old one that arrives late is enough to bring it back.
+
+**Filters and the budget** (src/filter.stet and src/registry.stet)
+- No stored filter or part is over the budget, even one that's waiting.
+- A lower budget drops just the summaries, and the sets of waiting parts, that have a filter over it. A new key drops them all, though noticing that the key is new is only tested.
+- The estimated rate is never below `(share of counters in use) ^ (hash count)`, and is above it by at most 16 trillionths.
 - A position is always below the filter's size.
 
 **Queries** (src/registry.stet and src/paging.stet)
-- A page's names are in byte order, each once. It says that there's more exactly when a candidate is left, and then some candidate that's left wouldn't have fitted in the query's length or in 4,096 bytes.
-- If the registry and the time stay the same, a client that follows the pages reaches the last, and gets exactly the nodes whose summaries match, in the service's part, and whose leases haven't ended. Clearing out expired nodes removes no others.
+- If the registry and the time stay the same, a client that follows the pages reaches the last. It gets exactly the nodes whose summaries match and whose leases haven't ended.
+- A page's names are in byte order, each once.
+- A page says that there's more exactly when a candidate is left. It only stops short if one that's left wouldn't fit in the query's length, or in 4,096 bytes.
+- Clearing out expired nodes removes no others.
 
-**A held service is listed** (src/history.stet). Once a node's update has been accepted, a client that follows the pages to the last within that lease gets the node's name, for each service that the node held then and hasn't removed since. That's so whatever came before, and whatever comes in between: other nodes' updates, its own repeated, late or refused ones, late leaves among them, the parts of its next summary, clearing out, the ends of outages, and restarts from a snapshot. It assumes that:
-- the updates in the node's name count its services' positions as PROTOCOL.md says, remove only what it holds, and never use one version for two different sets of services;
-- during that lease, the node doesn't leave at a higher version, the key and the budget aren't changed, `--lease` isn't lowered, and the clock isn't set back to before the update.
+**A summary is never half of one, or a mix** (src/history.stet). After any updates and restarts from a snapshot, a node's summary counts exactly what the node held at that version. This assumes an honest node: one that works out positions as PROTOCOL.md says, removes only what it holds, and never uses one version for two summaries, even after it has left.
 
-**A summary is never half of one, or a mix** (src/history.stet). After any series of commands and restarts from a snapshot, every part of a node's summary counts exactly what the node held at the stored version. It makes the first of those two assumptions.
+**A held service is listed** (src/history.stet). Once an honest node's summary or delta has been accepted, it's listed for each service that it then held, for any client that follows the pages to the last within that lease. Other nodes' updates don't change that. Nor do its own repeated or older ones, the parts of its next summary, outages, or restarts from a snapshot. This assumes that during the lease:
+- no update with a higher version arrives that no longer has the service, or is a leave. If the node has joined again at a lower version, a late datagram from before can be such an update;
+- the key and the budget aren't changed, and `--lease` isn't lowered;
+- the clock isn't set to a time outside that lease.
 
-**A node that has left stays out** (src/history.stet). Once its leave has been accepted, the registry has nothing of it until a summary or a part arrives in its name, even an old one. That's so through any other commands, the ends of outages, and restarts from a snapshot.
+**Outages** (src/registry.stet and src/engine.stet)
+- Ending an outage keeps exactly the nodes whose leases hadn't ended when it began, with their summaries, versions and waiting parts. Each gets the whole lease that it was last given, unless it had longer left.
+- Such a node doesn't lose its place or its listing by sending an update during the outage, unless that's a leave.
 
-**Outages** (src/registry.stet and src/engine.stet). Ending an outage keeps exactly the nodes whose leases hadn't ended when it began, with their summaries, versions and waiting parts. Each gets the whole lease that it was last given, unless it had longer left. After any update that such a node sends during the outage, other than an accepted leave, it still has its place, and is still listed if it was. Telling when an outage begins and ends is only tested.
+Telling when an outage begins and ends is only tested. A start can't tell when one began, so it keeps every node that's still saved, even one whose lease had ended.
 
-**Starts** (src/main.stet). Until it has printed `listening on`, the server logs no command that changes the registry. That the engine's loading and last snapshot lose nothing is only tested.
-
-**Snapshots** (src/registry.stet). Restoring a snapshot's rows gives back the same settings, and each node's counters, version, last update id, waiting parts and lease. The rows' trip to the disk and back is only tested.
+**Starts and snapshots** (src/main.stet and src/registry.stet)
+- Until it has printed `listening on`, the server asks the engine for no change to the registry.
+- A snapshot gives back the same settings, and each node's counters, version, last update id, waiting parts and lease. Its trip to the disk and back is only tested.
 
 **Replies** (src/protocol.stet, src/engine.stet and src/main.stet)
-- Each reply has the bytes that PROTOCOL.md gives for its lease, its count of missing parts, its page, or its reason and details. The page that the registry finds for a query, or a refusal of one, is no longer than the query.
-- An update is only read if its id is the signature that the server works out for it. The server only writes `accepted` after it has passed that update to the engine, and the engine has accepted it, and only with a lease of 0 if the engine said that the node has left. It only writes `waiting` with the count that the engine gave. The command that it logs holds that same update.
-
-The registry's proofs take the time, a service's hashes and the order of commands as given. They don't cover the engine, which is the library that logs the commands and runs them.
+- Each reply is laid out as PROTOCOL.md says.
+- The page that the registry finds for a query is no longer than the query, and nor is a refusal of it.
+- An update is only read if its id is the signature that the server works out for it.
+- A node is only told that its update is accepted, that its part is waiting or that it has left, once the engine has said so of that same update. The count of missing parts is the engine's. That the lease in a reply is the one that the node got is only tested.
 
 ## What's checked at run time
 The ranges of sizes, counters, hash counts and parts, and the characters of names, are checked as a datagram or a saved row is read.
 
 ## What's only tested
-- Reading a request's fields, and hashing names, for their positions and their part, and signatures.
+- Reading a request's fields, so that a good one is never called `malformed` or `bad_signature`. Hashing names, for their positions and their part, and working out signatures.
 - That requests in progress take turns within their part of the memory. What each one needs is an estimate.
 - That the server gives the registry the right query, settings and time, tells it when memory is short, sends the registry's answer back to the sender, and logs refusals.
 - That through stops, crashes and disks that are full, fail or hang, a node that keeps sending stays listed, and a silent one drops out on time. Those run in simulation, and test/full_disk.py stops the built server's writes.
