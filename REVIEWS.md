@@ -34,3 +34,37 @@ README.md, NOTES.md or PROTOCOL.md allows each of these, but each could hurt a u
 - The client with 5,000 services in 32 parts. Removing them all in one delta raises `OSError`, since that's more than a datagram holds.
 
 Not tried: setting the clock, power failures, a disk that hangs, and upgrades.
+
+## 2027-01-07, at 7e09c08 (a second look: hung disks, the clock, power failures and upgrades)
+One bug was found. The code is the same as above, and that review's findings weren't tried again. Everything here was seen on the built server, over loopback, with default options unless it says otherwise. Disk faults and clock changes were injected into the server's system calls, and not made on a real disk or clock.
+
+### Bug: a disk that hangs in a write, and not in a sync, drops the whole fleet
+**Input.** 10,000 nodes each send a summary of `mail`. Each then sends an empty delta every ten seconds, and repeats it once a second until it's answered. Hold up one of the server's writes for 40 seconds, as a frozen or stalled file system would:
+
+    strace -f -o /dev/null -p PID -e trace=pwrite64 -e inject=pwrite64:delay_enter=40s:when=1
+
+Once the server answers again, query `mail`.
+
+**Right answer.** All 10,000 are listed, and their deltas get `A`. Rule 8 in NOTES.md says that "a node that keeps sending never drops out because the registry was down or couldn't write", and the owner has settled that a hung disk is an outage. Tens of thousands of requests were sent meanwhile, and none was answered for 40 seconds. With `fdatasync` in place of `pwrite64`, the same steps keep all 10,000.
+
+**What it did.** `mail` listed nobody, and every node got `unknown_node`. The log said nothing of the disk, and a restart brought none back. The hang needn't last a whole lease: one of 25 seconds dropped 6,014 nodes that gave up after five tries, as the client does. It also happens to a lone node that uses the bundled client.
+
+### Gaps for the owner to decide
+The documents allow each of these, or don't say. The likeliest come first.
+
+1. **After the client gives up on a delta that was applied, its later deltas all fail.** Hang a sync for six seconds during `send_delta()`, which raises `TimeoutError`. Every later delta then gets `out_of_order`, until the caller sends a whole summary. Those refusals renew the lease, so a minute later the node was still listed for its old services, and not for its new one. Of 10,000 nodes that retried as the client does, a hang of eight seconds left 2,183 like that, and a kill with a start eight seconds later left 35. PROTOCOL.md says that after an outage the "next delta applies as usual", but that needs the unanswered one to be sent again, which the client has no call for. README.md doesn't say what to do after the error.
+2. **A slow disk drops live nodes, where a hung sync drops none.** With 10,000 nodes that sent every ten seconds and retried as the client does, 90 seconds of syncs that took 0.9 s dropped about 3,800, and left all the others as in gap 1. At 0.5 s, 577 dropped out, and at 0.3 s none did.
+3. **Setting the clock forward by more than a lease drops every node.** And a node that last sent while the clock was a day ahead stayed listed once it was put right, even through a restart, and kept another out of a full registry. NOTES.md says that leases follow the wall clock.
+4. **`DATA_NEW_RULES=1` isn't always enough for a rollback after a kill,** as README.md suggests it is. If the log holds a leave, even an unknown node's, the build from before leaves (ed6a399) exits with status 4. Nothing is lost, but the newer build has to be able to start and stop first. Also, SIGTERM on a full disk exits with status 0, and yet the next build refuses the log, as after a kill.
+5. **The client advertises services that nobody can ask for.** An empty name, or one over 255 bytes, is accepted in a summary, and a query for it raises an error. `send_summary("mail")` advertises `m`, `a`, `i` and `l`, with no error. The client also can't reach a server that listens on IPv6.
+
+### What else was tried, and held
+- 60 power failures, as kills that kept only what had been synced, while twelve callers sent summaries, parts and leaves. Some came after failed syncs or during a stop. After about 68,000 accepted updates, each node was always as last accepted, or as in an update that was in doubt.
+- Syncs that hung for 40 seconds with 20 nodes and with 10,000, syncs that failed, and writes that failed with an I/O error, a read-only disk or a quota. No node that kept sending dropped out.
+- Setting the clock an hour either way during an outage, and starts with it at and before 1970. At 240 years ahead, the runtime stops with an overflow.
+- Upgrades from four earlier builds, after stops and kills, and rollbacks to them after stops.
+- 1,000,000 nodes, the most that `--max-nodes` allows, through a stop, a full disk and a kill. They took 1.5 GB, and 2.3 GB at most. A query took 50 ms and a start 2 to 4 s. After the full disk had room, updates were refused for 24 s more.
+- 10,000 of the largest split summaries under 1 GB, with `--lease 10s`, through 200 seconds of heartbeats and snapshots.
+- A log that nobody reads or that can't be written, SIGINT and SIGHUP, and a leave sent straight after a summary that was retried through a hung sync.
+
+Not tried: a power failure that keeps part of an unsynced write, and listening on several addresses.
