@@ -670,6 +670,35 @@ test "a slow disk is only an outage once so many requests wait for it that no mo
   })
 }
 
+// A write that hangs stops all of the server's tasks, just as this does. test/stalls.py has one.
+fn pause(time: Duration) { scenarios.main_host().pause(time) }
+
+test "the time that the server is paused doesn't count against a lease" {
+  with_server(["--lease", "2s"], () => {
+    for node in ["a", "b"] { expect send(summary_of("mail", node, 1)) == "accepted" }
+
+    pause(4s)
+    for attempt in 0..4 {
+      expect send(delta("a", 2, base: 1), "a-{attempt}", timeout: 990ms) == "no reply"
+    }
+
+    expect send(delta("a", 2, base: 1)) == "accepted"
+    expect send(query("mail")) == "[a, b]"
+    send_heartbeats("a", 2, half_seconds: 7)
+    expect send(query("mail")) == "[a]"
+  })
+}
+
+test "a query that waits out a pause lists just the nodes that were listed when it began" {
+  with_server(["--lease", "2s"], () => {
+    expect send(summary_of("mail", "gone", 1)) == "accepted"
+    wait(each(2s, 4.5s))
+    expect send(summary_of("mail", "a", 1)) == "accepted"
+    pause(4s)
+    expect send(query("mail"), timeout: 5s) == "[a]"
+  })
+}
+
 test "nodes that keep sending at the same time are never forgotten, whatever the server suffers" {
   set_time_limit(120s)
   with_server(["--lease", "3s"], () => {
