@@ -730,7 +730,14 @@ fn stop(how: Stop) {
   }
 }
 
-type Trouble = down(Stop) | restart_on_full_disk(Stop) | full_disk | failing_disk
+type Trouble =
+  | down(Stop)
+  | restart_on_full_disk(Stop)
+  | full_disk
+  | failing_disk
+  | paused
+  | hung_sync
+
 type Seconds = Int where 0 <= it <= 9
 data Spell { works_for: Seconds, trouble: Trouble, lasts: Seconds }
 type Spells = List<Spell> where it.size <= 3
@@ -804,6 +811,20 @@ fn Fleet.go_through_outage(edit self, trouble: Trouble, lasts: Seconds) {
         if trouble is :full_disk { fleet.check_listing(began) }
       })
     }
+    :paused => {
+      // What's sent meanwhile is lost, as it is once the socket's buffer is full.
+      pause(1s * lasts + 1.05s)
+      @run_for(lasts, is_server_up: false, _ => {})
+      wait(1.05s)
+      @check_listing(began)
+    }
+    :hung_sync => {
+      set_disk_fault(:slow(1s * lasts + 1.2s))
+      expect send(delta("nobody", 2, base: 1), "nobody-{@silent.size}") == "no reply"
+      set_disk_fault(:ok)
+      wait(1s * lasts + 200ms)
+      @check_listing(began)
+    }
   }
 
   set_disk_fault(:ok)
@@ -819,9 +840,7 @@ fn Fleet.count_outage(edit self, began: Moment, length: Duration) {
   }
 }
 
-test "through any outages, a node that sends stays listed, and a silent one drops out on time" (
-  spells: Spells,
-) {
+fn check_fleet_through(spells: [Spell]) {
   with_server(["--lease", "{fleet_lease}"], () => {
     expect send(summary_of("mail", "steady", 1)) == "accepted"
     var fleet = Fleet { next_heartbeat: Clock.now() }
@@ -833,6 +852,17 @@ test "through any outages, a node that sends stays listed, and a silent one drop
 
     fleet.run_for(8, is_server_up: true, now => now.check_listing(none))
   })
+}
+
+test "through any outages, a node that sends stays listed, and a silent one drops out on time" (
+  spells: Spells,
+) {
+  check_fleet_through(spells)
+}
+
+test "that holds for a pause or a hung sync of any length, wherever it falls in a lease" {
+  trouble: Trouble = each(:paused, :hung_sync)
+  check_fleet_through([Spell { works_for: each(0, 3, 5, 9), trouble, lasts: each(0, 2, 9) }])
 }
 
 // ## Starts that fail
