@@ -11,7 +11,7 @@
 5. A node that stays silent for a whole lease, while the registry is working, is no longer listed.
 6. A datagram that's repeated or late never applies a delta twice, or replaces a listed node's newer summary.
 7. An update that the registry has accepted, or a part that it has said is waiting, survives a crash or a restart.
-8. A node that keeps sending never drops out because the registry was down or couldn't write.
+8. A node that keeps sending never drops out because the registry was down, couldn't write, or was stuck or paused.
 9. A server that prints `listening on` can answer, and one that has filled its memory starts again under the same limit.
 10. A start that fails before `listening on` leaves every stored summary as it was.
 11. A node's summary is always one that it sent in full, with its later deltas: never half of one, or a mix of two.
@@ -29,10 +29,10 @@
 - Parts are only matched by their version and shape, so rule 11 relies on a node never using one version for two summaries.
 - Each part is judged alone against the budget. A delta that takes any part over it is refused whole, with the highest rate.
 - A node has one lease, and one place under `--max-nodes`, from its first part on. Its waiting parts go when the lease ends, and outlast an outage as its summary does.
-- A disk that hangs is an outage, once so many requests wait for it that the server has read no datagram for a second. A disk that's only slow isn't one, and nor is a process that's paused.
-- An outage lasts while the server is down, or from a failed write until it can write again. A node that was listed when it began stays listed through it, and then gets the whole lease that it was last given. So outages that come less than a lease apart keep a dead node listed.
+- Any time over a second in which the server is stuck or paused is an outage, or over half of `--lease` if that's less. So is a sync that takes that long, and a clock that jumps that far forward. The server's own computing isn't, unless one piece of it takes over half of `--lease`.
+- An outage also lasts while the server is down, or from a failed write until it can write again. A node that was listed when it began stays listed through it, and then gets the whole lease that it was last given. So outages that come less than a lease apart keep a dead node listed.
 - A node whose lease ended in the last second or so before a stop may be listed again after it. One whose lease ended over two seconds before stays out, unless a slow disk had held up clearing it out.
-- Outside an outage, leases follow the wall clock, forward and back.
+- Outside an outage, leases follow the wall clock, even if it's set back.
 - Queries are answered on a full disk. They wait for a slow one, and are refused as `unavailable` while it fails to sync.
 - A node is still listed at the very instant that its lease ends. Its place in a full registry is freed within about a second after that.
 - A start that succeeds with a new key or a lower budget drops the summaries and the waiting sets that don't fit, and their nodes are told at their next update. One part that's over the budget drops its whole summary or its whole set, and the node keeps the other.

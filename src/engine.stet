@@ -5,7 +5,7 @@ import serving
 import tasks
 import server/config
 import server/state_machine
-import ./outages { Outages, lease_time }
+import ./outages { Outages, Reading, lease_time }
 import ./registry { NodeName, Page, Query, Receipt, Refusal, Registry, Settings, Update }
 
 pub type Command =
@@ -129,11 +129,14 @@ fn write_at_start(take command: Command) {
   _ = write(command, Clock.now()) catch Refusal(_) { panic("only updates are refused") }
 }
 
-// Ends outages and clears out expired nodes, until it's canceled.
-pub fn keep_leases() { _ = tasks.all(end_outages, forget_expired_nodes) }
+// Notices stalls, ends outages and clears out expired nodes, until it's canceled.
+pub fn keep_leases() {
+  _ = tasks.all(outages.watch_for_stalls, end_outages, forget_expired_nodes)
+}
 
 // A failed write begins an outage.
 fn write(take command: Command, now: Moment) -> Receipt? {
+  _pending = outages.pending_write()
   state_machine.execute(Engine, command) catch error.Error(failure) {
     Outages.note_failure(now)
     fail failure
@@ -149,7 +152,7 @@ fn end_outages() {
       continue
     }
 
-    Outages.end(outage)
+    Outages.end(outage, Reading.now())
   }
 }
 
@@ -212,8 +215,8 @@ pub fn candidates(query: Query) -> Page {
   asked_at = lease_time(Clock.now())
   page = candidates_at(query, asked_at)
 
-  // The query may have waited behind a write that then failed.
-  judged_at = lease_time(asked_at)
+  // The query may have waited behind a write that then failed or hung.
+  judged_at = min(lease_time(Clock.now()), asked_at)
   if judged_at == asked_at { page } else { candidates_at(query, judged_at) }
 }
 

@@ -88,7 +88,7 @@ fn main() {
   folder: Path = options.data?.path() else "data"
   _serving = serving.begin()
   with Engine = state_machine.new(),
-      Outages = Tracker.new(),
+      Outages = Tracker.new(options.lease),
       Backlog = Ledger.new(backlog.memory_limit()),
       UnsignedLines = Allowance.new() {
     engine.run(folder, () => listen(options.listen, key, options.settings(key)))

@@ -251,13 +251,24 @@ test "a forged or malformed update doesn't renew the lease" {
   })
 }
 
-test "leases follow the wall clock, forward and back" {
+test "leases follow the wall clock back, and a little way forward" {
   with_server(() => {
     expect send(summary("ann", 1, counters_of(["mail"]))) == "accepted"
     move_clock(-1m)
-    wait(89s)
+    wait(89.5s)
     expect send(query("mail")) == "[ann]"
-    move_clock(1s)
+    move_clock(900ms)
+    expect send(query("mail")) == "[]"
+  })
+}
+
+test "a clock that jumps forward by over a second counts as a pause" {
+  with_server(() => {
+    expect send(summary("ann", 1, counters_of(["mail"]))) == "accepted"
+    move_clock(each(1.1s, 1h))
+    wait(29.5s)
+    expect send(query("mail")) == "[ann]"
+    wait(1s)
     expect send(query("mail")) == "[]"
   })
 }
@@ -646,7 +657,7 @@ test "a node that dropped out just before one outage isn't brought back by the n
   })
 }
 
-test "a slow disk is only an outage once so many requests wait for it that no more are read" {
+test "a sync that hangs is an outage, however many requests wait for it" {
   with_server(["--lease", "3s"], () => {
     for node in ["a", "b"] { expect send(summary_of("mail", node, 1)) == "accepted" }
 
@@ -666,7 +677,7 @@ test "a slow disk is only an outage once so many requests wait for it that no mo
       wait(next_attempt - Clock.now())
     }
 
-    expect send(query("mail")) == if is_busy { "[a, b]" } else { "[a]" }
+    expect send(query("mail")) == "[a, b]"
   })
 }
 
@@ -686,6 +697,16 @@ test "the time that the server is paused doesn't count against a lease" {
     expect send(query("mail")) == "[a, b]"
     send_heartbeats("a", 2, half_seconds: 7)
     expect send(query("mail")) == "[a]"
+  })
+}
+
+test "a pause of under a second is only an outage if it's over half of the lease" {
+  lease: Duration = each(1s, 2s)
+  with_server(["--lease", "{lease}"], () => {
+    expect send(summary_of("mail", "a", 1)) == "accepted"
+    wait(lease - 700ms)
+    pause(800ms)
+    expect send(query("mail")) == if lease == 1s { "[a]" } else { "[]" }
   })
 }
 

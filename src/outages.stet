@@ -1,19 +1,62 @@
 // Keeps track of whether the registry is in an outage, which doesn't count against leases.
 //
-// One begins with a stop, a failed write or a disk that hangs, and lasts until the engine has saved
-// a `:resume`.
+// One begins with a stop, a failed write, a disk that hangs or a stall, and lasts until the engine
+// has saved a `:resume`.
+import runtime
 import tasks
+import unix { Process }
 
 pub data Outage { began: Moment, failures: Int }
 
-pub type Tracker { current: Outage?, changed: tasks.Notify }
+// The wall clock, which also runs while a machine is frozen, and how long the server has computed
+// and idled so far. For the rest of the time it has been paused, or stuck in a call to the system.
+pub data Reading { at: Moment, computing: Duration, idle: Duration }
 
-pub shared port Outages = Tracker { ongoing, note_failure, end, on_change }
+pub fn Reading.now() -> Reading {
+  Reading {
+    at: Clock.now(),
+    computing: 1us * (Process.read_clock(:thread) / 1000),
+    idle: 1us * (runtime.read(:idle_micros) else panic("a native build counts this")),
+  }
+}
+
+const reading_interval = 50ms
+
+// How many writes have been tried, and how many have been saved or have failed, which is in order.
+data Writes { tried: Int = 0, settled: Int = 0 }
+
+pub type Tracker {
+  current: Outage?,
+  changed: tasks.Notify,
+  half_lease: Duration,
+  last: Reading,
+  last_working: Reading,
+  writes: Writes = Writes {},
+  writes_at_last: Writes = Writes {},
+}
+
+pub shared port Outages = Tracker {
+  ongoing,
+  note_failure,
+  end,
+  on_change,
+  begin_write,
+  end_write,
+  read_at,
+  note_reading,
+}
 
 // A server starts in an outage, and can't tell when that began. Expired nodes are cleared out every
 // second, so it takes each one that's still stored to have been listed then.
-pub fn Tracker.new() -> Tracker {
-  Tracker { current: Outage { began: Moment.epoch(), failures: 0 }, changed: tasks.Notify.new() }
+pub fn Tracker.new(lease: Duration) -> Tracker {
+  now = Reading.now()
+  Tracker {
+    current: Outage { began: Moment.epoch(), failures: 0 },
+    changed: tasks.Notify.new(),
+    half_lease: lease / 2,
+    last: now,
+    last_working: now,
+  }
 }
 
 fn Tracker.ongoing(self) -> Outage? { @current }
@@ -25,12 +68,61 @@ fn Tracker.note_failure(edit self, tried_at: Moment) {
   @changed.wake_all()
 }
 
-// The outage goes on if a write has failed since `seen`.
-fn Tracker.end(edit self, seen: Outage) {
+// The outage goes on if anything has failed since `seen`. The reading comes first, so that the time
+// that a `:resume` takes to compute can't begin another.
+fn Tracker.end(edit self, seen: Outage, now: Reading) {
+  @note_reading(now)
   if @current == seen { @current = none }
 }
 
 fn Tracker.on_change(self) -> tasks.Notify { @changed }
 
-// The time that leases are judged by. It stands still during an outage.
-pub fn lease_time(now: Moment) -> Moment { min(Outages.ongoing()?.began else now, now) }
+fn Tracker.begin_write(edit self) -> Int {
+  @writes.tried += 1
+  @writes.tried
+}
+
+fn Tracker.end_write(edit self, number: Int) { @writes.settled = max(@writes.settled, number) }
+
+fn Tracker.read_at(self) -> Moment { @last.at }
+
+fn Tracker.note_reading(edit self, now: Reading) {
+  has_stalled = @has_stalled(now)
+  if has_stalled { @note_failure(@last_working.at) }
+  if has_stalled or @has_worked(now) { @last_working = now }
+  @last = now
+  @writes_at_last = @writes
+}
+
+// Computing is ordinary load, unless one piece of it, such as a huge snapshot, takes so long that a
+// node that sends twice in each lease could drop out.
+fn Tracker.has_stalled(self, now: Reading) -> Bool {
+  elapsed = now.at - @last_working.at
+  held_up = elapsed - (now.computing - @last_working.computing)
+  held_up > min(1s, @half_lease) or (elapsed > @half_lease and @current is none)
+}
+
+// Whether the server has been of use for a quarter of the time since the last reading. Being idle
+// doesn't count if a write has waited all that time, and none has been settled.
+fn Tracker.has_worked(self, now: Reading) -> Bool {
+  is_waiting = @writes.settled == @writes_at_last.settled < @writes_at_last.tried
+  idle = if is_waiting { 0s } else { now.idle - @last.idle }
+  (now.computing - @last.computing + idle) * 4 >= now.at - @last.at
+}
+
+// Hold this for as long as a write waits for the disk.
+pub unique type PendingWrite { number: Int } cleanup Outages.end_write(number)
+
+pub fn pending_write() -> PendingWrite { PendingWrite { number: Outages.begin_write() } }
+
+// The time that leases are judged by. It stands still during an outage. Any task may be the first
+// to run after a stall, so this looks for one itself. `now` has to be fresh from the clock.
+pub fn lease_time(now: Moment) -> Moment {
+  if not 0s <= now - Outages.read_at() < reading_interval { Outages.note_reading(Reading.now()) }
+  min(Outages.ongoing()?.began else now, now)
+}
+
+// Takes readings while no request does, so that a gap between two is a stall. Runs until canceled.
+pub fn watch_for_stalls() {
+  while tasks.sleep(reading_interval) is :woke { _ = lease_time(Clock.now()) }
+}
