@@ -886,6 +886,52 @@ test "that holds for a pause or a hung sync of any length, wherever it falls in 
   check_fleet_through([Spell { works_for: each(0, 3, 5, 9), trouble, lasts: each(0, 2, 9) }])
 }
 
+// Each node of a crowd repeats one heartbeat every second, so one that drops out stays out.
+fn send_for(seconds: Int, datagrams: [List<u8>]) {
+  :ok(socket) = Udp.connect("127.0.0.1", 8090) else panic("that needs no answer")
+  began = Clock.now()
+  for tick in 0..seconds * 20 {
+    for at in tick % 20..datagrams.size by 20 { _ = Udp.write(socket, datagrams[at]) }
+
+    wait(max(began + 50ms * (tick + 1) - Clock.now(), 0s))
+  }
+}
+
+fn all_listed(service: Str, after: Str = "") -> List<Text> {
+  page = send(query(service, after, size: 4200), "lister")
+  expect page.starts_with("[")
+  names =
+    page[1..].cut(']').0.split_text(", ").filter(name => not name.is_empty()).map(name => copy name)
+  if page.ends_with("more") { names + all_listed(service, names[names.size - 1]) } else { names }
+}
+
+// Returns whether a node that's silent throughout is still listed at the end.
+fn check_crowd(size: Int, sync_time: Duration) -> Bool {
+  var is_silent_one_listed = false
+  with_server(["--lease", "3s", "--budget", "1"], () => {
+    nodes = List.filled_by(size, number => number.zero_pad(4))
+    send_for(1, nodes.map(node => summary(node, 1, [1], 1)))
+    expect send(summary("silent", 1, [1], 1)) == "accepted"
+    heartbeats = nodes.map(node => delta(node, 2, base: 1))
+    set_disk_fault(:slow(sync_time))
+    send_for(5, heartbeats)
+    set_disk_fault(:ok)
+    send_for(2, heartbeats)
+    listed = all_listed("mail")
+    expect listed.count(node => node != "silent") == size
+    is_silent_one_listed = listed.has("silent")
+  })
+
+  is_silent_one_listed
+}
+
+test "a slow disk is an outage just if the server can't take what's sent" {
+  set_time_limit(120s)
+  (size, sync_time, is_outage) =
+    each((3000, 500ms, true), (3000, 900ms, true), (3000, 100ms, false), (20, 900ms, false))
+  expect check_crowd(size, sync_time) == is_outage
+}
+
 // ## Starts that fail
 
 // Each of these drops every summary, if the start succeeds.
