@@ -925,6 +925,17 @@ fn check_crowd(size: Int, sync_time: Duration) -> Bool {
   is_silent_one_listed
 }
 
+type CrowdSize = Int where 1 <= it <= 4
+type SyncTenths = Int where 1 <= it <= 15
+
+test "however slow the disk and however many nodes keep sending, none of them drops out" (
+  thousands: CrowdSize,
+  tenths: SyncTenths,
+) {
+  set_time_limit(120s)
+  _ = check_crowd(thousands * 1000, 100ms * tenths)
+}
+
 test "a slow disk is an outage just if the server can't take what's sent" {
   set_time_limit(120s)
   (size, sync_time, is_outage) =
