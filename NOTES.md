@@ -11,7 +11,7 @@
 5. A node that stays silent for a whole lease, while the registry is working, is no longer listed.
 6. A datagram that's repeated or late never applies a delta twice, or replaces a listed node's newer summary.
 7. An update that the registry has accepted, or a part that it has said is waiting, survives a crash or a restart.
-8. A node that keeps sending never drops out because the registry was down, couldn't write, or was stuck or paused.
+8. A node that keeps sending never drops out because the registry was down or couldn't write, or because it or its disk was stuck, paused or slow.
 9. A server that prints `listening on` can answer, and one that has filled its memory starts again under the same limit.
 10. A start that fails before `listening on` leaves every stored summary as it was.
 11. A node's summary is always one that it sent in full, with its later deltas: never half of one, or a mix of two.
@@ -30,6 +30,7 @@
 - Each part is judged alone against the budget. A delta that takes any part over it is refused whole, with the highest rate.
 - A node has one lease, and one place under `--max-nodes`, from its first part on. Its waiting parts go when the lease ends, and outlast an outage as its summary does.
 - Any time over a second in which the server is stuck or paused is an outage, or over half of `--lease` if that's less. So is a sync that takes that long, and a clock that jumps that far forward. The server's own computing isn't, unless one piece of it takes over half of `--lease`.
+- A slow disk is an outage while so many requests wait for it that the server reads no datagram for 50 ms, or while writes keep the server stuck for over three quarters of the time. A burst or a flood on a quick disk isn't one.
 - An outage also lasts while the server is down, or from a failed write until it can write again. A node that was listed when it began stays listed through it, and then gets the whole lease that it was last given. So outages that come less than a lease apart keep a dead node listed.
 - A node whose lease ended in the last second or so before a stop may be listed again after it. One whose lease ended over two seconds before stays out, unless a slow disk had held up clearing it out.
 - Outside an outage, leases follow the wall clock, even if it's set back.

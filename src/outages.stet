@@ -1,7 +1,7 @@
 // Keeps track of whether the registry is in an outage, which doesn't count against leases.
 //
-// One begins with a stop, a failed write, a disk that hangs or a stall, and lasts until the engine
-// has saved a `:resume`.
+// One begins with a stop, a failed write, a stall or a disk that can't keep up, and lasts until the
+// engine has saved a `:resume`.
 import runtime
 import tasks
 import unix { Process }
@@ -16,8 +16,12 @@ pub fn Reading.now() -> Reading {
   Reading {
     at: Clock.now(),
     computing: 1us * (Process.read_clock(:thread) / 1000),
-    idle: 1us * (runtime.read(:idle_micros) else panic("a native build counts this")),
+    idle: idle_time(),
   }
+}
+
+pub fn idle_time() -> Duration {
+  1us * (runtime.read(:idle_micros) else panic("a native build counts this"))
 }
 
 const reading_interval = 50ms

@@ -12,6 +12,9 @@ import ./registry { Lease, Refusal }
 
 const task_size = 16 << 10  // A waiting task's stack and bookkeeping, in bytes.
 
+// A burst or a flood can fill the backlog, but an ordinary disk makes room in it sooner than this.
+const slow_turn = 50ms
+
 data Datagram { sender: net.Peer, bytes: List<u8>, share: Share }
 
 // Returns when it's canceled, or if the socket fails.
@@ -45,14 +48,15 @@ fn next_datagram(socket: net.Socket) -> tasks.Next<Datagram> {
   }
 }
 
-// No node is heard during this wait. If it lasts, the disk has hung, which is as bad as a failed
-// write. Returns none if it's canceled.
+// No node is heard during this wait. If it lasts, and the server is mostly idle, it's the disk that
+// can't keep up, which is as bad as a failed write. Returns none if it's canceled.
 fn wait_for_turn(datagram: [u8]) -> Share? {
-  since = Clock.now()
   while not tasks.is_canceled() {
-    turn = tasks.limit_waits(1s, () => backlog.wait_for_share(memory_needed(datagram)))
+    since = Clock.now()
+    idle_before = outages.idle_time()
+    turn = tasks.limit_waits(slow_turn, () => backlog.wait_for_share(memory_needed(datagram)))
     if take turn is :ok(share) { return share }
-    Outages.note_failure(since)
+    if outages.idle_time() - idle_before > slow_turn / 2 { Outages.note_failure(since) }
   }
 
   none
