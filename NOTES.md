@@ -30,7 +30,7 @@
 - Each part is judged alone against the budget. A delta that takes any part over it is refused whole, with the highest rate.
 - A node has one lease, and one place under `--max-nodes`, from its first part on. Its waiting parts go when the lease ends, and outlast an outage as its summary does.
 - Any time over a second in which the server is stuck or paused is an outage, or over half of `--lease` if that's less. So is a sync that takes that long, and a clock that jumps that far forward. The server's own computing isn't, unless one piece of it takes over half of `--lease`.
-- A slow disk is an outage while so many requests wait for it that the server reads no datagram for 50 ms, or while writes keep the server stuck for over three quarters of the time. A burst or a flood on a quick disk isn't one.
+- A slow disk is an outage while so many requests wait for it that the server reads no datagram for 50 ms, or once the server has been held up by the disk for three quarters of the time, for over a second. A burst or a flood on a quick disk isn't one.
 - An outage also lasts while the server is down, or from a failed write until it can write again. A node that was listed when it began stays listed through it, and then gets the whole lease that it was last given. So outages that come less than a lease apart keep a dead node listed.
 - A node whose lease ended in the last second or so before a stop may be listed again after it. One whose lease ended over two seconds before stays out, unless a slow disk had held up clearing it out.
 - Outside an outage, leases follow the wall clock, even if it's set back.

@@ -37,6 +37,7 @@ pub type Tracker {
   last_working: Reading,
   writes: Writes = Writes {},
   writes_at_last: Writes = Writes {},
+  has_backlog_filled: Bool = false,  // since the last reading
 }
 
 pub shared port Outages = Tracker {
@@ -46,6 +47,7 @@ pub shared port Outages = Tracker {
   on_change,
   begin_write,
   end_write,
+  note_full_backlog,
   read_at,
   note_reading,
 }
@@ -88,6 +90,8 @@ fn Tracker.begin_write(edit self) -> Int {
 
 fn Tracker.end_write(edit self, number: Int) { @writes.settled = max(@writes.settled, number) }
 
+fn Tracker.note_full_backlog(edit self) { @has_backlog_filled = true }
+
 fn Tracker.read_at(self) -> Moment { @last.at }
 
 fn Tracker.note_reading(edit self, now: Reading) {
@@ -96,6 +100,7 @@ fn Tracker.note_reading(edit self, now: Reading) {
   if has_stalled or @has_worked(now) { @last_working = now }
   @last = now
   @writes_at_last = @writes
+  @has_backlog_filled = false
 }
 
 // Computing is ordinary load, unless one piece of it, such as a huge snapshot, takes so long that a
@@ -107,10 +112,10 @@ fn Tracker.has_stalled(self, now: Reading) -> Bool {
 }
 
 // Whether the server has been of use for a quarter of the time since the last reading. Being idle
-// doesn't count if a write has waited all that time, and none has been settled.
+// doesn't count if it was for the disk: the backlog filled, or a write waited and none was settled.
 fn Tracker.has_worked(self, now: Reading) -> Bool {
-  is_waiting = @writes.settled == @writes_at_last.settled < @writes_at_last.tried
-  idle = if is_waiting { 0s } else { now.idle - @last.idle }
+  is_write_stuck = @writes.settled == @writes_at_last.settled < @writes_at_last.tried
+  idle = if is_write_stuck or @has_backlog_filled { 0s } else { now.idle - @last.idle }
   (now.computing - @last.computing + idle) * 4 >= now.at - @last.at
 }
 

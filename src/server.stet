@@ -2,7 +2,7 @@
 import error
 import net
 import tasks
-import ./backlog { Share }
+import ./backlog { Backlog, Share }
 import ./engine
 import ./key { Key }
 import ./outages { Outages }
@@ -51,10 +51,13 @@ fn next_datagram(socket: net.Socket) -> tasks.Next<Datagram> {
 // No node is heard during this wait. If it lasts, and the server is mostly idle, it's the disk that
 // can't keep up, which is as bad as a failed write. Returns none if it's canceled.
 fn wait_for_turn(datagram: [u8]) -> Share? {
+  bytes = memory_needed(datagram)
+  if take Backlog.try_take(bytes) is some(share) { return share }
   while not tasks.is_canceled() {
+    Outages.note_full_backlog()
     since = Clock.now()
     idle_before = outages.idle_time()
-    turn = tasks.limit_waits(slow_turn, () => backlog.wait_for_share(memory_needed(datagram)))
+    turn = tasks.limit_waits(slow_turn, () => backlog.wait_for_share(bytes))
     if take turn is :ok(share) { return share }
     if outages.idle_time() - idle_before > slow_turn / 2 { Outages.note_failure(since) }
   }

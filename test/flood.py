@@ -77,7 +77,8 @@ def check_floods(node):
 
         # The runtime logs this when it ends a request to keep the process within its limit.
         with open("log") as lines:
-            assert not any("task stopped" in line for line in lines), f"{name} used up the memory"
+            stop = next((line for line in lines if "task stopped" in line), None)
+        assert not stop, f"{name} used up the memory: {stop}"
         assert query(ADDRESS, "mail") == NAMES
         node.send_delta()
 
@@ -96,3 +97,11 @@ with open("log", "w") as log, server(*OPTIONS, environment={"STET_MEMORY": "16M"
 with server(*OPTIONS, environment={"STET_MEMORY": "16M"}):
     assert query(ADDRESS, "mail") == NAMES
     nodes[-1].send_delta()
+
+# A flood is load, and no outage, so a stranger can't keep a silent node listed.
+with server("--lease", "2s", "--max-nodes", "20000"), socket.socket(type=socket.SOCK_DGRAM) as stranger:
+    join("silent")
+    end = time.monotonic() + 4
+    while time.monotonic() < end:
+        stranger.sendto(FLOODS["the smallest queries"], ADDRESS)
+    assert query(ADDRESS, "mail") == NAMES

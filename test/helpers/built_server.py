@@ -3,6 +3,7 @@ import contextlib
 import os
 import signal
 import subprocess
+import sys
 
 from bloom_client import RETRIED_REASONS, Refused
 
@@ -33,6 +34,30 @@ def server(*options, environment={}, stop=signal.SIGTERM, log=None):
         assert process.wait(60) == (0 if stop == signal.SIGTERM else -stop)
     finally:
         process.kill()
+
+
+@contextlib.contextmanager
+def delayed(process, call, delay, when="1+"):
+    """Holds up some of the server's system calls. The script is skipped if it can't."""
+    command = ["strace", "-f", "-o", os.devnull, "-p", str(process.pid), "-e", f"trace={call}",
+               "-e", f"inject={call}:delay_enter={delay}:when={when}"]
+    try:
+        tracer = subprocess.Popen(command, stderr=subprocess.PIPE)
+    except FileNotFoundError:
+        skip("this system has no strace")
+    try:
+        if b"attached" not in tracer.stderr.readline():
+            skip("strace can't attach to another process here")
+        yield
+    finally:
+        tracer.terminate()
+        tracer.wait(60)
+
+
+def skip(reason):
+    with open(os.environ["SKIP_FILE"], "w") as file:
+        file.write(reason)
+    sys.exit()
 
 
 def retry_no_refusals():
