@@ -17,6 +17,7 @@
 11. A node's summary is always one that it sent in full, with its later deltas: never half of one, or a mix of two.
 12. A leave that has been accepted survives a crash or a restart.
 13. One node's leave never changes another node.
+14. The bundled client never applies a change twice, and never loses one whose call returned.
 
 ## Other rules
 - A leave drops its node's summary and waiting parts, frees its place at once, and gets `A` with a lease of 0. So does one from a node that the registry doesn't know, and so a repeat. It's taken when the registry is full or memory is short.
@@ -42,6 +43,7 @@
 - An update whose version isn't above the stored one doesn't renew the lease, unless it's the exact repeat of the last that was accepted. Any other signed update that can be read does, even if it's refused, unless it's a leave, or a part that the waiting set puts out of order. Its node then stays listed with its last accepted summary, and a service in the refused update doesn't count as added.
 - If a node has only waiting parts, a refused `S` or `D` whose version is below theirs renews no lease.
 - A node's version is forgotten when it drops out or leaves. So a late or replayed summary, or all of one's parts, can list it again, and a node that restarts with a lower version is accepted once its old lease has ended.
+- A summary or a delta whose call to the bundled client raises an error counts as not made, though the registry may show it until the next delta takes it back. If the node had no summary before it, that delta has the node leave, and gets `unknown_node`.
 - Removing a service that was never added is only caught if a counter would go below zero. Otherwise the node can hide its own services, and rule 3 relies on it not doing so.
 - Anyone who has the key can send updates in any node's name.
 - Updates with a bad signature are logged ten times a second at most, after a first burst of ten, and the node that they name may be forged. Every other refused update is logged, and refused queries aren't.

@@ -3,17 +3,21 @@ import os
 import socket
 import struct
 import time
+from array import array
+from collections import Counter
 
 REASONS = [None, "malformed", "unavailable", "out_of_order", "registry_full", "over_budget",
            "unknown_node", "bad_position", "underflow", "overflow", "bad_signature"]
 RETRIED_REASONS = {"unavailable"}
 MASK = (1 << 64) - 1
+UNDO_POSITIONS = 4096  # in one delta, which makes it about as long as the largest summary
 
 
 class Refused(Exception):
     def __init__(self, reason, *details):
         super().__init__(reason, *details)
         self.reason, self.details = reason, details
+        self.version_in_the_way = details[0] if reason == "out_of_order" and details else None
 
 
 def siphash(key, data):
@@ -103,10 +107,18 @@ def query(address, service, datagram_size=1200):
             return nodes
 
 
+def difference(before, after):
+    """Returns the positions to raise and those to lower, to turn one Counter into the other."""
+    return array("H", (after - before).elements()), array("H", (before - after).elements())
+
+
 class Node:
     """Advertises a node's services. Each update returns the lease, in seconds, once it's accepted.
 
-    `size` is that of each of the summary's parts.
+    A summary or a delta whose call raises an error counts as not made. If the registry applied it
+    all the same, the next delta takes it back.
+
+    `size` is that of each of the summary's parts. For another shape, make another Node.
     """
 
     def __init__(self, address, key, name, size=1024, hash_count=7, parts=1):
@@ -114,6 +126,11 @@ class Node:
         self.size, self.hash_count, self.parts = size, hash_count, parts
         self.version = time.time_ns() // 1000
         self.accepted_version = 0
+        self.has_joined = False
+        self.counters = Counter()  # what the calls that returned add up to, by position
+
+        # For each other version that the registry may hold, its difference from those counters.
+        self.undos = {}
 
     def positions(self, services):
         """They run on from each part to the next."""
@@ -125,43 +142,95 @@ class Node:
         return positions
 
     def send_summary(self, services):
+        counters = Counter(self.positions(services))
         parts = [[0] * (self.size + self.size % 2) for _ in range(self.parts)]
-        for position in self.positions(services):
-            parts[position // self.size][position % self.size] += 1
+        for position, count in counters.items():
+            parts[position // self.size][position % self.size] = count
         if max(map(max, parts)) > 15:
             raise ValueError("a counter would pass 15, so widen the filter")
         filters = [struct.pack(">BH", self.hash_count, self.size)
-                   + bytes(high << 4 | low for high, low in zip(counters[::2], counters[1::2]))
-                   for counters in parts]
-        if self.parts == 1:
-            return self.send_update(b"S", *filters)
-        return self.send_update(b"P", *(bytes([number, self.parts]) + fields
-                                        for number, fields in enumerate(filters)))
+                   + bytes(high << 4 | low for high, low in zip(part[::2], part[1::2]))
+                   for part in parts]
+        kind = b"S"
+        if self.parts > 1:
+            kind = b"P"
+            filters = [bytes([number, self.parts]) + fields for number, fields in enumerate(filters)]
+        undo = difference(counters, self.counters) if self.has_joined else ([], [])
+        lease = self.send_update(kind, *filters, undo=undo)
+        self.counters = counters
+        return lease
 
     def send_delta(self, added=(), removed=()):
         """With no arguments, this only renews the lease."""
-        change = struct.pack(">Q", self.accepted_version)
-        for positions in self.positions(added), self.positions(removed):
-            change += struct.pack(f">H{len(positions)}H", len(positions), *positions)
-        return self.send_update(b"D", change)
+        ups, downs = self.positions(added), self.positions(removed)
+        while True:
+            try:
+                self.take_back()
+                lease = self.send_positions(ups, downs, undo=difference(Counter(ups), Counter(downs)))
+                break
+            except Refused as refused:
+                # Only this client's own versions are built on, and never another process's.
+                held = refused.version_in_the_way
+                if held not in self.undos or held == self.accepted_version:
+                    raise
+                self.accepted_version = held
+        self.counters.update(ups)
+        self.counters.subtract(downs)
+        return lease
 
     def leave(self):
         """Gives up the node's summary and its place, so its lease is 0. A summary joins it again."""
         return self.send_update(b"L", b"")
 
-    def send_update(self, kind, *changes, rounds=5):
+    def take_back(self):
+        """Undoes a failed call that the registry is known to have applied.
+
+        It sends no summary, which could bring back a node that has left. Counters are lowered
+        first, so that every step is within the budget.
+        """
+        if self.accepted_version not in self.undos:
+            return
+        if not self.has_joined:
+            self.leave()
+            return
+        ups, downs = self.undos[self.accepted_version]
+        while ups or downs:
+            room = max(UNDO_POSITIONS - len(downs), 0)
+            rest = ups[room:], downs[UNDO_POSITIONS:]
+            self.send_positions(ups[:room], downs[:UNDO_POSITIONS], undo=rest)
+            ups, downs = self.undos[self.accepted_version] = rest
+
+    def send_positions(self, ups, downs, undo):
+        change = struct.pack(">Q", self.accepted_version)
+        for positions in ups, downs:
+            change += struct.pack(f">H{len(positions)}H", len(positions), *positions)
+        return self.send_update(b"D", change, undo=undo)
+
+    def send_update(self, kind, *changes, rounds=5, undo=None):
         """Sends a datagram for each change, all with one new version, until one is accepted.
 
         If the last part is still left waiting, the registry has dropped earlier ones, as it does
         when a lease ends. They're then all sent again. After the last round, this raises
-        TimeoutError.
+        TimeoutError. If it raises anything, and the update may yet be applied, `undo` is kept.
         """
         self.version += 1
+        if undo:
+            self.undos[self.version] = undo
         for change in changes * rounds:
             body = text_field(self.name) + struct.pack(">Q", self.version) + change
             signature = struct.pack(">Q", siphash(self.key, kind + body))
-            reply_kind, lease = reply_to(self.address, kind, signature, body)
+            try:
+                reply_kind, lease = reply_to(self.address, kind, signature, body)
+            except Refused as refused:
+                if refused.reason in ("unknown_node", "registry_full"):
+                    self.has_joined = False
+                # A late copy may find a place, but would meet any other refusal again.
+                if refused.reason not in ("unavailable", "registry_full"):
+                    self.undos.pop(self.version, None)
+                raise
             if reply_kind == b"A":
-                self.accepted_version = self.version
+                self.accepted_version, self.has_joined = self.version, kind != b"L"
+                if self.has_joined:
+                    self.undos = {}
                 return int.from_bytes(lease, "big") / 1000
         raise TimeoutError("the registry never had all of the parts at once")
