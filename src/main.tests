@@ -1402,6 +1402,52 @@ test "a node that has left may join again at any version, and its old parts don'
   })
 }
 
+test "copies of what a node sent before it left change nothing, even after a stop" {
+  with_server(["--max-nodes", "1"], () => {
+    first = summary_of("mail", "a", 1)
+    addition = delta("a", 2, base: 1, up: positions("web", 1024, 7))
+    expect [first, addition, leave("a", 3)].map(update => send(update))
+      == ["accepted", "accepted", "left"]
+    stop(each(Stop.all))
+    start([])
+    if each(false, true) { start_build(1, []) }
+
+    expect send(first) == "out_of_order 3"
+    expect send(part_of(["mail"], "a", 3, 0, 2)) == "out_of_order 3"
+    expect send(addition) == "unknown_node"
+    expect lease_given(leave("a", 3)) == 0
+    expect services_listing("a", ["mail", "web"]) == ""
+    expect send(summary_of("mail", "b", 1)) == "accepted"
+    expect send(first) == "out_of_order 3"
+  })
+}
+
+test "a summary from before a leave is refused even while newer parts are waiting" {
+  with_server(() => {
+    expect send(summary_of("mail", "a", 1)) == "accepted"
+    expect send(leave("a", 2)) == "left"
+    expect send(part_of(["dns"], "a", 3, 0, 2)) == "W 1"
+    expect send(summary_of("mail", "a", 1)) == "out_of_order 2"
+    expect send(query("mail")) == "[]"
+    expect send(part_of(["dns"], "a", 3, 1, 2)) == "accepted"
+    expect send(query("dns")) == "[a]"
+  })
+}
+
+test "an unknown node's highest leave is remembered for one lease" {
+  with_server(["--lease", "2s"], () => {
+    for version in [u64(11), 5] { expect send(leave("a", version)) == "left" }
+
+    for _ in 0..2 {
+      expect send(summary_of("web", "a", 7)) == "out_of_order 11"
+      wait(1.5s)
+    }
+
+    expect send(summary_of("web", "a", 7)) == "accepted"
+    expect send(query("web")) == "[a]"
+  })
+}
+
 test "a leave waits out a full disk, and the outage's end doesn't bring its node back" {
   with_server(["--lease", "2s"], () => {
     for node in ["a", "b"] { expect send(summary_of("mail", node, 1)) == "accepted" }

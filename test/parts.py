@@ -46,6 +46,21 @@ def check_large_node_leaves():
         assert query(ADDRESS, "svc-7") == []
 
 
+def check_return_after_a_script():
+    with server("--data", "script"):
+        first = Node(ADDRESS, KEY, "a")
+        first.send_summary(["mail"])
+        Node(ADDRESS, KEY, "a").leave()
+        assert refusal(first.send_delta) == "unknown_node"
+        assert query(ADDRESS, "mail") == []
+        assert first.send_summary(["mail"]) == 30
+
+        Node(ADDRESS, KEY, "a").send_summary(["dns"])
+        for call in first.send_delta, first.send_delta, first.leave, lambda: first.send_summary(["mail"]):
+            assert refusal(call) == "out_of_order"
+        assert [query(ADDRESS, name) for name in ("dns", "mail")] == [["a"], []]
+
+
 def empty_part(node, number):
     return struct.pack(">BBBH", number, node.parts, node.hash_count, node.size) + bytes(node.size // 2)
 
@@ -120,6 +135,7 @@ def check_only_acceptance_is_success():
 
 check_large_node()
 check_large_node_leaves()
+check_return_after_a_script()
 check_largest_summaries()
 check_parts_are_sent_again()
 check_only_acceptance_is_success()
