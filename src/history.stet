@@ -1,5 +1,5 @@
-// Proves rule 3 from a node's updates to a client's answer, and rules 11 and 12, for any history of
-// the engine's commands. The server doesn't call this module.
+// Proves rule 3 from a node's updates to a client's answer, and rules 11, 12 and 15, for any
+// history of the engine's commands. The server doesn't call this module.
 import ./engine { Command }
 import ./filter { Holding, Service, Summary }
 import ./parts { WaitingSet }
@@ -144,6 +144,71 @@ pub fn after_leave(
   if engine.execute(edit registry, command) != :left { return none }
   for event in later {
     invariant if stays_away { not registry.entries.has(node.name) }
+
+    run_event(edit registry, node, event)
+  }
+
+  registry
+}
+
+// The time that an event judges leases by. In an outage, that's when the outage began.
+spec fn Event.judged_at(self) -> Moment? {
+  match self {
+    :command(:accept(_, now) | :accept_without_growth(_, now) | :forget_expired(now)) => now
+    :command(:accept_in_outage(_, _, began, _) | :resume(began, _)) => began
+    :command(:configure(_) | :try_disk) | :restart_from_snapshot | :next_page(_, _) => none
+  }
+}
+
+// Whether an event comes by this time, or in an outage that began by then.
+spec fn Event.is_by(self, time: Moment) -> Bool {
+  if @judged_at() is some(judged_at) { judged_at <= time }
+}
+
+// Whether an event is a summary from this node, whole or in part, with a version above this one.
+spec fn Node.joins_above(self, version: u64, event: Event) -> Bool {
+  @joins_in(event)
+    and event is :command(command)
+    and command.update() is some(update)
+    and update.version > version
+}
+
+// Whether neither the node's summary nor its waiting parts have this version, or a lower one.
+spec fn Node.is_past(self, version: u64, registry: Registry) -> Bool {
+  entry = registry.entries.value_of(@name) else return true
+  (if entry.stored is some(stored) { stored.version > version })
+    and if entry.waiting is some(set) { set.version > version }
+}
+
+// Runs a leave, and then the `later` events. Returns the registry, or none if it wasn't a leave.
+pub fn within_a_lease_of_leave(
+  take registry: Registry,
+  node: Node,
+  leave: Update,
+  now: Moment,
+  judged_at: Moment,
+  has_spare_memory: Bool,
+  later: [Event],
+) -> Registry? fails Refusal {
+  spec ends = now + (old registry).settings.lease
+  spec is_owed = leave.node == node.name
+    and (has_spare_memory or (old registry).live_entry(node.name, min(judged_at, now)) is not none)
+    and every event in later { event.is_by(ends) }
+  spec stays_away = every event in later { not node.joins_above(leave.version, event) }
+
+  // **Rule 15.** For a lease after a node has left, nothing that it sent earlier lists it or takes
+  // a place, whatever else it sends.
+  claim if is_owed and succeeds and result is some(after) {
+    node.is_past(leave.version, after) and if stays_away { not after.entries.has(node.name) }
+  }
+
+  command = engine.command_for(leave, now, judged_at, has_spare_memory)
+  if engine.execute(edit registry, command) != :left { return none }
+  for event in later {
+    invariant if is_owed {
+      node.is_past(leave.version, registry)
+        and if stays_away { not registry.entries.has(node.name) }
+    }
 
     run_event(edit registry, node, event)
   }
