@@ -1,7 +1,7 @@
 # Notes
 
 ## Open questions
-- **Should the registry remember a leave's version for a while?** Here it doesn't, so that a node may join again straight away, whatever version it restarts with, and a leave takes no room. So a summary or a part that was sent before the leave, and arrives after it, gives the node its place again for one lease, and such a summary lists it. Remembering would stop that, but would keep a node that restarts with a lower version out meanwhile.
+- **Should a repeated or lower leave start the remembered lease again?** Here it does, at the highest version, since it gets `A` and rule 15 then holds from that `A`. So someone who keeps replaying a leave keeps out a node that restarts with a lower version, unless that node moves past the leave's version, as the bundled client does.
 
 ## Rules that must always hold
 1. A delta that would take any counter below 0 or above 15 is refused whole, and my node's summary stays as it was.
@@ -18,9 +18,12 @@
 12. A leave that has been accepted survives a crash or a restart.
 13. One node's leave never changes another node.
 14. The bundled client never applies a change twice, and never loses one whose call returned.
+15. For a lease after a node has left, nothing that it sent earlier lists it or takes a place. The one exception is an unknown node's leave while memory is short.
 
 ## Other rules
 - A leave drops its node's summary and waiting parts, frees its place at once, and gets `A` with a lease of 0. So does one from a node that the registry doesn't know, and so a repeat. It's taken when the registry is full or memory is short.
+- A leave's version is remembered for a lease, through crashes and new settings, and for a whole lease again after an outage. That takes no place, and goes on if the node joins again. Meanwhile a summary or a part whose version isn't above it is `out_of_order`, and changes nothing. It's told the leave's version, unless the node's own summary or parts put it out of order too.
+- If the bundled client's summary is behind a leave, the client sends it again just above that version, unless the leave was made during that call. It checks that it's a leave, and not a newer process, by a leave at version 0, which is logged if it's refused.
 - A leave whose version isn't above both the stored one and the waiting set's is `out_of_order`, with the higher of them, and changes nothing. Otherwise a late or repeated one would drop a node that has joined again, against rules 3 and 6.
 - A summary may have 2 to 64 parts of one size and hash count, with at most 65,536 counters in all. A query consults only the service's part, and lists the node once.
 - Parts wait until all of their version have come, and then replace the summary at once. Until then, queries and deltas use the old one. A node that has none isn't listed, and its deltas get `unknown_node`.
@@ -42,7 +45,7 @@
 - A new `--lease` applies to each node from its next update. A lower `--max-nodes` drops nobody, and only keeps new nodes out.
 - An update whose version isn't above the stored one doesn't renew the lease, unless it's the exact repeat of the last that was accepted. Any other signed update that can be read does, even if it's refused, unless it's a leave, or a part that the waiting set puts out of order. Its node then stays listed with its last accepted summary, and a service in the refused update doesn't count as added.
 - If a node has only waiting parts, a refused `S` or `D` whose version is below theirs renews no lease.
-- A node's version is forgotten when it drops out or leaves. So a late or replayed summary, or all of one's parts, can list it again, and a node that restarts with a lower version is accepted once its old lease has ended.
+- A node's version is forgotten when it drops out, or a lease after it leaves. So a late or replayed summary, or all of one's parts, can then list it again, and a node that restarts with a lower version is accepted once its old lease has ended.
 - A summary or a delta whose call to the bundled client raises an error counts as not made, though the registry may show it until the next delta takes it back. If the node had no summary before it, that delta has the node leave, and gets `unknown_node`.
 - Removing a service that was never added is only caught if a counter would go below zero. Otherwise the node can hide its own services, and rule 3 relies on it not doing so.
 - Anyone who has the key can send updates in any node's name.

@@ -77,14 +77,16 @@ The body has only the node and the version. The node's summary and its waiting p
 
 A leave whose version isn't above both the stored one and the waiting set's is `out_of_order`, with the higher of them, and changes nothing. So a late or repeated one can't drop a node that has joined again with a higher version.
 
-The node may join again straight away, by `S` or `P`, and its deltas get `unknown_node` until it has. Its version is forgotten, so an earlier `S` or `P` that arrives after the leave counts as joining too. Stop sending updates, and wait for the last one's reply, before leaving.
+The registry remembers the leave's version for one lease from the node's last accepted leave, and a lower leave doesn't lower it. Outages don't count against that lease. Meanwhile an `S` or `P` whose version isn't above it is `out_of_order`, and changes nothing, even if newer parts are waiting. If the node has no newer summary or parts, the refusal gives the leave's version. An unknown node's leave is remembered too, unless memory is short.
+
+The node may join again straight away, by an `S` or `P` with a higher version, and its deltas get `unknown_node` until it has. To tell whether an `out_of_order` is for a leave or for another process of the same name, send a leave with version 0. It removes nothing, and only gets `A` if the node has no summary or parts.
 
 ### `A`: accepted
 The update is on disk. The body is a `u32`, the lease in milliseconds, which is 0 for a leave.
 
 Apart from a leave, a signed update that the registry can read renews the lease if its version is above the stored one, even if it's then refused, though with `unavailable` it may not have. So does the exact repeat of the last accepted update, but no other, and nor does a part that the waiting set puts out of order. If a node has only waiting parts, a refused `S` or `D` whose version is below theirs renews no lease. A delta with no positions only renews the lease, so send one a few times in each lease.
 
-The time that the registry is down or can't write doesn't count against a lease. Afterwards a node has its whole lease, and its next delta applies as usual.
+The time that the registry is down, stuck or paused, can't write, or has a disk that can't keep up doesn't count against a lease. Afterwards a node has its whole lease, and its next delta applies as usual. An update that got no reply may have been applied, so send it again, or else expect `out_of_order` with its version.
 
 ### `W`: waiting
 The part is on disk. The body is a `u8`, how many parts are still missing. From its first part on, a node has a lease and a place under `--max-nodes`.
@@ -114,7 +116,7 @@ The body is a `u8` code, followed by a `u64` for each detail.
 |-|-|-|-|
 | 1 | `malformed` | | Mend the request |
 | 2 | `unavailable` | | Send the same request later. The disk or memory is full or failing, or the server is stopping. Unlike with any other code, the update may have been applied |
-| 3 | `out_of_order` | the stored version, or the waiting set's | Send a whole summary, or the leave, with a higher version. One with a lower version is only accepted once the lease has ended |
+| 3 | `out_of_order` | the stored version, the waiting set's or a remembered leave's | Send a whole summary, or the leave, with a higher version. One with a lower version is only accepted once the lease has ended |
 | 4 | `registry_full` | | Try later, or have `--max-nodes` raised |
 | 5 | `over_budget` | the rate and the budget, in trillionths. For a delta, it's the highest rate of any part | Widen the filter, or split the summary into more parts |
 | 6 | `unknown_node` | | Send a whole summary |

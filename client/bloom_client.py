@@ -10,6 +10,7 @@ REASONS = [None, "malformed", "unavailable", "out_of_order", "registry_full", "o
            "unknown_node", "bad_position", "underflow", "overflow", "bad_signature"]
 RETRIED_REASONS = {"unavailable"}
 MASK = (1 << 64) - 1
+NO_DIFFERENCE = (), ()
 UNDO_POSITIONS = 4096  # in one delta, which makes it about as long as the largest summary
 
 
@@ -107,6 +108,10 @@ def query(address, service, datagram_size=1200):
             return nodes
 
 
+def clock_version():
+    return time.time_ns() // 1000
+
+
 def difference(before, after):
     """Returns the positions to raise and those to lower, to turn one Counter into the other."""
     return array("H", (after - before).elements()), array("H", (before - after).elements())
@@ -124,7 +129,7 @@ class Node:
     def __init__(self, address, key, name, size=1024, hash_count=7, parts=1):
         self.address, self.key, self.name = address, key, name
         self.size, self.hash_count, self.parts = size, hash_count, parts
-        self.version = time.time_ns() // 1000
+        self.version = clock_version()
         self.accepted_version = 0
         self.has_joined = False
         self.counters = Counter()  # what the calls that returned add up to, by position
@@ -142,6 +147,7 @@ class Node:
         return positions
 
     def send_summary(self, services):
+        began = clock_version()
         counters = Counter(self.positions(services))
         parts = [[0] * (self.size + self.size % 2) for _ in range(self.parts)]
         for position, count in counters.items():
@@ -155,8 +161,16 @@ class Node:
         if self.parts > 1:
             kind = b"P"
             filters = [bytes([number, self.parts]) + fields for number, fields in enumerate(filters)]
-        undo = difference(counters, self.counters) if self.has_joined else ([], [])
-        lease = self.send_update(kind, *filters, undo=undo)
+        undo = difference(counters, self.counters) if self.has_joined else NO_DIFFERENCE
+        try:
+            lease = self.send_update(kind, *filters, undo=undo)
+        except Refused as refused:
+            # A leave that was made during this call has the last word.
+            version = refused.version_in_the_way
+            if version is None or began < version <= clock_version():
+                raise
+            self.move_past_leave(version)
+            lease = self.send_update(kind, *filters, undo=NO_DIFFERENCE)
         self.counters = counters
         return lease
 
@@ -181,6 +195,14 @@ class Node:
     def leave(self):
         """Gives up the node's summary and its place, so its lease is 0. A summary joins it again."""
         return self.send_update(b"L", b"")
+
+    def move_past_leave(self, version):
+        """Raises Refused if this version is a newer process's, and not that of a leave.
+
+        A leave at version 0 tells which, since it's refused if the node has a summary or parts.
+        """
+        self.send_signed(b"L", 0, b"")
+        self.version, self.has_joined = max(self.version, version), False
 
     def take_back(self):
         """Undoes a failed call that the registry is known to have applied.
@@ -217,10 +239,8 @@ class Node:
         if undo:
             self.undos[self.version] = undo
         for change in changes * rounds:
-            body = text_field(self.name) + struct.pack(">Q", self.version) + change
-            signature = struct.pack(">Q", siphash(self.key, kind + body))
             try:
-                reply_kind, lease = reply_to(self.address, kind, signature, body)
+                reply_kind, lease = self.send_signed(kind, self.version, change)
             except Refused as refused:
                 if refused.reason in ("unknown_node", "registry_full"):
                     self.has_joined = False
@@ -234,3 +254,8 @@ class Node:
                     self.undos = {}
                 return int.from_bytes(lease, "big") / 1000
         raise TimeoutError("the registry never had all of the parts at once")
+
+    def send_signed(self, kind, version, change):
+        body = text_field(self.name) + struct.pack(">Q", version) + change
+        signature = struct.pack(">Q", siphash(self.key, kind + body))
+        return reply_to(self.address, kind, signature, body)

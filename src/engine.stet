@@ -62,6 +62,8 @@ pub fn execute(edit state: Registry, command: Command) -> Receipt? fails Refusal
   claim every other: NodeName {
     if command.update() is some(update) and other != update.node {
       state.entries.value_of(other) == (old state).entries.value_of(other)
+        and state.departures.by_node.value_of(other)
+          == (old state).departures.by_node.value_of(other)
     }
   }
 

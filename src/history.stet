@@ -206,7 +206,7 @@ pub fn within_a_lease_of_leave(
   if engine.execute(edit registry, command) != :left { return none }
   for event in later {
     invariant if is_owed {
-      node.is_past(leave.version, registry)
+      node.is_shut_out(leave.version, ends, registry)
         and if stays_away { not registry.entries.has(node.name) }
     }
 
@@ -243,6 +243,15 @@ spec fn Promise.is_kept_in(self, node: Node, registry: Registry) -> Bool {
     and registry.settings.key_fingerprint == @settings.key_fingerprint
     and registry.settings.budget == @settings.budget
     and registry.settings.lease >= @settings.lease
+}
+
+// Whether a leave at this version or above is remembered until this time, and nothing older is
+// held.
+spec fn Node.is_shut_out(self, version: u64, until: Moment, registry: Registry) -> Bool {
+  @is_past(version, registry)
+    and registry.departures.by_node.value_of(@name) is some(left)
+    and left.version >= version
+    and left.ends >= until
 }
 
 proof fn kept_promise_is_found(node: Node, promise: Promise, registry: Registry, now: Moment) {
@@ -282,6 +291,18 @@ fn run_event(edit registry: Registry, node: Node, event: Event) {
     not registry.entries.has(node.name)
   }
 
+  claim every version: u64 {
+    every until: Moment {
+      if node.is_shut_out(version, until, old registry) and event.is_by(until) {
+        node.is_shut_out(version, until, registry)
+          and if not (old registry).entries.has(node.name)
+              and not node.joins_above(version, event) {
+                not registry.entries.has(node.name)
+              }
+      }
+    }
+  }
+
   match event {
     :command(command) => _ = run_command(edit registry, node, command) catch _ {}
     :restart_from_snapshot => { registry = registry.through_snapshot() }
@@ -294,6 +315,18 @@ fn run_command(edit registry: Registry, node: Node, command: Command) -> Receipt
   claim if is_honest { node.is_summarized_in(registry) }
   claim if succeeds and result == :accepted and command.update() is some(update) {
     registry.entries.value_of(update.node)?.stored?.version == update.version
+  }
+
+  claim every version: u64 {
+    every until: Moment {
+      if node.is_shut_out(version, until, old registry) and Event.command(command).is_by(until) {
+        node.is_shut_out(version, until, registry)
+          and if not (old registry).entries.has(node.name)
+              and not node.joins_above(version, :command(command)) {
+                not registry.entries.has(node.name)
+              }
+      }
+    }
   }
 
   spec stored = registry.entries.value_of(node.name)?.stored

@@ -49,7 +49,7 @@ test "a client collects a node's name while the registry changes between its pag
 }
 
 // The claim is about the leaves that are accepted. This shows that one is.
-test "a node that has left stays out until it sends a summary" {
+test "a node that has left stays out until it sends a newer summary" {
   now = Moment.epoch()
   node = Node { name: "bo", holdings: Map() }
   full = Filter { hash_count: 1, counters: [1] }
@@ -57,9 +57,15 @@ test "a node that has left stays out until it sends a summary" {
   leave = Command.accept(Update { node: "bo", version: 2, id: 2, change: :leave }, now)
   registry =
     replay(node, [:command(:configure(Settings { budget: 1, max_nodes: 1 })), :command(join)])
-  later: List<Event> = [:restart_from_snapshot, :command(:resume(now, now + 1s)), :command(join)]
+  rejoin = Command.accept(Update { node: "bo", version: 3, id: 3, change: :whole(full) }, now)
+  later: List<Event> = [
+    :restart_from_snapshot,
+    :command(:resume(now, now + 1s)),
+    :command(join),
+    :command(rejoin),
+  ]
 
   expect registry.entries.has("bo")
-  expect after_leave(registry, node, leave, later[..2])?.entries.size == 0
+  expect after_leave(registry, node, leave, later[..3])?.entries.size == 0
   expect after_leave(registry, node, leave, later)?.entries.size == 1
 }

@@ -1391,11 +1391,12 @@ test "a leave has to be above the summary and the waiting set, and if it isn't, 
   })
 }
 
-test "a node that has left may join again at any version, and its old parts don't count" {
+test "a node may join again above its leave, or at any version after a lease, without its old parts" {
   with_server(() => {
     expect send(part_of(["mail"], "a", 100, 0, 2)) == "W 1"
     expect send(leave("a", 101)) == "left"
     version: u64 = each(1, 100, 102)
+    if version < 102 { wait(30.1s) }
     expect send(part_of(["dns"], "a", version, 1, 2)) == "W 1"
     expect send(part_of(["dns"], "a", version, 0, 2)) == "accepted"
     expect services_listing("a", ["mail", "dns"]) == "dns"
@@ -1448,6 +1449,37 @@ test "an unknown node's highest leave is remembered for one lease" {
   })
 }
 
+test "an outage doesn't count against the time that a leave is remembered" {
+  with_server(["--lease", "2s"], () => {
+    expect send(leave("a", 2)) == "left"
+    wait(1s)
+    match each(0..3) {
+      0 => {
+        stop(each(Stop.all))
+        wait(5s)
+        start([])
+      }
+      1 => {
+        set_disk_fault(:full)
+        expect send(summary_of("mail", "a", 1)) == "unavailable"
+        wait(5s)
+        set_disk_fault(:ok)
+      }
+      else => {
+        pause(5s)
+        wait(5s)
+      }
+    }
+
+    for _ in 0..2 {
+      expect send(summary_of("mail", "a", 1)) == "out_of_order 2"
+      wait(1.5s)
+    }
+
+    expect send(summary_of("mail", "a", 1)) == "accepted"
+  })
+}
+
 test "a leave waits out a full disk, and the outage's end doesn't bring its node back" {
   with_server(["--lease", "2s"], () => {
     for node in ["a", "b"] { expect send(summary_of("mail", node, 1)) == "accepted" }
@@ -1482,7 +1514,11 @@ test "whatever fails while nodes leave and join at once, each accepted update is
     start([])
     listed = send(query("mail"))
     expect listed.contains("stays")
-    if replies[0] == "left" { expect not listed.contains("gone") }
+    if replies[0] == "left" {
+      expect not listed.contains("gone")
+      expect send(summary_of("mail", "gone", 1)) == "out_of_order 2"
+    }
+
     if replies[1] == "left" { expect not listed.contains("back") }
     if replies[2] == "accepted" { expect send(query("web")) == "[back]" }
 

@@ -5,6 +5,7 @@ must only panic explicitly
 import bytes { Bytes }
 import sorted { SortedMap }
 import server/state_machine
+import ./departures { Departure, Departures }
 import ./filter { Delta, DeltaFault, Filter, Rate, Service, Summary }
 import ./parts { Part, WaitingSet }
 
@@ -131,6 +132,7 @@ fn Entry.drop_over(edit self, budget: Rate) -> Bool {
 pub type Registry {
   pub readonly settings: Settings = Settings {},
   pub readonly entries: SortedMap<NodeName, Entry> = SortedMap.new(),
+  pub readonly departures: Departures = Departures.new(),
 }
   claim @entries.is_valid()
 
@@ -315,10 +317,85 @@ spec fn Refusal.is_true_of(
   }
 }
 
+// Whether an update is a summary or a part, and its version isn't above a remembered leave's.
+spec fn Update.is_from_before(self, departure: Departure?) -> Bool {
+  @change is :whole(_) | :part(_) and departure is some(left) and @version <= left.version
+}
+
+// Refuses a summary or a part from before its node left, and passes any other update to `apply`.
+pub fn Registry.accept(edit self, update: Update, now: Moment, has_spare_memory: Bool) -> Receipt
+    fails Refusal {
+  spec before = (old self).live_entry(update.node, now)
+  spec left = (old @departures).live(update.node, now)
+
+  // **Rule 15.** It changes nothing, and is told the leave's version, or a newer one in its way.
+  claim if update.is_from_before(left) {
+    (fails :out_of_order(told))
+      and (told == left?.version or (before is some(entry) and entry.has_reached(told)))
+      and @entries.value_of(update.node) == (old @entries).value_of(update.node)
+  }
+
+  // Any other update is left to `apply`, whose claims say what becomes of it.
+  claim if not update.is_from_before(left) { Registry.apply called }
+  claim before Registry.apply(_, given, time, has_spare) {
+    given == update and time == now and has_spare == has_spare_memory
+  }
+
+  claim if succeeds { last Registry.apply returned receipt and receipt == result }
+  claim if fails refusal and not update.is_from_before(left) {
+    others = old @entries.size - if (old @entries).has(update.node) { 1 } else { 0 }
+    refusal.is_true_of(update, before, others, @settings, has_spare_memory)
+  }
+
+  // A leave is remembered for a lease, unless that would add a node while memory is short. Nothing
+  // else changes what's remembered.
+  claim if succeeds
+      and result == :left
+      and (has_spare_memory or before is not none or left is not none) {
+    @departures.by_node.value_of(update.node) is some(after)
+      and after.version == max(update.version, left?.version else 0)
+      and after.ends == max(now + @settings.lease, left?.ends else now)
+  } else {
+    @departures.by_node.value_of(update.node) == left
+  }
+
+  // **Rule 13.**
+  claim every other: NodeName {
+    other == update.node
+      or @departures.by_node.value_of(other) == (old @departures).by_node.value_of(other)
+  }
+
+  left_at = @departures.recall(update.node, now)
+  if update.change is :whole(_) | :part(_)
+      and left_at is some(version)
+      and update.version <= version {
+    fail :out_of_order(@find_live(update.node, now)?.version_ahead_of(update) else version)
+  }
+
+  // A node's entry takes more memory than its departure, so a known node's leave needs no room.
+  has_room = has_spare_memory or left_at is not none or @find_live(update.node, now) is not none
+  receipt = @apply(update, now, has_spare_memory)
+  if receipt is :left and has_room {
+    lease = @settings.lease
+    @departures.remember(update.node, Departure {
+      version: update.version,
+      lease,
+      ends: now + lease,
+    })
+  }
+
+  receipt
+}
+
+fn Registry.find_live(self, node: NodeName, now: Moment) -> read Entry? {
+  entry = try @entries.get(node)
+  if entry.is_live(now) { entry } else { none }
+}
+
 // Even a refused update renews the node's lease, since the node isn't silent. A stale one doesn't,
 // so that a node which has restarted with a lower version drops out, and can join again. Nor does a
 // refused one that's behind the waiting parts, if those are all that the node has.
-pub fn Registry.accept(edit self, update: Update, now: Moment, has_spare_memory: Bool) -> Receipt
+fn Registry.apply(edit self, update: Update, now: Moment, has_spare_memory: Bool) -> Receipt
     fails Refusal {
   spec before = (old self).live_entry(update.node, now)
   spec is_repeat = update.repeats(before)
@@ -533,17 +610,23 @@ fn Entry.receipt_for(self, update: Update) -> Receipt {
 }
 
 pub fn Registry.has_expired(self, now: Moment) -> Bool {
-  claim result == any row in @entries.entries() { row.value.lease_ends < now }
+  claim result
+    == ((any row in @entries.entries() { row.value.lease_ends < now })
+      or @departures.has_expired(now))
 
-  @entries.iter().any((_, entry) => not entry.is_live(now))
+  @entries.iter().any((_, entry) => not entry.is_live(now)) or @departures.has_expired(now)
 }
 
 // Frees the places of the nodes that have dropped out. Queries don't rely on it.
 pub fn Registry.forget_expired(edit self, now: Moment) {
   // **Rules 3 and 5.** It removes the nodes whose leases have ended, and no others.
   claim every node: NodeName { @entries.value_of(node) == (old self).live_entry(node, now) }
+  claim every node: NodeName {
+    @departures.by_node.value_of(node) == (old @departures).live(node, now)
+  }
 
   @entries.retain((_, entry) => entry.is_live(now))
+  @departures.forget_expired(now)
 }
 
 // What's left of an entry after an outage from `began` to `now`. The time that its node had left
@@ -560,6 +643,11 @@ pub fn Registry.resume(edit self, began: Moment, now: Moment) {
     @entries.value_of(node) == (old self).entry_after_outage(node, began, now)
   }
 
+  // **Rule 15.** It does the same for the leaves that were remembered.
+  claim every node: NodeName {
+    @departures.by_node.value_of(node) == (old @departures).after_outage(node, began, now)
+  }
+
   claim @settings == old @settings
 
   // A list of all the names might not fit in a full memory.
@@ -574,14 +662,21 @@ pub fn Registry.resume(edit self, began: Moment, now: Moment) {
         }
     }
 
-    @resume_node(node, began, now)
+    @resume_entry(node, began, now)
     var later = @entries.iter().greater_than(node)
     next = later.next()?.key
   }
+
+  @departures.resume(began, now)
 }
 
 // Ends an outage for one node.
 pub fn Registry.resume_node(edit self, node: NodeName, began: Moment, now: Moment) {
+  @resume_entry(node, began, now)
+  @departures.resume_node(node, began, now)
+}
+
+fn Registry.resume_entry(edit self, node: NodeName, began: Moment, now: Moment) {
   claim @entries.value_of(node) == (old self).entry_after_outage(node, began, now)
   claim every other: NodeName {
     other == node or @entries.value_of(other) == (old @entries).value_of(other)
@@ -724,12 +819,13 @@ fn Entry.offers(self, service: Service, now: Moment) -> Bool {
   @is_live(now) and @stored is some(stored) and stored.summary.may_hold(service)
 }
 
-// A snapshot has the settings, and then a row for each node.
+// A snapshot has the settings, a row for each node, and one for each leave that's remembered.
 pub type SavedRow =
   | settings(Settings)
   | node(NodeName, UsualEntry)
   | node_with_own_lease(NodeName, UnsplitEntry)
   | node_with_parts(NodeName, Entry)
+  | departure(NodeName, Departure)
 
 pub SavedRow is Bytes
 
@@ -768,6 +864,15 @@ fn UnsplitEntry.entry(self) -> Entry {
 
 // A row can only be over the budget if the build that saved it had another estimate.
 fn Registry.restore_entry(edit self, node: NodeName, take entry: Entry) {
+  claim if (old entry).is_within(@settings.budget)
+      and ((old entry).stored is not none or (old entry).waiting is not none) {
+    @entries.value_of(node) == old entry
+  }
+
+  claim every other: NodeName {
+    other == node or @entries.value_of(other) == (old @entries).value_of(other)
+  }
+
   if entry.drop_over(@settings.budget) { _ = @entries.put(node, entry) }
 }
 
@@ -777,6 +882,7 @@ pub Registry is state_machine.InRows {
   fn each_row(self, save: fn(take SavedRow)) {
     save(:settings(@settings))
     for row in @entries.iter() { save(@row_for(row.key, row.value)) }
+    for row in @departures.by_node.iter() { save(:departure(row.key, row.value)) }
   }
 
   fn restore(edit self, row: SavedRow) {
@@ -788,6 +894,7 @@ pub Registry is state_machine.InRows {
       )
       :node_with_own_lease(name, unsplit) => @restore_entry(name, unsplit.entry())
       :node_with_parts(name, entry) => @restore_entry(name, entry)
+      :departure(name, departure) => @departures.remember(name, departure)
     }
   }
 }
@@ -796,24 +903,42 @@ pub Registry is state_machine.InRows {
 // of its own, which puts the rows on disk in between.
 pub fn Registry.through_snapshot(self) -> Registry {
   spec all = @entries.entries()
+  spec gone = @departures.by_node.entries()
 
   // **Rule 7.** Every node comes back with its summary, version, update id, waiting parts and
   // lease.
   claim result.settings == @settings
   claim every node: NodeName { result.entries.value_of(node) == @entries.value_of(node) }
 
+  // **Rule 15.** So does every leave that's remembered.
+  claim every node: NodeName {
+    result.departures.by_node.value_of(node) == @departures.by_node.value_of(node)
+  }
+
   var restored = Registry.new()
   spec var done = 0  // This counts the row of settings too, which comes first.
+  spec var leaves_done = 0
   @each_row(row => {
+    invariant 0 <= done <= all.size + 1 and 0 <= leaves_done <= gone.size
     invariant if done > 0 { restored.settings == @settings }
     invariant every i in 0..done - 1 { restored.entries.value_of(all[i].key) == all[i].value }
     invariant every kept in restored.entries.entries() { @entries.value_of(kept.key) == kept.value }
+    invariant every i in 0..leaves_done {
+      restored.departures.by_node.value_of(gone[i].key) == gone[i].value
+    }
 
-    spec done += 1
+    invariant every node: NodeName {
+      restored.departures.by_node.value_of(node) is not some(kept)
+        or @departures.by_node.value_of(node) == kept
+    }
+
+    spec done += if row is :departure(_, _) { 0 } else { 1 }
+    spec leaves_done += if row is :departure(_, _) { 1 } else { 0 }
     restored.restore(row)
   })
 
-  prove done == all.size + 1
+  prove done == all.size + 1 and leaves_done == gone.size
   prove every row in all { restored.entries.value_of(row.key) == row.value }
+  prove every row in gone { restored.departures.by_node.value_of(row.key) == row.value }
   restored
 }

@@ -16,8 +16,9 @@ type Lag = u64 where it <= 1
 type Listing = List<Name> where it.size <= 4
 type PartCount = Int where 2 <= it <= 3
 
-// An update's version: a new one, the waiting set's, one below that, or the stored one.
-type Turn = next | with_set | before_set | with_summary
+// An update's version: a new one, the waiting set's, one below that, the stored one, or that of the
+// node's leave or one below that.
+type Turn = next | with_set | before_set | with_summary | with_leave | before_leave
 
 type Step =
   | send_whole(Node, Listing)
@@ -27,6 +28,7 @@ type Step =
   | send_missing_part(Node, Listing)
   | send_beside_set(Node, Lag, is_whole: Bool)
   | send_stale(Node, Lag, is_whole: Bool)
+  | send_late(Node, Lag)
   | leave(Node, Turn)
   | wait(Pause)
   | set_spare_memory(Bool)
@@ -37,6 +39,7 @@ type Step =
 data Listed { services: List<Name>, parts: Int, version: u64, is_last_split: Bool = false }
 data Waiting { version: u64, count: Int, came: Map<Int, List<Name>> = Map() }
 data Member { listed: Listed? = none, waiting: Waiting? = none, last_heard: Int }
+data Left { version: u64, at: Int }
 
 fn Member.bytes(self) -> Int {
   parts = @listed?.parts else 0
@@ -82,6 +85,7 @@ fn reloaded(registry: Registry) -> Registry {
 data Trial {
   registry: Registry,
   members: Map<Node, Member> = Map(),
+  leaves: Map<Node, Left> = Map(),
   seconds: Int = 0,
   last_version: u64 = 0,
   has_spare_memory: Bool = true,
@@ -121,6 +125,13 @@ fn Trial.send(edit self, node: Node, version: u64, take change: Change, wanted: 
   expect receipt == expected
 }
 
+// Sends an update that's behind this version. The model doesn't change.
+fn Trial.send_refused(edit self, node: Node, version: u64, take change: Change, current: u64) {
+  update = Update { node: node.name, version, id: version, change }
+  expect @registry.accept(update, @now(), @has_spare_memory) fails :out_of_order(told)
+    and told == current
+}
+
 // Sends a whole summary or a delta, after which the node would have `listed`.
 fn Trial.send_unsplit(edit self, node: Node, take change: Change, listed: Listed) {
   is_valid =
@@ -131,6 +142,16 @@ fn Trial.send_unsplit(edit self, node: Node, take change: Change, listed: Listed
 }
 
 fn Trial.send_whole(edit self, node: Node, version: u64, services: [Name]) {
+  if @leaves.get(node) is some(left) and version <= left.version {
+    @send_refused(
+      node,
+      version,
+      :whole(filter_of(services)),
+      @listed(node)?.version else left.version,
+    )
+    return
+  }
+
   @send_unsplit(node, :whole(filter_of(services)), Listed { services, parts: 1, version })
 }
 
@@ -160,9 +181,12 @@ fn Trial.send_part(edit self, node: Node, version: u64, count: Int, number: Int,
   }
 
   if member.version_in_the_way(version, count, number, services) is some(current) {
-    update = Update { node: node.name, version, id: version, change }
-    expect @registry.accept(update, @now(), @has_spare_memory) fails :out_of_order(told)
-      and told == current
+    @send_refused(node, version, change, current)
+    return
+  }
+
+  if @leaves.get(node) is some(left) and version <= left.version {
+    @send_refused(node, version, change, left.version)
     return
   }
 
@@ -213,7 +237,10 @@ fn Trial.leave(edit self, node: Node, version: u64) {
   } else {
     expect @registry.accept(update, @now(), @has_spare_memory) == :left
     expect not @registry.entries.has(node.name)
-    _ = @members.swap_remove(node)
+    if @members.swap_remove(node) is not none or @leaves.has(node) or @has_spare_memory {
+      highest = max(version, @leaves.get(node)?.version else 0)
+      @leaves[node] = Left { version: highest, at: @seconds }
+    }
   }
 }
 
@@ -223,6 +250,8 @@ fn Trial.version_for(edit self, node: Node, turn: Turn) -> u64 {
     :with_set => @waiting(node)?.version
     :before_set => @waiting(node).map(set => set.version - 1)
     :with_summary => @listed(node)?.version
+    :with_leave => @leaves.get(node)?.version
+    :before_leave => @leaves.get(node).map(left => left.version - 1)
   }
 
   version else @next_version()
@@ -252,15 +281,19 @@ fn Trial.take_step(edit self, step: Step) {
       }
     }
     :send_stale(node, lag, is_whole) => @send_stale(node, lag, is_whole)
+    :send_late(node, lag) =>
+      @send_whole(node, (@leaves.get(node)?.version else return) - lag, [:dns])
     :leave(node, turn) => @leave(node, @version_for(node, turn))
     :wait(pause) => {
       @seconds += pause
       @members.retain((_, member) => @seconds - member.last_heard <= lease_seconds)
+      @leaves.retain((_, left) => @seconds - left.at <= lease_seconds)
     }
     :set_spare_memory(has_some) => { @has_spare_memory = has_some }
     :sweep => {
       @registry.forget_expired(@now())
       expect @registry.entries.size == @members.size
+      expect @registry.departures.by_node.size == @leaves.size
     }
     :restart => { @registry = reloaded(@registry) }
   }
@@ -328,6 +361,24 @@ test "an update that's behind a node's only parts renews its lease just if it's 
   }
 }
 
+test "with no memory to spare, a leave is remembered just if its node was known" {
+  var trial = new_trial()
+  steps: List<Step> = [
+    :send_whole(:ann, [:mail]),
+    :set_spare_memory(false),
+    :leave(:ann, :next),
+    :leave(:bo, :next),
+    :wait(20),
+    :leave(:ann, each(:next, :before_leave)),
+    :wait(30),
+    :sweep,
+    :send_late(:ann, 0),
+  ]
+  for step in steps { trial.take_step(step) }
+
+  expect trial.registry.departures.by_node.keys() == ["ann"]
+}
+
 test "with no memory to spare, a filter can't be widened, but its node stays listed" {
   var registry = new_trial().registry
   summaries = List.filled_by(4, at => Update {
@@ -347,9 +398,10 @@ test "with no memory to spare, a filter can't be widened, but its node stays lis
   _ = registry.accept(summaries[3], Moment.from_seconds(90), has_spare_memory: false)
 }
 
-test "a snapshot's bytes give back every setting and entry" (
+test "a snapshot's bytes give back every setting, entry and leave" (
   settings: Settings,
   rows: List<(NodeName, Entry)>,
+  leaves: List<(NodeName, Departure)>,
 ) {
   var registry = Registry.new()
   registry.configure(Settings { ..settings, budget: 1 })
@@ -359,7 +411,11 @@ test "a snapshot's bytes give back every setting and entry" (
     _ = registry.entries.put(node, entry)
   }
 
+  for (node, departure) in leaves { registry.departures.remember(node, departure) }
+
   restored = reloaded(registry)
+  expect restored.departures.by_node.keys() == registry.departures.by_node.keys()
+  expect restored.departures.by_node.values() == registry.departures.by_node.values()
   expect restored.settings == registry.settings
   expect restored.entries.keys() == registry.entries.keys()
   expect restored.entries.values() == registry.entries.values()

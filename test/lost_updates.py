@@ -16,7 +16,7 @@ from built_server import ADDRESS, KEY, refusal, server
 def lose(what, call, *arguments, **options):
     """Makes a call that fails, since its `request` is lost at each try, or its last `reply` is."""
     def lossy_reply_to(*request):
-        if what == "reply" and (reply := reply_to(*request))[0] == b"W":
+        if what == "reply" and ((reply := reply_to(*request))[0] == b"W" or request[1] == b"L"):
             return reply
         raise TimeoutError()
 
@@ -148,6 +148,23 @@ def check_failed_return(what):
         assert listing(node) == []
 
 
+def check_leave_during_a_summary():
+    """The summary's reply is lost, and a script leaves before the next try."""
+    node = Node(ADDRESS, KEY, "overtaken")
+
+    def slow_reply_to(*request):
+        reply_to(*request)
+        with mock.patch("bloom_client.reply_to", reply_to):
+            Node(ADDRESS, KEY, node.name).leave()
+        return reply_to(*request)
+
+    with mock.patch("bloom_client.reply_to", slow_reply_to):
+        assert refusal(lambda: node.send_summary(["mail"])) == "out_of_order"
+    assert listing(node) == []
+    node.send_summary(["mail"])
+    assert listing(node) == ["mail"]
+
+
 with server("--lease", "10m", log=subprocess.DEVNULL):
     for what in "request", "reply":
         for parts in 1, 4:
@@ -155,6 +172,7 @@ with server("--lease", "10m", log=subprocess.DEVNULL):
         for failed_call in Node.send_summary, Node.send_delta:
             check_others_are_respected(what, failed_call)
         check_failed_return(what)
+    check_leave_during_a_summary()
     check_largest_failed_summary()
     for seed in range(100):
         check_drawn_calls(seed)

@@ -60,6 +60,15 @@ def check_return_after_a_script():
             assert refusal(call) == "out_of_order"
         assert [query(ADDRESS, name) for name in ("dns", "mail")] == [["a"], []]
 
+        # It needn't have heard of the leave, and the script's clock may be ahead.
+        split = Node(ADDRESS, KEY, "split", parts=4)
+        split.send_summary(["mail"])
+        script = Node(ADDRESS, KEY, "split")
+        script.version += 3600 * 10**6
+        script.leave()
+        assert split.send_summary(["web"]) == 30
+        assert query(ADDRESS, "web") == ["split"]
+
 
 def empty_part(node, number):
     return struct.pack(">BBBH", number, node.parts, node.hash_count, node.size) + bytes(node.size // 2)
