@@ -36,7 +36,7 @@
 - Any time over a second in which the server is stuck or paused is an outage, or over half of `--lease` if that's less. So is a sync that takes that long, and a clock that jumps that far forward. The server's own computing isn't, unless one piece of it takes over half of `--lease`.
 - A slow disk is an outage while so many requests wait for it that the server reads no datagram for 50 ms, or once the server has been held up by the disk for three quarters of the time, for over a second. A burst or a flood on a quick disk isn't one.
 - An outage also lasts while the server is down, or from a failed write until it can write again. A node that was listed when it began stays listed through it, and then gets the whole lease that it was last given. So outages that come less than a lease apart keep a dead node listed.
-- A node whose lease ended in the last second or so before a stop may be listed again after it. One whose lease ended over two seconds before stays out, unless a slow disk had held up clearing it out.
+- A node whose lease ended in the last second or so before a stop may be listed again after it. One whose lease ended over two seconds before stays out, unless the disk had held up clearing it out. So a lease that ended while the disk was full, or slow, may come back at a restart.
 - Outside an outage, leases follow the wall clock, even if it's set back.
 - Queries are answered on a full disk. They wait for a slow one, and are refused as `unavailable` while it fails to sync.
 - A node is still listed at the very instant that its lease ends. Its place in a full registry is freed within about a second after that.
