@@ -84,7 +84,7 @@ These hold for every input. Most are about the registry's rules, and begin once 
 - But while the node's lease lasts, a leave needs a higher version than its summary and its waiting parts. Otherwise it's refused, and changes nothing.
 - A node that has left stays out, through outages and restarts from a snapshot, until a summary or a part arrives in its name.
 - For a lease after a leave, no summary or part with that version or a lower one is stored, waits or takes a place, whatever else comes. That holds through an outage that begins within the lease, and restarts from a snapshot, unless the node was unknown and memory was short. Such an update is refused, and changes nothing.
-- A leave's version is forgotten a lease after the node's last accepted leave, or after an outage's end. Until then, a lower leave doesn't lower it.
+- A leave's version is forgotten a lease after the node's last accepted leave or the last outage, unless it had longer left. Until then, a lower leave doesn't lower it.
 
 **Filters and the budget** (src/filter.stet and src/registry.stet)
 - No stored filter or part is over the budget, even one that's waiting.

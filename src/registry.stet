@@ -672,6 +672,19 @@ pub fn Registry.resume(edit self, began: Moment, now: Moment) {
 
 // Ends an outage for one node.
 pub fn Registry.resume_node(edit self, node: NodeName, began: Moment, now: Moment) {
+  claim @entries.value_of(node) == (old self).entry_after_outage(node, began, now)
+  claim @departures.by_node.value_of(node) == (old @departures).after_outage(node, began, now)
+  claim every other: NodeName {
+    other == node or @entries.value_of(other) == (old @entries).value_of(other)
+  }
+
+  claim every other: NodeName {
+    other == node
+      or @departures.by_node.value_of(other) == (old @departures).by_node.value_of(other)
+  }
+
+  claim @settings == old @settings
+
   @resume_entry(node, began, now)
   @departures.resume_node(node, began, now)
 }
