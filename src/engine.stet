@@ -58,7 +58,7 @@ pub fn execute(edit state: Registry, command: Command) -> Receipt? fails Refusal
       and if before.stored is not none { after.stored is not none }
   }
 
-  // **Rule 13.** No update changes another node, even in an outage.
+  // **Rule 12.** No update changes another node, even in an outage.
   claim every other: NodeName {
     if command.update() is some(update) and other != update.node {
       state.entries.value_of(other) == (old state).entries.value_of(other)
@@ -192,7 +192,7 @@ pub fn accept(update: Update) -> Receipt {
     command.update() == update
   }
 
-  // **Rules 7 and 12.** `execute` only returns once the command is on disk.
+  // **Rule 7.** `execute` only returns once the command is on disk.
   claim if succeeds {
     last state_machine.execute<Registry, Command, Question, Receipt?> returned receipt
       and receipt == result

@@ -1,4 +1,4 @@
-// Proves rule 3 from a node's updates to a client's answer, and rules 11, 12 and 15, for any
+// Proves rule 3 from a node's updates to a client's answer, and rules 7, 11 and 14, for any
 // history of the engine's commands. The server doesn't call this module.
 import ./engine { Command }
 import ./filter { Holding, Service, Summary }
@@ -138,7 +138,7 @@ pub fn after_leave(
   spec stays_away = command.update()?.node == node.name
     and every event in later { not node.joins_in(event) }
 
-  // **Rule 12.** Nothing but its own summary or part brings back a node that has left.
+  // **Rule 7.** Nothing but its own summary or part brings back a node that has left.
   claim if stays_away and succeeds and result is some(after) { not after.entries.has(node.name) }
 
   if engine.execute(edit registry, command) != :left { return none }
@@ -196,7 +196,7 @@ pub fn within_a_lease_of_leave(
     and every event in later { event.is_by(ends) }
   spec stays_away = every event in later { not node.joins_above(leave.version, event) }
 
-  // **Rule 15.** For a lease after a node has left, nothing that it sent earlier lists it or takes
+  // **Rule 14.** For a lease after a node has left, nothing that it sent earlier lists it or takes
   // a place, whatever else it sends.
   claim if is_owed and succeeds and result is some(after) {
     node.is_past(leave.version, after) and if stays_away { not after.entries.has(node.name) }

@@ -17,7 +17,7 @@ import ./registry { Lease, Receipt, Registry, Settings }
 import ./server
 import ./protocol
 
-// **Rules 7 and 12.** A node is only told `accepted`, that its part is waiting or that it has left,
+// **Rule 7.** A node is only told `accepted`, that its part is waiting or that it has left,
 // once the engine has said so of the update that it signed.
 claim before protocol.accepted_reply(_, _) inside server.answer { engine.accept returned :accepted }
 

@@ -328,7 +328,7 @@ pub fn Registry.accept(edit self, update: Update, now: Moment, has_spare_memory:
   spec before = (old self).live_entry(update.node, now)
   spec left = (old @departures).live(update.node, now)
 
-  // **Rule 15.** It changes nothing, and is told the leave's version, or a newer one in its way.
+  // **Rule 14.** It changes nothing, and is told the leave's version, or a newer one in its way.
   claim if update.is_from_before(left) {
     (fails :out_of_order(told))
       and (told == left?.version or (before is some(entry) and entry.has_reached(told)))
@@ -359,7 +359,7 @@ pub fn Registry.accept(edit self, update: Update, now: Moment, has_spare_memory:
     @departures.by_node.value_of(update.node) == left
   }
 
-  // **Rule 13.**
+  // **Rule 12.**
   claim every other: NodeName {
     other == update.node
       or @departures.by_node.value_of(other) == (old @departures).by_node.value_of(other)
@@ -479,7 +479,7 @@ fn Registry.apply(edit self, update: Update, now: Moment, has_spare_memory: Bool
     not is_larger(entry, before)
   }
 
-  // **Rule 13.** One node's update never touches another node.
+  // **Rule 12.** One node's update never touches another node.
   claim every other: NodeName {
     other == update.node or @entries.value_of(other) == (old @entries).value_of(other)
   }
@@ -643,7 +643,7 @@ pub fn Registry.resume(edit self, began: Moment, now: Moment) {
     @entries.value_of(node) == (old self).entry_after_outage(node, began, now)
   }
 
-  // **Rule 15.** It does the same for the leaves that were remembered.
+  // **Rule 14.** It does the same for the leaves that were remembered.
   claim every node: NodeName {
     @departures.by_node.value_of(node) == (old @departures).after_outage(node, began, now)
   }
@@ -923,7 +923,7 @@ pub fn Registry.through_snapshot(self) -> Registry {
   claim result.settings == @settings
   claim every node: NodeName { result.entries.value_of(node) == @entries.value_of(node) }
 
-  // **Rule 15.** So does every leave that's remembered.
+  // **Rule 14.** So does every leave that's remembered.
   claim every node: NodeName {
     result.departures.by_node.value_of(node) == @departures.by_node.value_of(node)
   }
