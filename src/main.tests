@@ -13,10 +13,13 @@ fn with_server(options: [Str] = [], scenario: fn()) {
   scenarios.run(main, settings: [key_setting[..], "--listen", "127.0.0.1:8090"] + options, scenario)
 }
 
+// Returns as soon as the reply comes, which takes a few milliseconds.
 fn send(request: [u8], client: Str = "client", timeout: Duration = 1s) -> Text {
   udp_connect_to(client, 8090)
   wire.describe(request, write_bytes(client, request, timeout).bytes())
 }
+
+fn wait_until(time: Moment) { wait(max(time - Clock.now(), 0s)) }
 
 const empty = [u8(0); 64]
 
@@ -209,12 +212,13 @@ test "a newer or repeated update renews the lease, even one that's refused" {
 test "a node that restarts with a lower version recovers within a lease, though it keeps trying" {
   with_server(["--lease", "2s"], () => {
     expect send(summary_of("mail", "a", 100)) == "accepted"
+    began = Clock.now()
     for version in u64(1)..=3 {
-      wait(600ms - send_time)
+      wait_until(began + 600ms * Int(version))
       expect send(summary_of("dns", "a", version)) == "out_of_order 100"
     }
 
-    wait(600ms - send_time)
+    wait_until(began + 2s)
     expect send(query("mail")) == "[]"
     expect send(summary_of("dns", "a", 4)) == "accepted"
     expect send(query("dns")) == "[a]"
@@ -225,12 +229,13 @@ test "a repeat renews the lease, and so does a newer delta on the wrong base" {
   with_server(["--lease", "2s"], () => {
     for node in ["a", "b"] { expect send(summary_of("mail", node, 5)) == "accepted" }
 
-    wait(1.5s - send_time * 2)
+    wait(1.5s)
     expect send(summary_of("mail", "a", 5)) == "accepted"
     expect send(delta("b", 7, base: 6)) == "out_of_order 5"
-    wait(1.5s - send_time * 2)
+    renewed = Clock.now()
+    wait_until(renewed + 1.5s)
     expect send(query("mail")) == "[a, b]"
-    wait(1s - send_time)
+    wait_until(renewed + 2s)
     expect send(query("mail")) == "[]"
   })
 }
@@ -551,13 +556,13 @@ fn summary_of(service: Str, node: Str, version: u64) -> List<u8> {
   summary(node, version, counters_of([service], 1024, 7), 7)
 }
 
-const send_time = 100ms  // `send` waits this long after the reply, to see that nothing follows.
-
-// `version` is that of the node's last accepted update.
-fn send_heartbeats(node: Str, version: u64, half_seconds: u64) {
-  for base in version..version + half_seconds {
-    wait(500ms - send_time)
-    expect send(delta(node, base + 1, base)) == "accepted"
+// Sends one every half second. `version` is that of the node's last accepted update.
+fn send_heartbeats(node: Str, version: u64, lasting: Duration) {
+  began = Clock.now()
+  for count in 1..=lasting.ms() / 500 {
+    wait_until(began + 500ms * count)
+    next = version + u64(count)
+    expect send(delta(node, next, base: next - 1)) == "accepted"
   }
 }
 
@@ -572,7 +577,7 @@ test "the time that the server is down doesn't count against a lease" {
     start([])
     expect send(query("mail")) == "[a, b]"
     expect send(delta("a", 2, base: 1)) == "accepted"
-    send_heartbeats("a", 2, half_seconds: 5)
+    send_heartbeats("a", 2, lasting: 2s)
     expect send(query("mail")) == "[a]"
   })
 }
@@ -583,8 +588,9 @@ test "the time that the disk is full doesn't count against a lease" {
 
     addition = delta("a", 2, base: 1, up: positions("web", 1024, 7))
     set_disk_fault(:full)
-    for _ in 0..10 {
-      wait(500ms - send_time * 2)
+    began = Clock.now()
+    for count in 1..=10 {
+      wait_until(began + 500ms * count)
       expect send(addition) == "unavailable"
       expect send(query("mail")) == "[a, b]"
     }
@@ -592,7 +598,7 @@ test "the time that the disk is full doesn't count against a lease" {
     set_disk_fault(:ok)
     expect send(addition) == "accepted"
     expect send(query("web")) == "[a]"
-    send_heartbeats("a", 2, half_seconds: 5)
+    send_heartbeats("a", 2, lasting: 2s)
     expect send(query("mail")) == "[a]"
   })
 }
@@ -629,7 +635,7 @@ test "a query that waits behind a failing write lists the nodes that were listed
     lease_ends = Clock.now() + 2s
     expect send(summary_of("mail", "a", 1)) == "accepted"
     set_disk_fault(:full)
-    wait(lease_ends - Clock.now() - 10ms)
+    wait_until(lease_ends - 10ms)
     replies = tasks.all(
       () => send(summary_of("mail", "b", 1), client: "b"),
       () => {
@@ -674,7 +680,7 @@ test "a sync that hangs is an outage, however many requests wait for it" {
       next_attempt = Clock.now() + 1s
       reply = send(delta("a", 2, base: 1), "a-{attempt}", timeout: 500ms)
       expect reply is "accepted" | "no reply"
-      wait(next_attempt - Clock.now())
+      wait_until(next_attempt)
     }
 
     expect send(query("mail")) == "[a, b]"
@@ -695,7 +701,7 @@ test "the time that the server is paused doesn't count against a lease" {
 
     expect send(delta("a", 2, base: 1)) == "accepted"
     expect send(query("mail")) == "[a, b]"
-    send_heartbeats("a", 2, half_seconds: 7)
+    send_heartbeats("a", 2, lasting: 2.5s)
     expect send(query("mail")) == "[a]"
   })
 }
@@ -797,7 +803,7 @@ fn Fleet.run_for(edit self, time: Seconds, is_server_up: Bool, each_second: fn(F
     }
 
     each_second(self)
-    wait(max(began + 1s - Clock.now(), 0s))
+    wait_until(began + 1s)
   }
 }
 
@@ -856,7 +862,7 @@ fn Fleet.go_through_outage(edit self, trouble: Trouble, lasts: Seconds) {
 fn Fleet.count_outage(edit self, began: Moment, length: Duration) {
   @add_silent_node()
   for edit node in @silent[..@silent.size - 1] {
-    if began <= node.listed_until { node.listed_until += length - send_time * 2 }
+    if began <= node.listed_until { node.listed_until += length }
     if began - 2s <= node.gone_after { node.gone_after = Clock.now() + fleet_lease }
   }
 }
@@ -893,7 +899,7 @@ fn send_for(seconds: Int, datagrams: [List<u8>]) {
   for tick in 0..seconds * 20 {
     for at in tick % 20..datagrams.size by 20 { _ = Udp.write(socket, datagrams[at]) }
 
-    wait(max(began + 50ms * (tick + 1) - Clock.now(), 0s))
+    wait_until(began + 50ms * (tick + 1))
   }
 }
 
@@ -1104,12 +1110,13 @@ test "a node with only waiting parts has a place and a lease, but isn't listed" 
 test "parts that are behind the waiting set don't keep it" {
   with_server(["--lease", "2s"], () => {
     expect send(part_of([], "a", 100, 0, 2)) == "W 1"
+    began = Clock.now()
     for version in u64(1)..=3 {
-      wait(600ms - send_time)
+      wait_until(began + 600ms * Int(version))
       expect send(part_of([], "a", version, 0, 2)) == "out_of_order 100"
     }
 
-    wait(600ms - send_time)
+    wait_until(began + 2s)
     expect send(part_of([], "a", 4, 0, 2)) == "W 1"
   })
 }
@@ -1120,7 +1127,7 @@ test "nor does a refused summary or delta that's behind it, if the node has noth
     began = Clock.now()
     expect send(part_of([], "a", 100, 0, 2)) == "W 1"
     for version in u64(1)..=3 {
-      wait(began + 600ms * Int(version) - Clock.now())
+      wait_until(began + 600ms * Int(version))
       if is_delta {
         expect send(delta("a", version, base: 0)) == "unknown_node"
       } else {
@@ -1128,7 +1135,7 @@ test "nor does a refused summary or delta that's behind it, if the node has noth
       }
     }
 
-    wait(began + 2.4s - Clock.now())
+    wait_until(began + 2.4s)
     expect send(part_of([], "a", 4, 0, 2)) == "W 1"
   })
 }
