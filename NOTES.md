@@ -1,5 +1,8 @@
 # Notes
 
+## Open questions
+- **Should a hung sync's outage be dated from its write?** Today it's dated up to 0.1 s later, so a node whose lease ends in that time drops out. The test "through any outages" doesn't allow for that, and a long `stet test --for` finds it, as with a `:failing_disk` for 1 s, 5 s of work and then a `:hung_sync`.
+
 ## Rules that must always hold
 1. A delta that would take any counter below 0 or above 15 is refused whole, and my node's summary stays as it was.
 2. A summary or a part whose estimated false-positive rate is over the budget is never stored.
