@@ -21,7 +21,7 @@ test "a query consults only the part that a node puts the service in" (name: Tex
     })
 
     expect filter.Summary.split(filter.Split { filters }).may_hold(key.service(name))
-      == (used == wire.part_of(name, count))
+      == (used == wire.part_number(name, count))
   }
 }
 

@@ -23,6 +23,12 @@ fn wait_until(time: Moment) { wait(max(time - Clock.now(), 0s)) }
 
 const empty = [u8(0); 64]
 
+// Counters of which the first few are 1. Their rate is `used / size` to the power of the hash
+// count.
+fn first_used(used: Int, size: Size) -> List<u8> {
+  List.filled_by(size, at => if at < used { 1 } else { 0 })
+}
+
 test "a query lists the nodes that hold a service, whatever their filters' shapes" {
   with_server(() => {
     expect send(query("mail")) == "[]"
@@ -79,15 +85,9 @@ test "a summary outlasts a kill, a power failure and a shutdown" {
   with_server(() => {
     expect send(summary("ann", 5, counters_of(["mail"]))) == "accepted"
     since = checkpoint()
-    match each(0..3) {
-      0 => kill()
-      1 => power_loss()
-      else => {
-        send_sigterm()
-        expect since.exit_codes() == [0]
-      }
-    }
-
+    how = each(Stop.all)
+    stop(how)
+    if how is :sigterm { expect since.exit_codes() == [0] }
     start([])
     expect send(query("mail")) == "[ann]"
     expect send(summary("ann", 4, empty)) == "out_of_order 5"
@@ -154,15 +154,11 @@ test "no part of a refused delta is applied" {
   })
 }
 
-// With two hashes, its rate is (used / 100) squared.
-fn percent_used(used: Int) -> List<u8> {
-  List.filled_by(100, at => if at < used { 1 } else { 0 })
-}
-
 test "a summary may meet the budget, and one that's over it is refused with both rates" {
   with_server(() => {
-    expect send(summary("ann", 1, percent_used(10), 2)) == "accepted"
-    expect send(summary("ann", 2, percent_used(11), 2)) == "over_budget 12100000000 10000000000"
+    expect send(summary("ann", 1, first_used(10, size: 100), 2)) == "accepted"
+    expect send(summary("ann", 2, first_used(11, size: 100), 2))
+      == "over_budget 12100000000 10000000000"
     expect send(summary("ann", 0, empty)) == "out_of_order 1"
 
     expect send(summary("bo", 1, [1], 1)) == "over_budget 1000000000000 10000000000"
@@ -211,26 +207,26 @@ test "a newer or repeated update renews the lease, even one that's refused" {
 
 test "a node that restarts with a lower version recovers within a lease, though it keeps trying" {
   with_server(["--lease", "2s"], () => {
-    expect send(summary_of("mail", "a", 100)) == "accepted"
+    expect send(usual_summary("mail", "a", 100)) == "accepted"
     began = Clock.now()
     for version in u64(1)..=3 {
       wait_until(began + 600ms * Int(version))
-      expect send(summary_of("dns", "a", version)) == "out_of_order 100"
+      expect send(usual_summary("dns", "a", version)) == "out_of_order 100"
     }
 
     wait_until(began + 2s)
     expect send(query("mail")) == "[]"
-    expect send(summary_of("dns", "a", 4)) == "accepted"
+    expect send(usual_summary("dns", "a", 4)) == "accepted"
     expect send(query("dns")) == "[a]"
   })
 }
 
 test "a repeat renews the lease, and so does a newer delta on the wrong base" {
   with_server(["--lease", "2s"], () => {
-    for node in ["a", "b"] { expect send(summary_of("mail", node, 5)) == "accepted" }
+    for node in ["a", "b"] { expect send(usual_summary("mail", node, 5)) == "accepted" }
 
     wait(1.5s)
-    expect send(summary_of("mail", "a", 5)) == "accepted"
+    expect send(usual_summary("mail", "a", 5)) == "accepted"
     expect send(delta("b", 7, base: 6)) == "out_of_order 5"
     renewed = Clock.now()
     wait_until(renewed + 1.5s)
@@ -355,7 +351,7 @@ test "each refused update is logged with its node and reason" {
   with_server(() => {
     since = checkpoint()
     _ = send(summary("ann", 1, empty))
-    _ = send(summary("bo", 1, percent_used(11), 2))
+    _ = send(summary("bo", 1, first_used(11, size: 100), 2))
     _ = send(delta("ann", 2, 1, down: [9]))
     _ = send(delta("ann", 3, 2))
     _ = send(summary("cy", 1, []))
@@ -552,7 +548,7 @@ test "on a full disk, updates are refused and queries go on, even after a restar
 // ## Outages
 
 // A summary of one service, in a filter of the Python client's usual shape.
-fn summary_of(service: Str, node: Str, version: u64) -> List<u8> {
+fn usual_summary(service: Str, node: Str, version: u64) -> List<u8> {
   summary(node, version, counters_of([service], 1024, 7), 7)
 }
 
@@ -568,11 +564,11 @@ fn send_heartbeats(node: Str, version: u64, lasting: Duration) {
 
 test "the time that the server is down doesn't count against a lease" {
   with_server(["--lease", "2s"], () => {
-    expect send(summary_of("mail", "gone", 1)) == "accepted"
+    expect send(usual_summary("mail", "gone", 1)) == "accepted"
     wait(4.5s)
-    for node in ["a", "b"] { expect send(summary_of("mail", node, 1)) == "accepted" }
+    for node in ["a", "b"] { expect send(usual_summary("mail", node, 1)) == "accepted" }
 
-    if each(true, false) { kill() } else { send_sigterm() }
+    stop(each(Stop.all))
     wait(5s)
     start([])
     expect send(query("mail")) == "[a, b]"
@@ -584,7 +580,7 @@ test "the time that the server is down doesn't count against a lease" {
 
 test "the time that the disk is full doesn't count against a lease" {
   with_server(["--lease", "2s"], () => {
-    for node in ["a", "b"] { expect send(summary_of("mail", node, 1)) == "accepted" }
+    for node in ["a", "b"] { expect send(usual_summary("mail", node, 1)) == "accepted" }
 
     addition = delta("a", 2, base: 1, up: positions("web", 1024, 7))
     set_disk_fault(:full)
@@ -605,8 +601,8 @@ test "the time that the disk is full doesn't count against a lease" {
 
 test "a node stays listed after a start on a full disk" {
   with_server(["--lease", "2s"], () => {
-    expect send(summary_of("mail", "a", 1)) == "accepted"
-    if each(true, false) { kill() } else { send_sigterm() }
+    expect send(usual_summary("mail", "a", 1)) == "accepted"
+    stop(each(Stop.all))
     wait(5s)
     set_disk_fault(:full, optional: true)
     start([])
@@ -618,7 +614,7 @@ test "a node stays listed after a start on a full disk" {
 
 test "leases run again once the disk has room, even if no update comes" {
   with_server(["--lease", "2s"], () => {
-    expect send(summary_of("mail", "a", 1)) == "accepted"
+    expect send(usual_summary("mail", "a", 1)) == "accepted"
     set_disk_fault(:full)
     expect send(delta("a", 2, base: 1)) == "unavailable"
     wait(5s)
@@ -633,11 +629,11 @@ test "leases run again once the disk has room, even if no update comes" {
 test "a query that waits behind a failing write lists the nodes that were listed at that write" {
   with_server(["--lease", "2s"], () => {
     lease_ends = Clock.now() + 2s
-    expect send(summary_of("mail", "a", 1)) == "accepted"
+    expect send(usual_summary("mail", "a", 1)) == "accepted"
     set_disk_fault(:full)
     wait_until(lease_ends - 10ms)
     replies = tasks.all(
-      () => send(summary_of("mail", "b", 1), client: "b"),
+      () => send(usual_summary("mail", "b", 1), client: "b"),
       () => {
         _ = tasks.sleep(20ms)
         send(query("mail"))
@@ -649,14 +645,14 @@ test "a query that waits behind a failing write lists the nodes that were listed
 
 test "a node that dropped out just before one outage isn't brought back by the next" {
   with_server(["--lease", "2s"], () => {
-    expect send(summary_of("mail", "gone", 1)) == "accepted"
+    expect send(usual_summary("mail", "gone", 1)) == "accepted"
     wait(2s)
     set_disk_fault(:full)
-    expect send(summary_of("mail", "a", 1)) == "unavailable"
+    expect send(usual_summary("mail", "a", 1)) == "unavailable"
     wait(5s)
     expect send(query("mail")) == "[]"
     set_disk_fault(:ok)
-    expect send(summary_of("mail", "a", 1)) == "accepted"
+    expect send(usual_summary("mail", "a", 1)) == "accepted"
     kill()
     start([])
     expect send(query("mail")) == "[a]"
@@ -665,7 +661,7 @@ test "a node that dropped out just before one outage isn't brought back by the n
 
 test "a sync that hangs is an outage, however many requests wait for it" {
   with_server(["--lease", "3s"], () => {
-    for node in ["a", "b"] { expect send(summary_of("mail", node, 1)) == "accepted" }
+    for node in ["a", "b"] { expect send(usual_summary("mail", node, 1)) == "accepted" }
 
     is_busy = each(false, true)
     set_disk_fault(:slow(6s))
@@ -692,7 +688,7 @@ fn pause(time: Duration) { scenarios.main_host().pause(time) }
 
 test "the time that the server is paused doesn't count against a lease" {
   with_server(["--lease", "2s"], () => {
-    for node in ["a", "b"] { expect send(summary_of("mail", node, 1)) == "accepted" }
+    for node in ["a", "b"] { expect send(usual_summary("mail", node, 1)) == "accepted" }
 
     pause(4s)
     for attempt in 0..4 {
@@ -709,7 +705,7 @@ test "the time that the server is paused doesn't count against a lease" {
 test "a pause of under a second is only an outage if it's over half of the lease" {
   lease: Duration = each(1s, 2s)
   with_server(["--lease", "{lease}"], () => {
-    expect send(summary_of("mail", "a", 1)) == "accepted"
+    expect send(usual_summary("mail", "a", 1)) == "accepted"
     wait(lease - 700ms)
     pause(800ms)
     expect send(query("mail")) == if lease == 1s { "[a]" } else { "[]" }
@@ -718,9 +714,9 @@ test "a pause of under a second is only an outage if it's over half of the lease
 
 test "a query that waits out a pause lists just the nodes that were listed when it began" {
   with_server(["--lease", "2s"], () => {
-    expect send(summary_of("mail", "gone", 1)) == "accepted"
+    expect send(usual_summary("mail", "gone", 1)) == "accepted"
     wait(each(2s, 4.5s))
-    expect send(summary_of("mail", "a", 1)) == "accepted"
+    expect send(usual_summary("mail", "a", 1)) == "accepted"
     pause(4s)
     expect send(query("mail"), timeout: 5s) == "[a]"
   })
@@ -730,7 +726,7 @@ test "nodes that keep sending at the same time are never forgotten, whatever the
   set_time_limit(120s)
   with_server(["--lease", "3s"], () => {
     nodes = ["ann", "bo", "cy"]
-    for node in nodes { expect send(summary_of("mail", node, 1)) == "accepted" }
+    for node in nodes { expect send(usual_summary("mail", node, 1)) == "accepted" }
 
     // A node whose datagrams are lost or held up is silent, so the network is left alone.
     simulate(only: [:error, :crash, :power_loss], () => {
@@ -798,7 +794,7 @@ fn Fleet.run_for(edit self, time: Seconds, is_server_up: Bool, each_second: fn(F
       @next_heartbeat = began + 3.5s
       @version += 1
       if is_server_up {
-        _ = send(summary_of("mail", "steady", @version), "steady-{@version}")
+        _ = send(usual_summary("mail", "steady", @version), "steady-{@version}")
       }
     }
 
@@ -810,7 +806,7 @@ fn Fleet.run_for(edit self, time: Seconds, is_server_up: Bool, each_second: fn(F
 fn Fleet.add_silent_node(edit self) {
   name = "silent-{@silent.size}"
   listed_until = Clock.now() + fleet_lease
-  expect becomes_true(5s, () => send(summary_of("mail", name, 1), timeout: 5s) == "accepted")
+  expect becomes_true(5s, () => send(usual_summary("mail", name, 1), timeout: 5s) == "accepted")
   @silent.push(SilentNode { name, listed_until, gone_after: Clock.now() + fleet_lease })
 }
 
@@ -869,7 +865,7 @@ fn Fleet.count_outage(edit self, began: Moment, length: Duration) {
 
 fn check_fleet_through(spells: [Spell]) {
   with_server(["--lease", "{fleet_lease}"], () => {
-    expect send(summary_of("mail", "steady", 1)) == "accepted"
+    expect send(usual_summary("mail", "steady", 1)) == "accepted"
     var fleet = Fleet { next_heartbeat: Clock.now() }
     fleet.add_silent_node()
     for spell in spells {
@@ -959,7 +955,7 @@ const drastic_starts: List<Text> = [
 
 test "a start that finds its port in use leaves the summaries as they were" {
   with_server(() => {
-    expect send(summary_of("mail", "a", 1)) == "accepted"
+    expect send(usual_summary("mail", "a", 1)) == "accepted"
     send_sigterm()
     scenarios.udp_listen_at("something-else", 8090)
     for command in drastic_starts { expect scenarios.run_command(command).exit_code == 1 }
@@ -977,7 +973,7 @@ test "whatever ends a start before it listens, the summaries stay as they were" 
   obstacle = each(Obstacle.all)
   good_syncs = if obstacle is :failing_disk | :slow_disk { each(0..9) } else { 0 }
   with_server(() => {
-    expect send(summary_of("mail", "a", 1)) == "accepted"
+    expect send(usual_summary("mail", "a", 1)) == "accepted"
     stop(each(Stop.all))
     match obstacle {
       :full_disk => set_disk_fault(:full, optional: true)
@@ -1004,7 +1000,7 @@ test "whatever ends a start before it listens, the summaries stay as they were" 
 // ## Summaries in parts
 
 // One part of these services, in filters of the Python client's usual shape.
-fn part_of(services: [Str], node: Str, version: u64, number: Int, parts: Int) -> List<u8> {
+fn usual_part(services: [Str], node: Str, version: u64, number: Int, parts: Int) -> List<u8> {
   part(node, version, number, parts, wire.part_counters(services, number, parts, 1024, 7), 7)
 }
 
@@ -1022,15 +1018,14 @@ fn services_listing(node: Str, services: [Str]) -> Text {
 test "parts wait beside the old summary, through a restart, and the last one replaces it" {
   with_server(() => {
     all = ["mail", "ntp", "dns", "web"]
-    parts = List.filled_by(3, number => part_of(["dns", "web", "ntp"], "a", 2, number, 3))
-    expect ["dns", "web", "ntp"].map(service => wire.part_of(service, 3)) == [0, 0, 2]
+    parts = List.filled_by(3, number => usual_part(["dns", "web", "ntp"], "a", 2, number, 3))
+    expect ["dns", "web", "ntp"].map(service => wire.part_number(service, 3)) == [0, 0, 2]
 
     expect send(summary("a", 1, counters_of(["mail", "ntp"], 1024, 7), 7)) == "accepted"
     expect send(parts[2]) == "W 2"
     expect send(parts[0]) == "W 1"
     expect send(parts[0]) == "W 1"
-    how = each(Stop.all)
-    stop(how)
+    stop(each(Stop.all))
     start([])
     expect services_listing("a", all) == "mail ntp"
 
@@ -1043,17 +1038,12 @@ test "parts wait beside the old summary, through a restart, and the last one rep
   })
 }
 
-// Sixteen counters, of which the first few are 1.
-fn first_used(used: Int) -> List<u8> {
-  List.filled_by(16, at => if at < used { 1 } else { 0 })
-}
-
 test "each part is judged alone, and a delta's positions run through all of them" {
   with_server(["--budget", "0.25"], () => {
     over_budget = "over_budget 312500000000 250000000000"
-    expect send(part("a", 1, 0, 2, first_used(0), 1)) == "W 1"
-    expect send(part("a", 1, 1, 2, first_used(5), 1)) == over_budget
-    expect send(part("a", 1, 1, 2, first_used(4), 1)) == "accepted"
+    expect send(part("a", 1, 0, 2, first_used(0, size: 16), 1)) == "W 1"
+    expect send(part("a", 1, 1, 2, first_used(5, size: 16), 1)) == over_budget
+    expect send(part("a", 1, 1, 2, first_used(4, size: 16), 1)) == "accepted"
 
     expect send(delta("a", 2, 1, up: [0, 20])) == over_budget
     expect send(delta("a", 3, 1, up: [32])) == "bad_position 32"
@@ -1071,53 +1061,53 @@ test "each part is judged alone, and a delta's positions run through all of them
 test "a node has one waiting set, which only a higher version displaces" {
   with_server(() => {
     all = ["mail", "dns", "web"]
-    expect send(summary_of("mail", "a", 1)) == "accepted"
-    expect send(part_of(["dns"], "a", 5, 0, 2)) == "W 1"
-    expect send(part_of(["dns"], "a", 4, 1, 2)) == "out_of_order 5"
-    expect send(part_of(["dns"], "a", 5, 1, 3)) == "out_of_order 5"
-    expect send(part_of(["web"], "a", 7, 0, 2)) == "W 1"
-    expect send(part_of(["dns"], "a", 5, 1, 2)) == "out_of_order 7"
+    expect send(usual_summary("mail", "a", 1)) == "accepted"
+    expect send(usual_part(["dns"], "a", 5, 0, 2)) == "W 1"
+    expect send(usual_part(["dns"], "a", 4, 1, 2)) == "out_of_order 5"
+    expect send(usual_part(["dns"], "a", 5, 1, 3)) == "out_of_order 5"
+    expect send(usual_part(["web"], "a", 7, 0, 2)) == "W 1"
+    expect send(usual_part(["dns"], "a", 5, 1, 2)) == "out_of_order 7"
     expect send(delta("a", 2, base: 1)) == "accepted"
-    expect send(part_of(["web"], "a", 7, 1, 2)) == "accepted"
+    expect send(usual_part(["web"], "a", 7, 1, 2)) == "accepted"
     expect services_listing("a", all) == "web"
 
-    expect send(part_of(["dns"], "a", 8, 0, 2)) == "W 1"
-    expect send(summary_of("mail", "a", 9)) == "accepted"
-    expect send(part_of(["dns"], "a", 8, 1, 2)) == "out_of_order 9"
+    expect send(usual_part(["dns"], "a", 8, 0, 2)) == "W 1"
+    expect send(usual_summary("mail", "a", 9)) == "accepted"
+    expect send(usual_part(["dns"], "a", 8, 1, 2)) == "out_of_order 9"
     expect services_listing("a", all) == "mail"
   })
 }
 
 test "a node with only waiting parts has a place and a lease, but isn't listed" {
   with_server(["--lease", "2s", "--max-nodes", "1"], () => {
-    expect wire.part_of("mail", 2) == 0
-    expect send(part_of(["mail"], "a", 1, 0, 2)) == "W 1"
+    expect wire.part_number("mail", 2) == 0
+    expect send(usual_part(["mail"], "a", 1, 0, 2)) == "W 1"
     expect send(query("mail")) == "[]"
     expect send(delta("a", 2, base: 1)) == "unknown_node"
-    expect send(summary_of("mail", "b", 1)) == "registry_full"
-    expect send(part_of(["mail"], "b", 1, 0, 2)) == "registry_full"
+    expect send(usual_summary("mail", "b", 1)) == "registry_full"
+    expect send(usual_part(["mail"], "b", 1, 0, 2)) == "registry_full"
 
     wait(3.5s)
-    expect send(part_of(["mail"], "a", 1, 1, 2)) == "W 1"
+    expect send(usual_part(["mail"], "a", 1, 1, 2)) == "W 1"
     stop(each(Stop.all))
     wait(3s)
     start([])
-    expect send(part_of(["mail"], "a", 1, 0, 2)) == "accepted"
+    expect send(usual_part(["mail"], "a", 1, 0, 2)) == "accepted"
     expect send(query("mail")) == "[a]"
   })
 }
 
 test "parts that are behind the waiting set don't keep it" {
   with_server(["--lease", "2s"], () => {
-    expect send(part_of([], "a", 100, 0, 2)) == "W 1"
+    expect send(usual_part([], "a", 100, 0, 2)) == "W 1"
     began = Clock.now()
     for version in u64(1)..=3 {
       wait_until(began + 600ms * Int(version))
-      expect send(part_of([], "a", version, 0, 2)) == "out_of_order 100"
+      expect send(usual_part([], "a", version, 0, 2)) == "out_of_order 100"
     }
 
     wait_until(began + 2s)
-    expect send(part_of([], "a", 4, 0, 2)) == "W 1"
+    expect send(usual_part([], "a", 4, 0, 2)) == "W 1"
   })
 }
 
@@ -1125,7 +1115,7 @@ test "nor does a refused summary or delta that's behind it, if the node has noth
   with_server(["--lease", "2s"], () => {
     is_delta = each(true, false)
     began = Clock.now()
-    expect send(part_of([], "a", 100, 0, 2)) == "W 1"
+    expect send(usual_part([], "a", 100, 0, 2)) == "W 1"
     for version in u64(1)..=3 {
       wait_until(began + 600ms * Int(version))
       if is_delta {
@@ -1136,15 +1126,15 @@ test "nor does a refused summary or delta that's behind it, if the node has noth
     }
 
     wait_until(began + 2.4s)
-    expect send(part_of([], "a", 4, 0, 2)) == "W 1"
+    expect send(usual_part([], "a", 4, 0, 2)) == "W 1"
   })
 }
 
 test "a refused delta renews the lease if it isn't behind the set, or the node has a summary" {
   with_server(["--lease", "2s"], () => {
     has_summary = each(false, true)
-    if has_summary { expect send(summary_of("mail", "a", 1)) == "accepted" }
-    expect send(part_of([], "a", 100, 0, 2)) == "W 1"
+    if has_summary { expect send(usual_summary("mail", "a", 1)) == "accepted" }
+    expect send(usual_part([], "a", 100, 0, 2)) == "W 1"
     wait(1.5s)
     if has_summary {
       expect send(delta("a", 2, base: 0)) == "out_of_order 1"
@@ -1153,7 +1143,7 @@ test "a refused delta renews the lease if it isn't behind the set, or the node h
     }
 
     wait(1.5s)
-    expect send(part_of([], "a", 100, 1, 2)) == "accepted"
+    expect send(usual_part([], "a", 100, 1, 2)) == "accepted"
   })
 }
 
@@ -1161,11 +1151,11 @@ test "a summary has 2 to 64 parts, and at most 65,536 counters" {
   with_server(() => {
     widest = List.filled(16_384, u8(0))
     expect send(part("a", 1, 0, 4, widest, 7)) == "W 3"
-    expect send(part_of([], "b", 1, 63, 64)) == "W 63"
+    expect send(usual_part([], "b", 1, 63, 64)) == "W 63"
     expect send(part("c", 1, 0, 5, widest, 7)) == "malformed"
-    expect send(part_of([], "c", 1, 0, 1)) == "malformed"
-    expect send(part("c", 1, 0, 65, first_used(0), 7)) == "malformed"
-    expect send(part_of([], "c", 1, 2, 2)) == "malformed"
+    expect send(usual_part([], "c", 1, 0, 1)) == "malformed"
+    expect send(part("c", 1, 0, 65, first_used(0, size: 16), 7)) == "malformed"
+    expect send(usual_part([], "c", 1, 2, 2)) == "malformed"
   })
 }
 
@@ -1173,7 +1163,7 @@ test "a restart with a lower budget drops a whole summary if any of its parts is
   with_server(["--budget", "0.25"], () => {
     mail = counters_of(["mail"], 16, 1)
     expect send(part("a", 1, 0, 2, mail, 1)) == "W 1"
-    expect send(part("a", 1, 1, 2, first_used(4), 1)) == "accepted"
+    expect send(part("a", 1, 1, 2, first_used(4, size: 16), 1)) == "accepted"
     expect send(summary("b", 1, mail, 1)) == "accepted"
     expect send(query("mail")) == "[a, b]"
     stop(each(Stop.all))
@@ -1184,7 +1174,7 @@ test "a restart with a lower budget drops a whole summary if any of its parts is
 
 test "a part with the set's version has to agree with it, and if it doesn't, renews no lease" {
   with_server(["--lease", "2s"], () => {
-    expect send(summary_of("mail", "a", 1)) == "accepted"
+    expect send(usual_summary("mail", "a", 1)) == "accepted"
     expect send(part("a", 5, 0, 2, empty)) == "W 1"
     wait(1s)
     rival = each(
@@ -1203,20 +1193,20 @@ test "a part with the set's version has to agree with it, and if it doesn't, ren
 
 test "a part that's repeated or over the budget renews the lease, and leaves the set as it was" {
   with_server(["--lease", "2s"], () => {
-    for number in 0..2 { _ = send(part_of(["mail"], "a", 1, number, 2)) }
+    for number in 0..2 { _ = send(usual_part(["mail"], "a", 1, number, 2)) }
 
-    expect send(part_of(["dns"], "a", 5, 0, 2)) == "W 1"
+    expect send(usual_part(["dns"], "a", 5, 0, 2)) == "W 1"
     wait(1.5s)
     match each(0..4) {
-      0 => expect send(part_of(["dns"], "a", 5, 0, 2)) == "W 1"
-      1 => expect send(part_of(["mail"], "a", 1, 0, 2)) == "accepted"
+      0 => expect send(usual_part(["dns"], "a", 5, 0, 2)) == "W 1"
+      1 => expect send(usual_part(["mail"], "a", 1, 0, 2)) == "accepted"
       2 => expect send(part("a", 5, 1, 2, [1; 1024], 7)).starts_with("over_budget")
       else => expect send(part("a", 6, 0, 3, [1])).starts_with("over_budget")
     }
 
     wait(1.5s)
     expect send(query("mail")) == "[a]"
-    expect send(part_of(["dns"], "a", 5, 1, 2)) == "accepted"
+    expect send(usual_part(["dns"], "a", 5, 1, 2)) == "accepted"
     expect services_listing("a", ["mail", "dns"]) == "dns"
   })
 }
@@ -1224,8 +1214,8 @@ test "a part that's repeated or over the budget renews the lease, and leaves the
 test "refused parts are logged" {
   with_server(() => {
     since = checkpoint()
-    _ = send(part("ann", 5, 0, 2, percent_used(10), 2))
-    _ = send(part("ann", 5, 1, 2, percent_used(11), 2))
+    _ = send(part("ann", 5, 0, 2, first_used(10, size: 100), 2))
+    _ = send(part("ann", 5, 1, 2, first_used(11, size: 100), 2))
     _ = send(part("ann", 4, 0, 2, empty))
     _ = send(part("ann", 6, 2, 2, empty))
     expect refusals_logged(since) == [
@@ -1238,25 +1228,25 @@ test "refused parts are logged" {
 
 test "a new key drops split summaries and waiting parts" {
   with_server(() => {
-    for number in 0..2 { _ = send(part_of(["mail"], "a", 1, number, 2)) }
+    for number in 0..2 { _ = send(usual_part(["mail"], "a", 1, number, 2)) }
 
-    expect send(part_of(["mail"], "a", 2, 0, 2)) == "W 1"
+    expect send(usual_part(["mail"], "a", 2, 0, 2)) == "W 1"
     start(["REGISTRY_KEY={"ab".repeat(16)}"])
     start(["REGISTRY_KEY={wire.key_in_hex}"])
     expect send(query("mail")) == "[]"
-    expect send(part_of(["mail"], "a", 2, 1, 2)) == "W 1"
+    expect send(usual_part(["mail"], "a", 2, 1, 2)) == "W 1"
   })
 }
 
 test "waiting parts outlast a full disk, and a part that it refuses isn't counted" {
   with_server(["--lease", "2s"], () => {
-    expect send(part_of(["mail"], "a", 1, 0, 3)) == "W 2"
+    expect send(usual_part(["mail"], "a", 1, 0, 3)) == "W 2"
     set_disk_fault(:full)
-    expect send(part_of(["mail"], "a", 1, 1, 3)) == "unavailable"
+    expect send(usual_part(["mail"], "a", 1, 1, 3)) == "unavailable"
     wait(5s)
     set_disk_fault(:ok)
-    expect send(part_of(["mail"], "a", 1, 2, 3)) == "W 1"
-    expect send(part_of(["mail"], "a", 1, 1, 3)) == "accepted"
+    expect send(usual_part(["mail"], "a", 1, 2, 3)) == "W 1"
+    expect send(usual_part(["mail"], "a", 1, 1, 3)) == "accepted"
     expect send(query("mail")) == "[a]"
   })
 }
@@ -1267,13 +1257,13 @@ test "whatever fails while two versions' parts race, a node is listed, and never
   // Each version has `ntp`, and services of its own in both of its parts.
   versions: List<List<Text>> = [["ntp", "mail", "smtp"], ["ntp", "dns", "ftp"]]
   for services in versions {
-    expect Set.of(services[1..].map(service => wire.part_of(service, 2))).size == 2
+    expect Set.of(services[1..].map(service => wire.part_number(service, 2))).size == 2
   }
 
   with_server(["--lease", "720h"], () => {
-    expect send(summary_of("ntp", "a", 1)) == "accepted"
+    expect send(usual_summary("ntp", "a", 1)) == "accepted"
     parts = List.filled_by(4, i => {
-      part_of(versions[i / 2].map(name => name[..]), "a", u64(2 + i / 2), i % 2, 2)
+      usual_part(versions[i / 2].map(name => name[..]), "a", u64(2 + i / 2), i % 2, 2)
     })
 
     replies = simulate(() => tasks.map_index(4, i => {
@@ -1310,13 +1300,13 @@ fn lease_given(update: [u8]) -> u32? {
 test "a node that leaves is no longer listed, and may join again" {
   with_server(() => {
     expect send(summary("a", 1, counters_of(["mail", "dns"], 1024, 7), 7)) == "accepted"
-    expect send(summary_of("mail", "b", 1)) == "accepted"
+    expect send(usual_summary("mail", "b", 1)) == "accepted"
     expect lease_given(leave("a", 2)) == 0
     expect send(query("mail")) == "[b]"
     expect send(query("dns")) == "[]"
     expect send(delta("a", 3, base: 1)) == "unknown_node"
 
-    expect lease_given(summary_of("web", "a", 4)) == 30_000
+    expect lease_given(usual_summary("web", "a", 4)) == 30_000
     expect send(query("web")) == "[a]"
     expect send(query("mail")) == "[b]"
   })
@@ -1324,36 +1314,36 @@ test "a node that leaves is no longer listed, and may join again" {
 
 test "a leave frees a place in a full registry at once, and an unknown node's frees none" {
   with_server(["--max-nodes", "1"], () => {
-    expect send(summary_of("mail", "a", 1)) == "accepted"
-    expect send(summary_of("mail", "b", 1)) == "registry_full"
+    expect send(usual_summary("mail", "a", 1)) == "accepted"
+    expect send(usual_summary("mail", "b", 1)) == "registry_full"
     expect send(leave("ghost", 1)) == "left"
     expect send(query("mail")) == "[a]"
 
     expect send(leave("a", 2)) == "left"
-    expect send(summary_of("mail", "b", 2)) == "accepted"
+    expect send(usual_summary("mail", "b", 2)) == "accepted"
     expect send(query("mail")) == "[b]"
   })
 }
 
 test "a leave takes the waiting parts too, and outlasts any stop, and an upgrade" {
   with_server(["--max-nodes", "1"], () => {
-    expect send(summary_of("mail", "a", 1)) == "accepted"
-    expect send(part_of(["dns"], "a", 2, 0, 2)) == "W 1"
+    expect send(usual_summary("mail", "a", 1)) == "accepted"
+    expect send(usual_part(["dns"], "a", 2, 0, 2)) == "W 1"
     expect send(leave("a", 3)) == "left"
     stop(each(Stop.all))
     start([])
     if each(false, true) { start_build(1, []) }
     expect services_listing("a", ["mail", "dns"]) == ""
 
-    expect send(part_of([], "b", 1, 0, 2)) == "W 1"
+    expect send(usual_part([], "b", 1, 0, 2)) == "W 1"
     expect send(leave("b", 2)) == "left"
-    expect send(summary_of("mail", "c", 1)) == "accepted"
+    expect send(usual_summary("mail", "c", 1)) == "accepted"
   })
 }
 
 test "a forged, malformed or stale leave is refused and logged" {
   with_server(() => {
-    expect send(summary_of("mail", "a", 1)) == "accepted"
+    expect send(usual_summary("mail", "a", 1)) == "accepted"
     since = checkpoint()
     body = leave("a", 2)[12..]
     other_key = Key.from_hex("ab".repeat(16)) else panic("that's a key")
@@ -1371,12 +1361,12 @@ test "a forged, malformed or stale leave is refused and logged" {
 
 test "a leave can be repeated, but doesn't drop a node that has joined again or begun to" {
   with_server(() => {
-    expect send(summary_of("mail", "a", 1)) == "accepted"
+    expect send(usual_summary("mail", "a", 1)) == "accepted"
     for _ in 0..2 { expect send(leave("a", 2)) == "left" }
 
-    expect send(part_of(["web"], "a", 3, 0, 2)) == "W 1"
+    expect send(usual_part(["web"], "a", 3, 0, 2)) == "W 1"
     expect send(leave("a", 2)) == "out_of_order 3"
-    expect send(part_of(["web"], "a", 3, 1, 2)) == "accepted"
+    expect send(usual_part(["web"], "a", 3, 1, 2)) == "accepted"
     expect send(leave("a", 2)) == "out_of_order 3"
     expect send(query("web")) == "[a]"
   })
@@ -1384,8 +1374,8 @@ test "a leave can be repeated, but doesn't drop a node that has joined again or 
 
 test "a leave has to be above the summary and the waiting set, and if it isn't, renews no lease" {
   with_server(["--lease", "2s"], () => {
-    expect send(summary_of("mail", "a", 3)) == "accepted"
-    expect send(part_of([], "a", 5, 0, 2)) == "W 1"
+    expect send(usual_summary("mail", "a", 3)) == "accepted"
+    expect send(usual_part([], "a", 5, 0, 2)) == "W 1"
     wait(1s)
     stale = leave("a", each(2, 3, 4, 5))
     expect send(stale) == "out_of_order 5"
@@ -1400,19 +1390,19 @@ test "a leave has to be above the summary and the waiting set, and if it isn't, 
 
 test "a node may join again above its leave, or at any version after a lease, without its old parts" {
   with_server(() => {
-    expect send(part_of(["mail"], "a", 100, 0, 2)) == "W 1"
+    expect send(usual_part(["mail"], "a", 100, 0, 2)) == "W 1"
     expect send(leave("a", 101)) == "left"
     version: u64 = each(1, 100, 102)
     if version < 102 { wait(30.1s) }
-    expect send(part_of(["dns"], "a", version, 1, 2)) == "W 1"
-    expect send(part_of(["dns"], "a", version, 0, 2)) == "accepted"
+    expect send(usual_part(["dns"], "a", version, 1, 2)) == "W 1"
+    expect send(usual_part(["dns"], "a", version, 0, 2)) == "accepted"
     expect services_listing("a", ["mail", "dns"]) == "dns"
   })
 }
 
 test "copies of what a node sent before it left change nothing, even after a stop" {
   with_server(["--max-nodes", "1"], () => {
-    first = summary_of("mail", "a", 1)
+    first = usual_summary("mail", "a", 1)
     addition = delta("a", 2, base: 1, up: positions("web", 1024, 7))
     expect [first, addition, leave("a", 3)].map(update => send(update))
       == ["accepted", "accepted", "left"]
@@ -1421,23 +1411,23 @@ test "copies of what a node sent before it left change nothing, even after a sto
     if each(false, true) { start_build(1, []) }
 
     expect send(first) == "out_of_order 3"
-    expect send(part_of(["mail"], "a", 3, 0, 2)) == "out_of_order 3"
+    expect send(usual_part(["mail"], "a", 3, 0, 2)) == "out_of_order 3"
     expect send(addition) == "unknown_node"
     expect lease_given(leave("a", 3)) == 0
     expect services_listing("a", ["mail", "web"]) == ""
-    expect send(summary_of("mail", "b", 1)) == "accepted"
+    expect send(usual_summary("mail", "b", 1)) == "accepted"
     expect send(first) == "out_of_order 3"
   })
 }
 
 test "a summary from before a leave is refused even while newer parts are waiting" {
   with_server(() => {
-    expect send(summary_of("mail", "a", 1)) == "accepted"
+    expect send(usual_summary("mail", "a", 1)) == "accepted"
     expect send(leave("a", 2)) == "left"
-    expect send(part_of(["dns"], "a", 3, 0, 2)) == "W 1"
-    expect send(summary_of("mail", "a", 1)) == "out_of_order 2"
+    expect send(usual_part(["dns"], "a", 3, 0, 2)) == "W 1"
+    expect send(usual_summary("mail", "a", 1)) == "out_of_order 2"
     expect send(query("mail")) == "[]"
-    expect send(part_of(["dns"], "a", 3, 1, 2)) == "accepted"
+    expect send(usual_part(["dns"], "a", 3, 1, 2)) == "accepted"
     expect send(query("dns")) == "[a]"
   })
 }
@@ -1447,11 +1437,11 @@ test "an unknown node's highest leave is remembered for one lease" {
     for version in [u64(11), 5] { expect send(leave("a", version)) == "left" }
 
     for _ in 0..2 {
-      expect send(summary_of("web", "a", 7)) == "out_of_order 11"
+      expect send(usual_summary("web", "a", 7)) == "out_of_order 11"
       wait(1.5s)
     }
 
-    expect send(summary_of("web", "a", 7)) == "accepted"
+    expect send(usual_summary("web", "a", 7)) == "accepted"
     expect send(query("web")) == "[a]"
   })
 }
@@ -1468,7 +1458,7 @@ test "an outage doesn't count against the time that a leave is remembered" {
       }
       1 => {
         set_disk_fault(:full)
-        expect send(summary_of("mail", "a", 1)) == "unavailable"
+        expect send(usual_summary("mail", "a", 1)) == "unavailable"
         wait(5s)
         set_disk_fault(:ok)
       }
@@ -1479,17 +1469,17 @@ test "an outage doesn't count against the time that a leave is remembered" {
     }
 
     for _ in 0..2 {
-      expect send(summary_of("mail", "a", 1)) == "out_of_order 2"
+      expect send(usual_summary("mail", "a", 1)) == "out_of_order 2"
       wait(1.5s)
     }
 
-    expect send(summary_of("mail", "a", 1)) == "accepted"
+    expect send(usual_summary("mail", "a", 1)) == "accepted"
   })
 }
 
 test "a leave waits out a full disk, and the outage's end doesn't bring its node back" {
   with_server(["--lease", "2s"], () => {
-    for node in ["a", "b"] { expect send(summary_of("mail", node, 1)) == "accepted" }
+    for node in ["a", "b"] { expect send(usual_summary("mail", node, 1)) == "accepted" }
 
     set_disk_fault(:full)
     expect send(leave("a", 2)) == "unavailable"
@@ -1508,10 +1498,12 @@ test "a leave waits out a full disk, and the outage's end doesn't bring its node
 test "whatever fails while nodes leave and join at once, each accepted update is kept" {
   set_time_limit(120s)
   with_server(["--lease", "720h"], () => {
-    for node in ["gone", "back", "stays"] { expect send(summary_of("mail", node, 1)) == "accepted" }
+    for node in ["gone", "back", "stays"] {
+      expect send(usual_summary("mail", node, 1)) == "accepted"
+    }
 
     // The leave of `back` races with the summary that it sends once it has restarted.
-    updates = [leave("gone", 2), leave("back", 2), summary_of("web", "back", 3)]
+    updates = [leave("gone", 2), leave("back", 2), usual_summary("web", "back", 3)]
     replies = simulate(() => tasks.map_index(3, i => send(updates[i], client: "node-{i}")))
     expect replies[0] is "left" | "unavailable" | "no reply"
     expect replies[1] is "left" | "out_of_order 3" | "unavailable" | "no reply"
@@ -1523,7 +1515,7 @@ test "whatever fails while nodes leave and join at once, each accepted update is
     expect listed.contains("stays")
     if replies[0] == "left" {
       expect not listed.contains("gone")
-      expect send(summary_of("mail", "gone", 1)) == "out_of_order 2"
+      expect send(usual_summary("mail", "gone", 1)) == "out_of_order 2"
     }
 
     if replies[1] == "left" { expect not listed.contains("back") }

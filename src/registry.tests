@@ -48,7 +48,7 @@ fn Member.bytes(self) -> Int {
 
 fn positions(services: [Name], parts: Int = 1) -> List<u16> {
   services.flat_map(service => {
-    first = wire.part_of(service.name, parts) * size
+    first = wire.part_number(service.name, parts) * size
     wire.positions(service.name, size, hash_count).map(at => u16(first + at))
   })
 }
@@ -62,7 +62,7 @@ fn filter_of(services: [Name]) -> Filter {
 }
 
 fn in_part(services: [Name], number: Int, parts: Int) -> List<Name> {
-  services.filter(service => wire.part_of(service.name, parts) == number)
+  services.filter(service => wire.part_number(service.name, parts) == number)
 }
 
 // With two hashes, a budget of 25% allows half of a part's counters to be in use.

@@ -8,7 +8,7 @@ pub fn positions(service: Str, size: Int = 64, hash_count: Int = 3) -> List<Int>
   List.filled_by(hash_count, i => Int(siphash(key, concat([[u8(i)], service])) % u64(size)))
 }
 
-pub fn part_of(service: Str, parts: Int) -> Int {
+pub fn part_number(service: Str, parts: Int) -> Int {
   Int(siphash(key, concat([[u8(255)], service])) % u64(parts))
 }
 
@@ -40,7 +40,7 @@ pub fn part_counters(
   size: Int = 64,
   hash_count: Int = 3,
 ) -> List<u8> {
-  counters_of(services.filter(service => part_of(service, parts) == number), size, hash_count)
+  counters_of(services.filter(service => part_number(service, parts) == number), size, hash_count)
 }
 
 fn filter_fields(counters: [u8], hash_count: u8) -> List<u8> {
