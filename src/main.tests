@@ -2,8 +2,10 @@
 // main on a simulated network, disk and clock.
 import runtime
 import server/scenarios { kill, send_sigterm, set_disk_fault, start, wait }
-import ./wire { counters_of, delta, part, query, summary }
-import ./scenes/helpers { Stop, empty, first_used, send, stop, usual_part, usual_summary }
+import ./wire { counters_of, delta, leave, part, query, summary }
+import ./scenes/helpers {
+  Stop, empty, first_used, lease_given, send, stop, usual_part, usual_summary,
+}
 
 with scenarios
 
@@ -78,7 +80,7 @@ test "a new key drops every summary, and refuses a node that still has the old o
   with_server(() => {
     expect send(summary("ann", 1, counters_of(["mail"]))) == "accepted"
     kill()
-    start(["REGISTRY_KEY={"ab".repeat(16)}"])
+    start(["REGISTRY_KEY={wire.other_key_in_hex}"])
     expect send(summary("ann", 2, counters_of(["mail"]))) == "bad_signature"
     kill()
     start(["REGISTRY_KEY={wire.key_in_hex}"])
@@ -91,10 +93,21 @@ test "a new key drops split summaries and waiting parts" {
     for number in 0..2 { _ = send(usual_part(["mail"], "a", 1, number, 2)) }
 
     expect send(usual_part(["mail"], "a", 2, 0, 2)) == "W 1"
-    start(["REGISTRY_KEY={"ab".repeat(16)}"])
+    start(["REGISTRY_KEY={wire.other_key_in_hex}"])
     start(["REGISTRY_KEY={wire.key_in_hex}"])
     expect send(query("mail")) == "[]"
     expect send(usual_part(["mail"], "a", 2, 1, 2)) == "W 1"
+  })
+}
+
+test "a leave is remembered for as long as it was to be, despite a new key and a shorter lease" {
+  with_server(() => {
+    expect send(leave("a", 5)) == "left"
+    stop(each(Stop.all))
+    start(["REGISTRY_KEY={wire.other_key_in_hex}", "--listen", "127.0.0.1:8090", "--lease", "1s"])
+    wait(2s)
+    expect send(wire.signed_with_other_key(usual_summary("mail", "a", 5))) == "out_of_order 5"
+    expect lease_given(wire.signed_with_other_key(usual_summary("mail", "a", 6))) == 1000
   })
 }
 

@@ -4,6 +4,9 @@ import siphash { siphash }
 pub const key_in_hex = "000102030405060708090a0b0c0d0e0f"
 const key: [u8; 16] = [0, 1, 2, 3, 4, 5, 6, 7, 8, 9, 10, 11, 12, 13, 14, 15]
 
+pub const other_key_in_hex = "abababababababababababababababab"
+const other_key = [u8(0xab); 16]
+
 pub fn positions(service: Str, size: Int = 64, hash_count: Int = 3) -> List<Int> {
   List.filled_by(hash_count, i => Int(siphash(key, concat([[u8(i)], service])) % u64(size)))
 }
@@ -30,6 +33,12 @@ pub fn text_field(text: Str) -> List<u8> { concat([[u8(text.size)], text]) }
 pub fn update(kind: u8, node: Str, version: u64, change: [u8]) -> List<u8> {
   body = concat([text_field(node), version.be_bytes(), change])
   datagram(kind, siphash(key, concat([[kind], body])), body)
+}
+
+pub fn signed_with_other_key(request: [u8]) -> List<u8> {
+  kind = request[3]
+  body = request[12..]
+  datagram(kind, siphash(other_key, concat([[kind], body])), body)
 }
 
 // The counters of one part of these services.

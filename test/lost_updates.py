@@ -10,7 +10,7 @@ sys.dont_write_bytecode = True
 HERE = os.path.dirname(os.path.realpath(__file__))
 sys.path[:0] = [os.path.join(HERE, "helpers"), os.path.join(HERE, "..", "client")]
 from bloom_client import Node, Refused, query, reply_to
-from built_server import ADDRESS, KEY, refusal, server
+from built_server import ADDRESS, KEY, raises, refusal, server
 
 
 def lose(what, call, *arguments, **options):
@@ -45,6 +45,15 @@ def check_failed_delta(what, parts):
     assert listing(repeats) == ["mail", "web"]
     repeats.send_delta(removed=["web"])
     assert listing(repeats) == ["mail"]
+
+
+def check_calls_that_cant_be_sent():
+    node = Node(ADDRESS, KEY, "a")
+    node.send_summary(["mail"])
+    assert raises(ValueError, lambda: node.send_summary(["web"] * 16))
+    assert raises(OSError, lambda: node.send_delta(added=[f"svc-{number}" for number in range(5000)]))
+    assert node.send_delta(added=["dns"]) == 30
+    assert [query(ADDRESS, name) for name in ("mail", "dns", "web", "svc-0")] == [["a"], ["a"], [], []]
 
 
 def check_largest_failed_summary():
@@ -164,6 +173,9 @@ def check_leave_during_a_summary():
     node.send_summary(["mail"])
     assert listing(node) == ["mail"]
 
+
+with server("--data", "unsent"):
+    check_calls_that_cant_be_sent()
 
 with server("--lease", "10m", log=subprocess.DEVNULL):
     for what in "request", "reply":

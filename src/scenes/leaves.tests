@@ -2,7 +2,7 @@
 import server/scenarios { wait }
 import ../main { with_server }
 import ../wire { counters_of, delta, leave, query, summary }
-import ./helpers { lease_given, send, services_listing, usual_part, usual_summary }
+import ./helpers { lease_given, send, services_listing, usual_part, usual_summary, wait_until }
 
 with scenarios
 
@@ -100,5 +100,42 @@ test "an unknown node's highest leave is remembered for one lease" {
 
     expect send(usual_summary("web", "a", 7)) == "accepted"
     expect send(query("web")) == "[a]"
+  })
+}
+
+test "a repeated or lower leave starts the remembered lease again" {
+  with_server(["--lease", "2s"], () => {
+    began = Clock.now()
+    expect lease_given(leave("a", 5)) == 0
+    wait_until(began + 1.5s)
+    expect lease_given(leave("a", each(3, 5))) == 0
+    wait_until(began + 3s)
+    expect send(usual_summary("mail", "a", 5)) == "out_of_order 5"
+    wait_until(began + 4s)
+    expect send(usual_summary("mail", "a", 5)) == "accepted"
+    expect send(query("mail")) == "[a]"
+  })
+}
+
+test "an update from before a leave is told the node's own version, if that's in its way too" {
+  with_server(() => {
+    expect send(leave("a", 5)) == "left"
+    expect send(usual_summary("mail", "a", 7)) == "accepted"
+    expect send(usual_part(["mail"], "a", 9, 0, 2)) == "W 1"
+    expect send(usual_summary("mail", "a", 4)) == "out_of_order 7"
+    expect send(usual_part(["mail"], "a", 4, 0, 2)) == "out_of_order 9"
+    expect send(leave("a", 8)) == "out_of_order 9"
+    expect send(query("mail")) == "[a]"
+  })
+}
+
+test "a leave at the highest version only keeps its node out for a lease" {
+  with_server(["--lease", "2s"], () => {
+    highest = u64.max_value()
+    expect send(leave("a", highest)) == "left"
+    expect send(usual_summary("mail", "a", highest)) == "out_of_order 18446744073709551615"
+    wait(2.5s)
+    expect send(usual_summary("mail", "a", 0)) == "accepted"
+    expect send(query("mail")) == "[a]"
   })
 }

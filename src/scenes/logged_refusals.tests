@@ -1,7 +1,6 @@
 // What the log says of refused updates.
 import tasks
 import server/scenarios { checkpoint }
-import ../key { Key }
 import ../main { with_server }
 import ../wire { delta, leave, part, query, summary }
 import ./helpers { empty, first_used, refusals_logged, send, usual_summary }
@@ -49,9 +48,7 @@ test "a forged, malformed or stale leave is refused and logged" {
   with_server(() => {
     expect send(usual_summary("mail", "a", 1)) == "accepted"
     since = checkpoint()
-    body = leave("a", 2)[12..]
-    other_key = Key.from_hex("ab".repeat(16)) else panic("that's a key")
-    expect send(wire.datagram('L', other_key.signature('L', body), body)) == "bad_signature"
+    expect send(wire.signed_with_other_key(leave("a", 2))) == "bad_signature"
     expect send(wire.update('L', "a", 3, [0])) == "malformed"
     expect send(leave("a", 1)) == "out_of_order 1"
     expect refusals_logged(since) == [

@@ -94,3 +94,24 @@ test "copies of what a node sent before it left change nothing, even after a sto
     expect send(first) == "out_of_order 3"
   })
 }
+
+test "one snapshot keeps nodes with an old lease and a new one, parts and a leave" {
+  with_server(() => {
+    expect send(usual_summary("mail", "a", 1)) == "accepted"
+    stop(:sigterm)
+    start(["--listen", "127.0.0.1:8090", "--lease", "1h"])
+    expect send(usual_summary("mail", "b", 1)) == "accepted"
+    expect send(usual_part(["mail"], "c", 1, 0, 2)) == "W 1"
+    expect send(usual_part(["mail"], "c", 1, 1, 2)) == "accepted"
+    expect send(usual_part(["dns"], "c", 2, 0, 2)) == "W 1"
+    expect send(leave("d", 5)) == "left"
+
+    stop(:sigterm)
+    start(["--listen", "127.0.0.1:8090", "--lease", "1h"])
+    expect send(query("mail")) == "[a, b, c]"
+    expect send(usual_summary("mail", "d", 5)) == "out_of_order 5"
+    expect lease_given(usual_part(["dns"], "c", 2, 1, 2)) == 3_600_000
+    expect send(query("mail")) == "[a, b]"
+    expect send(query("dns")) == "[c]"
+  })
+}

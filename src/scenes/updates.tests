@@ -2,7 +2,7 @@
 import server/scenarios { wait }
 import ../main { with_server }
 import ../wire { counters_of, delta, positions, query, summary }
-import ./helpers { empty, first_used, send }
+import ./helpers { empty, first_used, send, usual_summary }
 
 with scenarios
 
@@ -90,5 +90,28 @@ test "a malformed request is refused, and anything else gets no reply" {
     expect send(wire.datagram('R', 1, [1])) == "no reply"
     expect send(wire.datagram('S', 1, [])) == "no reply"
     expect send("GET / HTTP/1.1\r\n\r\n") == "no reply"
+  })
+}
+
+// ## When several reasons are true
+
+test "a summary is refused for want of a place, or for its version, before its rate" {
+  with_server(["--max-nodes", "1"], () => {
+    full = [u8(1); 1024]
+    expect send(usual_summary("mail", "a", 5)) == "accepted"
+    expect send(summary("b", 1, full, 7)) == "registry_full"
+    expect send(summary("a", 5, full, 7)) == "out_of_order 5"
+    expect send(summary("a", 6, full, 7)) == "over_budget 1000000000000 10000000000"
+    expect send(query("mail")) == "[a]"
+  })
+}
+
+test "a delta is refused for its base, then its first bad position, then its lowest bad counter" {
+  with_server(() => {
+    expect send(summary("a", 1, [0; 1024], 7)) == "accepted"
+    expect send(delta("a", 2, base: 1, up: [9; 16], down: [3])) == "underflow 3"
+    expect send(delta("a", 2, base: 1, up: [3; 16], down: [9])) == "overflow 3"
+    expect send(delta("a", 2, base: 1, up: [2000], down: [3, 1500])) == "bad_position 2000"
+    expect send(delta("a", 2, base: 0, up: [2000])) == "out_of_order 1"
   })
 }

@@ -70,3 +70,12 @@ def refusal(send):
         send()
     except Refused as refused:
         return refused.reason
+
+
+def raises(error, call):
+    """Whether the call raises this very type. A TimeoutError doesn't count as an OSError."""
+    try:
+        call()
+    except error as raised:
+        return type(raised) is error
+    return False
