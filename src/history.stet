@@ -48,7 +48,8 @@ spec fn Promise.outlasts(self, node: Node, event: Event) -> Bool {
     :command(:configure(settings)) => settings.key_fingerprint == @settings.key_fingerprint
       and settings.budget == @settings.budget
       and settings.lease >= @settings.lease
-    :command(:forget_expired(now) | :resume(now, _)) | :next_page(_, now) => now <= @ends()
+    :command(:resume(began, _)) => began <= @ends()
+    :command(:forget_expired(now)) | :next_page(_, now) => now <= @ends()
     :command(:try_disk) | :restart_from_snapshot => true
   }
 }
@@ -128,8 +129,10 @@ spec fn Node.joins_in(self, event: Event) -> Bool {
     and update.change is :whole(_) | :part(_)
 }
 
+// A node that has left stays out for any length of time, if no summary or part comes in its name.
+//
 // Runs a command and then the `later` events. Returns the registry, or none if it wasn't a leave.
-pub fn after_leave(
+pub fn leave_lasts_until_a_join(
   take registry: Registry,
   node: Node,
   command: Command,
@@ -180,8 +183,10 @@ spec fn Node.is_past(self, version: u64, registry: Registry) -> Bool {
     and if entry.waiting is some(set) { set.version > version }
 }
 
+// For one lease, it stays out even if those do come, unless their version is above the leave's.
+//
 // Runs a leave, and then the `later` events. Returns the registry, or none if it wasn't a leave.
-pub fn within_a_lease_of_leave(
+pub fn leave_bars_older_joins_for_a_lease(
   take registry: Registry,
   node: Node,
   leave: Update,
@@ -254,6 +259,19 @@ spec fn Node.is_shut_out(self, version: u64, until: Moment, registry: Registry) 
     and left.ends >= until
 }
 
+// Whether each leave that shut the node out before an event still does, unless its time is up, and
+// only a newer summary or part has given the node a place.
+spec fn Node.stays_shut_out(self, event: Event, before: Registry, after: Registry) -> Bool {
+  has_joined = not before.entries.has(@name) and after.entries.has(@name)
+  every version: u64 {
+    every until: Moment {
+      if @is_shut_out(version, until, before) and event.is_by(until) {
+        @is_shut_out(version, until, after) and if has_joined { @joins_above(version, event) }
+      }
+    }
+  }
+}
+
 proof fn kept_promise_is_found(node: Node, promise: Promise, registry: Registry, now: Moment) {
   require node.is_summarized_in(registry) and promise.is_kept_in(node, registry)
   require now <= promise.ends()
@@ -291,17 +309,7 @@ fn run_event(edit registry: Registry, node: Node, event: Event) {
     not registry.entries.has(node.name)
   }
 
-  claim every version: u64 {
-    every until: Moment {
-      if node.is_shut_out(version, until, old registry) and event.is_by(until) {
-        node.is_shut_out(version, until, registry)
-          and if not (old registry).entries.has(node.name)
-              and not node.joins_above(version, event) {
-                not registry.entries.has(node.name)
-              }
-      }
-    }
-  }
+  claim node.stays_shut_out(event, old registry, registry)
 
   match event {
     :command(command) => _ = run_command(edit registry, node, command) catch _ {}
@@ -317,17 +325,7 @@ fn run_command(edit registry: Registry, node: Node, command: Command) -> Receipt
     registry.entries.value_of(update.node)?.stored?.version == update.version
   }
 
-  claim every version: u64 {
-    every until: Moment {
-      if node.is_shut_out(version, until, old registry) and Event.command(command).is_by(until) {
-        node.is_shut_out(version, until, registry)
-          and if not (old registry).entries.has(node.name)
-              and not node.joins_above(version, :command(command)) {
-                not registry.entries.has(node.name)
-              }
-      }
-    }
-  }
+  claim node.stays_shut_out(:command(command), old registry, registry)
 
   spec stored = registry.entries.value_of(node.name)?.stored
   receipt = engine.execute(edit registry, command)

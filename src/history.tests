@@ -31,6 +31,7 @@ test "a client collects a node's name while the registry changes between its pag
     :command(:resume(now, now + 1s)),
     :command(:forget_expired(now + 30s)),
     :restart_from_snapshot,
+    :command(:try_disk),
     :next_page(65, now + 30s),
   ]
 
@@ -43,7 +44,8 @@ test "a client collects a node's name while the registry changes between its pag
   }
 
   update = Update { node: "bo", version: 1, id: 1, change: :whole(full) }
-  expect names_after(node, earlier, update, now, now, true, later[..6], service) is none
+  expect names_after(node, earlier, update, now, now, true, later[..later.size - 1], service)
+    is none
   expect names_after(node, earlier, update, now, now, true, later, service) is some(names)
     and names == [long[..], "bo"]
 }
@@ -66,6 +68,6 @@ test "a node that has left stays out until it sends a newer summary" {
   ]
 
   expect registry.entries.has("bo")
-  expect after_leave(registry, node, leave, later[..3])?.entries.size == 0
-  expect after_leave(registry, node, leave, later)?.entries.size == 1
+  expect leave_lasts_until_a_join(registry, node, leave, later[..3])?.entries.size == 0
+  expect leave_lasts_until_a_join(registry, node, leave, later)?.entries.size == 1
 }
