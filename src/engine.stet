@@ -8,6 +8,11 @@ import server/state_machine
 import ./outages { Outages, Reading, lease_time }
 import ./registry { NodeName, Page, Query, Receipt, Refusal, Registry, Settings, Update }
 
+// A command holds all that its result depends on, since the log runs it again after a crash. For an
+// update, that includes whether memory was short, and when any outage began. Each of those got a
+// new case, so that earlier logs could still be read. `:accept_in_outage` could stand for all
+// three, but saved logs have the other two, which are also shorter. `command_for` chooses among
+// them.
 pub type Command =
   | configure(Settings)
   | accept(Update, Moment)
@@ -136,11 +141,11 @@ pub fn keep_leases() {
   _ = tasks.all(outages.watch_for_stalls, end_outages, forget_expired_nodes)
 }
 
-// A failed write begins an outage.
+// Every command is logged by this, so that a write which fails or hangs is noticed.
 fn write(take command: Command, now: Moment) -> Receipt? {
-  _pending = outages.pending_write()
+  pending = outages.watch_write(now)
   state_machine.execute(Engine, command) catch error.Error(failure) {
-    Outages.note_failure(now)
+    pending.note_failure()
     fail failure
   }
 }

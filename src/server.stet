@@ -5,15 +5,12 @@ import tasks
 import ./backlog { Backlog, Share }
 import ./engine
 import ./key { Key }
-import ./outages { Outages }
+import ./outages
 import ./protocol { Problem, Request }
 import ./refusal_log
 import ./registry { Lease, Refusal }
 
 const task_size = 16 << 10  // A waiting task's stack and bookkeeping, in bytes.
-
-// A burst or a flood can fill the backlog, but an ordinary disk makes room in it sooner than this.
-const slow_turn = 50ms
 
 data Datagram { sender: net.Peer, bytes: List<u8>, share: Share }
 
@@ -48,21 +45,11 @@ fn next_datagram(socket: net.Socket) -> tasks.Next<Datagram> {
   }
 }
 
-// No node is heard during this wait. If it lasts, and the server is mostly idle, it's the disk that
-// can't keep up, which is as bad as a failed write. Returns none if it's canceled.
+// Returns none if it's canceled.
 fn wait_for_turn(datagram: [u8]) -> Share? {
   bytes = memory_needed(datagram)
   if take Backlog.try_take(bytes) is some(share) { return share }
-  while not tasks.is_canceled() {
-    Outages.note_full_backlog()
-    since = Clock.now()
-    idle_before = outages.idle_time()
-    turn = tasks.limit_waits(slow_turn, () => backlog.wait_for_share(bytes))
-    if take turn is :ok(share) { return share }
-    if outages.idle_time() - idle_before > slow_turn / 2 { Outages.note_failure(since) }
-  }
-
-  none
+  outages.watch_backlog(() => backlog.wait_for_share(bytes))
 }
 
 // About the most memory that a request takes, in its task and in the engine together.
