@@ -2,7 +2,6 @@
 """Floods the built server, whose memory has a limit, with requests that it can't keep up with."""
 import os
 import socket
-import struct
 import sys
 import time
 from concurrent.futures import ThreadPoolExecutor
@@ -10,7 +9,8 @@ from concurrent.futures import ThreadPoolExecutor
 sys.dont_write_bytecode = True
 HERE = os.path.dirname(os.path.realpath(__file__))
 sys.path[:0] = [os.path.join(HERE, "helpers"), os.path.join(HERE, "..", "client")]
-from bloom_client import Node, query, siphash, text_field
+import datagrams
+from bloom_client import Node, query
 from built_server import ADDRESS, KEY, refusal, retry_no_refusals, server
 
 retry_no_refusals()
@@ -25,31 +25,23 @@ def join(name):
     return node
 
 
-def query_datagram(service, size):
-    return (b"CB1Q" + bytes(8) + text_field(service)).ljust(size, b"\0")
-
-
-def update_datagram(kind, change):
-    """Its version is too low, so it changes nothing. But it has to wait for the disk."""
-    body = text_field(NAMES[0]) + struct.pack(">Q", 1) + change
-    return b"CB1" + kind + struct.pack(">Q", siphash(KEY, kind + body)) + body
-
-
-HEARTBEAT = update_datagram(b"D", bytes(12))
+# This node's updates are at too low a version, so they change nothing. But they wait for the disk.
+SENDER = NAMES[0]
+HEARTBEAT = datagrams.delta(SENDER, 1, base=0)
 
 # Each kind of request, at its smallest and its largest.
 FLOODS = {
-    "the largest queries": query_datagram("mail", 65507),
-    "ordinary queries": query_datagram("mail", 1200),
-    "the smallest queries": query_datagram("time", 78),
-    "the largest summaries": update_datagram(b"S", struct.pack(">BH", 1, 16384) + bytes(8192)),
-    "the smallest summaries": update_datagram(b"S", struct.pack(">BH", 1, 1) + bytes(1)),
-    "the largest parts": update_datagram(b"P", struct.pack(">BBBH", 0, 4, 1, 16384) + bytes(8192)),
-    "the smallest parts": update_datagram(b"P", struct.pack(">BBBH", 0, 64, 1, 1) + bytes(1)),
-    "the largest deltas": update_datagram(b"D", struct.pack(">QH", 0, 32736) + bytes(65474)),
+    "the largest queries": datagrams.query("mail", 65507),
+    "ordinary queries": datagrams.query("mail", 1200),
+    "the smallest queries": datagrams.query("time", 78),
+    "the largest summaries": datagrams.summary(SENDER, 1, [0] * 16384),
+    "the smallest summaries": datagrams.summary(SENDER, 1, [0]),
+    "the largest parts": datagrams.empty_part(Node(ADDRESS, KEY, SENDER, size=16384, parts=4), 1, 0),
+    "the smallest parts": datagrams.empty_part(Node(ADDRESS, KEY, SENDER, size=1, parts=64), 1, 0),
+    "the largest deltas": datagrams.delta(SENDER, 1, base=0, ups=[0] * 32736),
     "the smallest deltas": HEARTBEAT,
-    "leaves": update_datagram(b"L", b""),
-    "forged updates": b"CB1S".ljust(65507, b"\0"),
+    "leaves": datagrams.leave(SENDER, 1),
+    "forged updates": datagrams.forged_summary(65507),
 }
 
 
@@ -64,9 +56,8 @@ def flood(datagram, seconds):
 
 
 def fill_memory():
-    summary = struct.pack(">BH", 1, 4096) + bytes(2048)
     for number in range(10_000):
-        if refusal(lambda: Node(ADDRESS, KEY, f"large-{number}").send_update(b"S", summary)):
+        if refusal(lambda: Node(ADDRESS, KEY, f"large-{number}", size=4096).send_summary([])):
             return
     raise AssertionError("memory was never short")
 

@@ -2,7 +2,6 @@
 """Fills the built server's memory, which a simulated one has no limit on."""
 import os
 import signal
-import struct
 import sys
 from concurrent.futures import ThreadPoolExecutor
 
@@ -23,8 +22,7 @@ SIZE = 8193
 
 def is_refused(node):
     """Sends a whole summary that holds no services."""
-    summary = struct.pack(">BH", node.hash_count, SIZE) + bytes((SIZE + 1) // 2)
-    reason = refusal(lambda: node.send_update(b"S", summary))
+    reason = refusal(lambda: node.send_summary([]))
     assert reason in (None, "unavailable"), reason
     return reason is not None
 

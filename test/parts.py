@@ -2,7 +2,6 @@
 """Sends summaries in parts to the built server, through the Python client."""
 import os
 import signal
-import struct
 import sys
 import time
 from unittest import mock
@@ -10,8 +9,9 @@ from unittest import mock
 sys.dont_write_bytecode = True
 HERE = os.path.dirname(os.path.realpath(__file__))
 sys.path[:0] = [os.path.join(HERE, "helpers"), os.path.join(HERE, "..", "client")]
+import datagrams
 from bloom_client import Node, query, reply_to
-from built_server import ADDRESS, KEY, refusal, retry_no_refusals, server
+from built_server import ADDRESS, KEY, raises, refusal, retry_no_refusals, server
 
 retry_no_refusals()
 
@@ -70,10 +70,6 @@ def check_return_after_a_script():
         assert query(ADDRESS, "web") == ["split"]
 
 
-def empty_part(node, number):
-    return struct.pack(">BBBH", number, node.parts, node.hash_count, node.size) + bytes(node.size // 2)
-
-
 def check_largest_summaries():
     """Each node has the largest summary, takes the largest delta, and has most of another waiting."""
     services = [str(number) for number in range(200)]
@@ -83,10 +79,11 @@ def check_largest_summaries():
     with server(*options, stop=signal.SIGKILL):
         for node in nodes:
             node.send_summary(services)
-            positions = struct.pack(">16353H", 16352, *range(65535, 127, -4))
-            node.send_update(b"D", struct.pack(">Q", node.accepted_version) + positions * 2)
-            parts = [empty_part(node, number) for number in range(1, node.parts)]
-            assert never_completes(lambda: node.send_update(b"P", *parts, rounds=1))
+            positions = range(65535, 127, -4)
+            delta = datagrams.delta(node.name, node.version + 1, node.version, positions, positions)
+            assert datagrams.send(delta) == "accepted"
+            for number in range(1, node.parts):
+                assert datagrams.send(datagrams.empty_part(node, node.version + 2, number)) == "waiting"
 
     # The first start replays the log, and the second loads the snapshot that the first left.
     for _ in range(2):
@@ -95,17 +92,8 @@ def check_largest_summaries():
 
     with server(*options):
         for node in nodes:
-            node.version -= 1  # back to the version that's waiting
-            node.send_update(b"P", empty_part(node, 0))
+            assert datagrams.send(datagrams.empty_part(node, node.version + 2, 0)) == "accepted"
         assert not any(query(ADDRESS, service) for service in services)
-
-
-def never_completes(send):
-    try:
-        send()
-        return False
-    except TimeoutError:
-        return True
 
 
 def check_parts_are_sent_again():
@@ -133,7 +121,7 @@ def check_only_acceptance_is_success():
     with server("--data", "ann", "--lease", "10m"):
         node.send_summary(["mail"])
         with mock.patch("bloom_client.reply_to", return_value=(b"W", b"\1")) as sent:
-            assert never_completes(lambda: node.send_summary(["dns"]))
+            assert raises(TimeoutError, lambda: node.send_summary(["dns"]))
         assert sent.call_count == 5 * 2
 
         second_part = [name for name in map(str, range(600)) if node.positions([name])[0] >= 1024]

@@ -2,7 +2,6 @@
 """Runs the built server on real sockets, with the Python client, up to its largest sizes."""
 import os
 import signal
-import struct
 import sys
 import time
 from concurrent.futures import ThreadPoolExecutor
@@ -10,6 +9,7 @@ from concurrent.futures import ThreadPoolExecutor
 sys.dont_write_bytecode = True
 HERE = os.path.dirname(os.path.realpath(__file__))
 sys.path[:0] = [os.path.join(HERE, "helpers"), os.path.join(HERE, "..", "client")]
+import datagrams
 from bloom_client import Node, query, siphash
 from built_server import ADDRESS, KEY, refusal, retry_no_refusals, server
 
@@ -37,8 +37,9 @@ def check_largest_datagrams():
     services = [str(i).rjust(255, "s") for i in range(200)]
     with server("--data", "large", "--lease", "10m"):
         node.send_summary(services)
-        positions = struct.pack(">H", 16352) + struct.pack(">16352H", *range(16352))
-        node.send_update(b"D", struct.pack(">Q", node.accepted_version) + positions * 2)
+        positions = range(16352)
+        delta = datagrams.delta(node.name, node.version + 1, node.version, positions, positions)
+        assert datagrams.send(delta) == "accepted"
         assert all(query(ADDRESS, service, 65507) == [node.name] for service in services)
 
 

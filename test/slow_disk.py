@@ -3,7 +3,6 @@
 import contextlib
 import os
 import socket
-import struct
 import subprocess
 import sys
 import time
@@ -11,7 +10,8 @@ import time
 sys.dont_write_bytecode = True
 HERE = os.path.dirname(os.path.realpath(__file__))
 sys.path[:0] = [os.path.join(HERE, "helpers"), os.path.join(HERE, "..", "client")]
-from bloom_client import REASONS, query, siphash, text_field
+import datagrams
+from bloom_client import REASONS, query
 from built_server import ADDRESS, KEY, delayed, server
 
 
@@ -27,20 +27,21 @@ class Fleet:
 
     def send(self, name):
         version = self.versions[name]
-        kind, change = b"D", struct.pack(">QHH", version - 1, 0, 0)
         if version == 1:
-            kind, change = b"S", struct.pack(">BHB", 1, 1, 0x10)  # which matches any service
-        body = text_field(name) + struct.pack(">Q", version) + change
-        signature = struct.pack(">Q", siphash(KEY, kind + body))
-        self.unanswered[signature] = name
-        self.socket.send(b"CB1" + kind + signature + body)
+            update = datagrams.summary(name, version, [1])  # which matches any service
+        else:
+            update = datagrams.delta(name, version, base=version - 1)
+        _, update_id, _ = datagrams.split(update)
+        self.unanswered[update_id] = name
+        self.socket.send(update)
 
     def read_replies(self):
         with contextlib.suppress(BlockingIOError):
             while reply := self.socket.recv(100, socket.MSG_DONTWAIT):
-                if reply[3:4] == b"R":
-                    self.refusals.add(REASONS[reply[12]])
-                elif name := self.unanswered.pop(reply[4:12], None):
+                kind, update_id, body = datagrams.split(reply)
+                if kind == b"R":
+                    self.refusals.add(REASONS[body[0]])
+                elif name := self.unanswered.pop(update_id, None):
                     self.versions[name] += 1
 
     def run_for(self, seconds):

@@ -2,12 +2,12 @@
 """Fills the built server's memory with split summaries and waiting parts."""
 import os
 import signal
-import struct
 import sys
 
 sys.dont_write_bytecode = True
 HERE = os.path.dirname(os.path.realpath(__file__))
 sys.path[:0] = [os.path.join(HERE, "helpers"), os.path.join(HERE, "..", "client")]
+import datagrams
 from bloom_client import Node, query
 from built_server import ADDRESS, KEY, refusal, retry_no_refusals, server
 
@@ -15,16 +15,12 @@ retry_no_refusals()
 
 MEMORY = {"STET_MEMORY": "16M"}
 
+# The client's deltas have lower versions, and so leave parts of this one waiting.
+NEXT_VERSION = 1 << 63
 
-def send_parts(node, numbers):
-    """Sends some parts of an empty summary. Returns "waiting", a refusal, or None if it's accepted."""
-    fields = struct.pack(">BH", node.hash_count, node.size) + bytes((node.size + 1) // 2)
-    parts = [bytes([number, node.parts]) + fields for number in numbers]
-    try:
-        return refusal(lambda: node.send_update(b"P", *parts, rounds=1))
-    except TimeoutError as error:
-        assert "parts" in str(error)
-        return "waiting"
+
+def send_next_part(node, number):
+    return datagrams.send(datagrams.empty_part(node, NEXT_VERSION, number))
 
 
 def fill_memory(size, parts):
@@ -32,18 +28,17 @@ def fill_memory(size, parts):
     nodes, refusals = [], 0
     while refusals < 20:
         node = Node(ADDRESS, KEY, f"node-{len(nodes):05}", size=size, hash_count=2, parts=parts)
-        node.version = 0
-        if reason := send_parts(node, range(parts)):
+        if reason := refusal(lambda: node.send_summary([])):
             assert reason == "unavailable", reason
             refusals += 1
             continue
         nodes.append(node)
         refusals = 0
 
-        # Its deltas will have lower versions, and so leave the set waiting.
-        node.version = 100
-        assert send_parts(node, range(1, parts)) in ("waiting", "unavailable")
-        node.version = node.accepted_version
+        for number in range(1, parts):
+            if (reply := send_next_part(node, number)) != "waiting":
+                assert reply == "unavailable", reply
+                break
     return nodes
 
 
@@ -61,8 +56,7 @@ def check_fleet(size, parts):
 
         # A last part frees the old summary, so it needs no more room.
         first = fleet.pop(0)
-        first.version = 100
-        assert send_parts(first, [0]) is None
+        assert send_next_part(first, 0) == "accepted"
         check_deltas_are_taken(fleet, "mail")
 
     # In the same memory, the first start replays the log, and the second loads a snapshot.
