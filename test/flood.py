@@ -11,7 +11,8 @@ HERE = os.path.dirname(os.path.realpath(__file__))
 sys.path[:0] = [os.path.join(HERE, "helpers"), os.path.join(HERE, "..", "client")]
 import datagrams
 from bloom_client import Node, query
-from built_server import ADDRESS, KEY, refusal, retry_no_refusals, server
+from built_server import ADDRESS, KEY, retry_no_refusals, server
+from full_memory import fill_memory
 
 retry_no_refusals()
 
@@ -55,13 +56,6 @@ def flood(datagram, seconds):
             connection.send(HEARTBEAT)
 
 
-def fill_memory():
-    for number in range(10_000):
-        if refusal(lambda: Node(ADDRESS, KEY, f"large-{number}", size=4096).send_summary([])):
-            return
-    raise AssertionError("memory was never short")
-
-
 def check_floods(node):
     for name, datagram in FLOODS.items():
         flood(datagram, seconds=1)
@@ -81,7 +75,7 @@ with open("log", "w") as log, server(*OPTIONS, environment={"STET_MEMORY": "16M"
         nodes = list(pool.map(join, NAMES))
 
     check_floods(nodes[-1])
-    fill_memory()
+    fill_memory("large", size=4096, refusals_in_a_row=1)
     check_floods(nodes[-1])
 
 # This is the lowest limit that the runtime allows, and the server still starts again under it.

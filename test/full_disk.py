@@ -11,14 +11,12 @@ sys.dont_write_bytecode = True
 HERE = os.path.dirname(os.path.realpath(__file__))
 sys.path[:0] = [os.path.join(HERE, "helpers"), os.path.join(HERE, "..", "client")]
 from bloom_client import Node, query
-from built_server import ADDRESS, KEY, refusal, retry_no_refusals, server
+from built_server import ADDRESS, KEY, refusal, retry_no_refusals, server, skip
 
 retry_no_refusals()
 
 if not hasattr(resource, "prlimit"):
-    with open(os.environ["SKIP_FILE"], "w") as reason:
-        reason.write("this system can't change another process's limits")
-    sys.exit()
+    skip("this system can't change another process's limits")
 
 RECOVERY_SECONDS = 2
 

@@ -9,7 +9,8 @@ sys.dont_write_bytecode = True
 HERE = os.path.dirname(os.path.realpath(__file__))
 sys.path[:0] = [os.path.join(HERE, "helpers"), os.path.join(HERE, "..", "client")]
 from bloom_client import Node, query
-from built_server import ADDRESS, KEY, refusal, retry_no_refusals, server
+from built_server import ADDRESS, KEY, retry_no_refusals, server
+from full_memory import check_deltas_are_taken, fill_memory, is_refused
 
 retry_no_refusals()
 
@@ -20,41 +21,14 @@ MEMORY = {"STET_MEMORY": "32M"}
 SIZE = 8193
 
 
-def is_refused(node):
-    """Sends a whole summary that holds no services."""
-    reason = refusal(lambda: node.send_summary([]))
-    assert reason in (None, "unavailable"), reason
-    return reason is not None
-
-
-def fill_memory(prefix="node"):
-    """Adds nodes until many in a row are refused, and returns those that got in."""
-    nodes, refusals = [], 0
-    for number in range(10_000):
-        node = Node(ADDRESS, KEY, f"{prefix}-{number:05}", size=SIZE, hash_count=2)
-        if not is_refused(node):
-            nodes.append(node)
-            refusals = 0
-        # The engine's own buffers come and go, so there may be room again just after a refusal.
-        elif (refusals := refusals + 1) == 20:
-            return nodes
-    raise AssertionError("memory was never short")
-
-
 def check_summaries_are_taken(nodes):
     """A node may renew its lease by sending its whole summary again, which needs no more room."""
     with ThreadPoolExecutor(8) as pool:
         assert not any(pool.map(is_refused, nodes)), "a listed node's summary was refused"
 
 
-def check_deltas_are_taken(nodes, service):
-    with ThreadPoolExecutor(8) as pool:
-        list(pool.map(lambda node: node.send_delta(added=[service]), nodes))
-    assert query(ADDRESS, service) == [node.name for node in nodes]
-
-
 with server(*OPTIONS, environment=MEMORY, stop=signal.SIGKILL):
-    fleet = fill_memory()
+    fleet = fill_memory("node", SIZE)
     assert len(fleet) * SIZE > 16 << 20, "summaries were refused with half of the memory free"
     check_summaries_are_taken(fleet)
     check_deltas_are_taken(fleet, "mail")
@@ -67,8 +41,8 @@ for service in "dns", "web":
 
 # Nodes can leave when memory is short, and others can then have their room.
 with server(*OPTIONS, environment=MEMORY):
-    fill_memory("extra")
+    fill_memory("extra", SIZE)
     with ThreadPoolExecutor(8) as pool:
         assert set(pool.map(Node.leave, [Node(ADDRESS, KEY, "ghost"), *fleet])) == {0}
     assert query(ADDRESS, "mail") == []
-    assert len(fill_memory("next")) > 0.9 * len(fleet), "the nodes that left still take memory"
+    assert len(fill_memory("next", SIZE)) > 0.9 * len(fleet), "the nodes that left still take memory"

@@ -8,8 +8,9 @@ sys.dont_write_bytecode = True
 HERE = os.path.dirname(os.path.realpath(__file__))
 sys.path[:0] = [os.path.join(HERE, "helpers"), os.path.join(HERE, "..", "client")]
 import datagrams
-from bloom_client import Node, query
-from built_server import ADDRESS, KEY, refusal, retry_no_refusals, server
+from bloom_client import query
+from built_server import ADDRESS, retry_no_refusals, server
+from full_memory import check_deltas_are_taken, fill_memory
 
 retry_no_refusals()
 
@@ -23,35 +24,18 @@ def send_next_part(node, number):
     return datagrams.send(datagrams.empty_part(node, NEXT_VERSION, number))
 
 
-def fill_memory(size, parts):
-    """Each node gets a summary, and all but the first part of another if there's room."""
-    nodes, refusals = [], 0
-    while refusals < 20:
-        node = Node(ADDRESS, KEY, f"node-{len(nodes):05}", size=size, hash_count=2, parts=parts)
-        if reason := refusal(lambda: node.send_summary([])):
-            assert reason == "unavailable", reason
-            refusals += 1
-            continue
-        nodes.append(node)
-        refusals = 0
-
-        for number in range(1, parts):
-            if (reply := send_next_part(node, number)) != "waiting":
-                assert reply == "unavailable", reply
-                break
-    return nodes
-
-
-def check_deltas_are_taken(nodes, service):
-    for node in nodes:
-        node.send_delta(added=[service])
-    assert query(ADDRESS, service) == [node.name for node in nodes]
+def leave_parts_waiting(node):
+    """Sends all but the first part of another summary, while there's room."""
+    for number in range(1, node.parts):
+        if (reply := send_next_part(node, number)) != "waiting":
+            assert reply == "unavailable", reply
+            return
 
 
 def check_fleet(size, parts):
     options = ("--lease", "10m", "--data", f"in-{parts}")
     with server(*options, environment=MEMORY, stop=signal.SIGKILL):
-        fleet = fill_memory(size, parts)
+        fleet = fill_memory("node", size, parts, after_joining=leave_parts_waiting)
         assert len(fleet) * size * (2 * parts - 1) > 6 << 20, "parts were refused too soon"
 
         # A last part frees the old summary, so it needs no more room.
