@@ -131,8 +131,8 @@ The ranges of sizes, counters, hash counts and parts, and the characters of name
 - That through stops, crashes, pauses and disks that are full, fail, hang or are slow, a node that keeps sending stays listed, and a silent one drops out on time. Those run in simulation. On the built server, test/full_disk.py stops its writes, test/stalls.py pauses it and hangs a write, and test/slow_disk.py slows its syncs and writes. The last two need strace.
 - That an accepted update, a leave or a waiting part survives a crash, a power failure, a full disk or an upgrade. Those run the real server in simulation.
 - That racing deltas on the real server form one history and keep the counters in bounds, with crashes and disk faults too. The same for two summaries' racing parts, which never mix, and for a leave that races with its node's next summary.
-- The built server, with an independent client, at 10,000 nodes, as they all leave and are replaced, and with the largest datagrams (test/run.py).
-- The client's parts and its leave, with a node of 5,000 services and with the largest summaries (test/parts.py).
+- The built server, with an independent client, at 10,000 nodes, as they all leave and are replaced, and with the largest datagrams (test/full_size.py).
+- The client's parts and its leave, with a node of 5,000 services and with the largest summaries (test/parts.py and test/leaves.py).
 - That with its memory full, the built server refuses new nodes, takes listed nodes' summaries and deltas, answers queries, restarts, and lets nodes leave and others have their room (test/memory.py). With it full of split summaries and waiting parts, it refuses new parts, takes deltas and restarts (test/split_memory.py).
 - That under a lower memory limit, it either answers or exits with an error (test/low_limit.py).
 - The Python client's retries (test/retries.py), and that whatever is lost or late, the registry holds what its returned calls add up to (test/lost_updates.py).
