@@ -1,4 +1,8 @@
-"""A small client for the registry, written from PROTOCOL.md. It needs only Python's own library."""
+"""A small client for the registry, written from PROTOCOL.md. It needs only Python's own library.
+
+A node advertises its services by a `Node`, and anyone can `query` for them. Both may raise `Refused`.
+"""
+import contextlib
 import os
 import socket
 import struct
@@ -10,7 +14,7 @@ REASONS = [None, "malformed", "unavailable", "out_of_order", "registry_full", "o
            "unknown_node", "bad_position", "underflow", "overflow", "bad_signature"]
 RETRIED_REASONS = {"unavailable"}
 MASK = (1 << 64) - 1
-NO_DIFFERENCE = (), ()
+PART_ROUNDS = 5
 UNDO_POSITIONS = 4096  # in one delta, which makes it about as long as the largest summary
 
 
@@ -48,14 +52,14 @@ def siphash(key, data):
     return v[0] ^ v[1] ^ v[2] ^ v[3]
 
 
+def part_number(key, name, parts):
+    """Returns which of a summary's parts holds the service whose name is these bytes."""
+    return siphash(key, b"\xff" + name) % parts if parts > 1 else 0
+
+
 def text_field(text):
     encoded = text.encode()
     return bytes([len(encoded)]) + encoded
-
-
-def exchange(address, kind, request_id, body, attempts=5):
-    """Returns just the body of the reply."""
-    return reply_to(address, kind, request_id, body, attempts)[1]
 
 
 def reply_to(address, kind, request_id, body, attempts=5):
@@ -99,7 +103,7 @@ def query(address, service, datagram_size=1200):
     nodes = []
     while True:
         body = text_field(service) + text_field(nodes[-1] if nodes else "")
-        page = exchange(address, b"Q", os.urandom(8), body.ljust(datagram_size - 12, b"\0"))
+        _, page = reply_to(address, b"Q", os.urandom(8), body.ljust(datagram_size - 12, b"\0"))
         at = 1
         while at < len(page):
             nodes.append(page[at + 1:at + 1 + page[at]].decode())
@@ -112,16 +116,83 @@ def clock_version():
     return time.time_ns() // 1000
 
 
-def difference(before, after):
+def _lease_seconds(accepted_body):
+    return int.from_bytes(accepted_body, "big") / 1000
+
+
+def _difference(before, after):
     """Returns the positions to raise and those to lower, to turn one Counter into the other."""
     return array("H", (after - before).elements()), array("H", (before - after).elements())
 
 
-class Node:
-    """Advertises a node's services. Each update returns the lease, in seconds, once it's accepted.
+class _Ledger:
+    """Keeps track of what the registry should hold for a node, and what it may hold instead.
 
-    A summary or a delta whose call raises an error counts as not made. If the registry applied it
-    all the same, the next delta takes it back.
+    It should hold what the calls that returned add up to. But it may have applied a call that
+    failed. So each version that's in doubt has an *undo*, which is the positions to raise and those
+    to lower to take it back.
+    """
+
+    def __init__(self):
+        self.base = 0  # the version that the registry was last known to hold
+        self.has_joined = False  # whether it should hold a summary at all
+        self._counters = Counter()  # that summary, by position
+        self._undos = {}  # by version
+
+    def undo_for_summary(self, counters):
+        """A node's first summary is taken back by a leave, and so needs no positions."""
+        return _difference(counters, self._counters) if self.has_joined else ((), ())
+
+    def undo_for_base(self):
+        """Returns None unless the base comes from a call that failed."""
+        return self._undos.get(self.base)
+
+    @contextlib.contextmanager
+    def sending(self, version, undo):
+        """Keeps a summary or a delta in doubt, until it's accepted or is refused for good."""
+        self._undos[version] = undo
+        try:
+            yield
+        except Refused as refused:
+            if refused.reason in ("unknown_node", "registry_full"):
+                self.has_joined = False
+            # An `unavailable` update may have been applied. A late copy may find a place, but would
+            # meet any other refusal again.
+            if refused.reason not in ("unavailable", "registry_full"):
+                self._undos.pop(version, None)
+            raise
+        self.base, self.has_joined, self._undos = version, True, {}
+
+    def try_rebase(self, version):
+        """Makes this version the base, if it's one in doubt, and so isn't another process's."""
+        if version not in self._undos or version == self.base:
+            return False
+        self.base = version
+        return True
+
+    def note_rest_of_undo(self, undo):
+        self._undos[self.base] = undo
+
+    def note_summary(self, counters):
+        self._counters = counters
+
+    def note_delta(self, ups, downs):
+        self._counters.update(ups)
+        self._counters.subtract(downs)
+
+    def note_leave(self, version):
+        self.base, self.has_joined = version, False
+
+    def note_leave_by_another(self):
+        self.has_joined = False
+
+
+class Node:
+    """Advertises a node's services, by `send_summary`, `send_delta` and `leave`.
+
+    Each of those returns the lease, in seconds, once it's accepted. A summary or a delta whose call
+    raises an error counts as not made. If the registry applied it all the same, the next delta
+    takes it back.
 
     `size` is that of each of the summary's parts. For another shape, make another Node.
     """
@@ -129,133 +200,134 @@ class Node:
     def __init__(self, address, key, name, size=1024, hash_count=7, parts=1):
         self.address, self.key, self.name = address, key, name
         self.size, self.hash_count, self.parts = size, hash_count, parts
-        self.version = clock_version()
-        self.accepted_version = 0
-        self.has_joined = False
-        self.counters = Counter()  # what the calls that returned add up to, by position
-
-        # For each other version that the registry may hold, its difference from those counters.
-        self.undos = {}
-
-    def positions(self, services):
-        """They run on from each part to the next."""
-        positions = []
-        for name in map(str.encode, services):
-            part = siphash(self.key, b"\xff" + name) % self.parts if self.parts > 1 else 0
-            positions += [part * self.size + siphash(self.key, bytes([i]) + name) % self.size
-                          for i in range(self.hash_count)]
-        return positions
+        self.version = clock_version()  # the last that was used
+        self._ledger = _Ledger()
 
     def send_summary(self, services):
+        """Joins the registry with these services, or replaces those that the node had."""
         began = clock_version()
-        counters = Counter(self.positions(services))
-        parts = [[0] * (self.size + self.size % 2) for _ in range(self.parts)]
-        for position, count in counters.items():
-            parts[position // self.size][position % self.size] = count
-        if max(map(max, parts)) > 15:
-            raise ValueError("a counter would pass 15, so widen the filter")
-        filters = [struct.pack(">BH", self.hash_count, self.size)
-                   + bytes(high << 4 | low for high, low in zip(part[::2], part[1::2]))
-                   for part in parts]
-        kind = b"S"
-        if self.parts > 1:
-            kind = b"P"
-            filters = [bytes([number, self.parts]) + fields for number, fields in enumerate(filters)]
-        undo = difference(counters, self.counters) if self.has_joined else NO_DIFFERENCE
+        counters = Counter(self._positions(services))
+        filters = self._packed_filters(counters)
         try:
-            lease = self.send_update(kind, *filters, undo=undo)
+            lease = self._send_filters(filters, self._ledger.undo_for_summary(counters))
         except Refused as refused:
             # A leave that was made during this call has the last word.
             version = refused.version_in_the_way
             if version is None or began < version <= clock_version():
                 raise
-            self.move_past_leave(version)
-            lease = self.send_update(kind, *filters, undo=NO_DIFFERENCE)
-        self.counters = counters
+            self._move_past_leave(version)
+            lease = self._send_filters(filters, self._ledger.undo_for_summary(counters))
+        self._ledger.note_summary(counters)
         return lease
 
     def send_delta(self, added=(), removed=()):
-        """With no arguments, this only renews the lease."""
-        ups, downs = self.positions(added), self.positions(removed)
+        """Adds and removes services. With no arguments, this only renews the lease."""
+        ups, downs = self._positions(added), self._positions(removed)
         while True:
             try:
-                self.take_back()
-                lease = self.send_positions(ups, downs, undo=difference(Counter(ups), Counter(downs)))
+                self._take_back()
+                lease = self._send_positions(ups, downs, _difference(Counter(ups), Counter(downs)))
                 break
             except Refused as refused:
-                # Only this client's own versions are built on, and never another process's.
-                held = refused.version_in_the_way
-                if held not in self.undos or held == self.accepted_version:
+                if not self._ledger.try_rebase(refused.version_in_the_way):
                     raise
-                self.accepted_version = held
-        self.counters.update(ups)
-        self.counters.subtract(downs)
+        self._ledger.note_delta(ups, downs)
         return lease
 
     def leave(self):
         """Gives up the node's summary and its place, so its lease is 0. A summary joins it again."""
-        return self.send_update(b"L", b"")
+        version = self._next_version()
+        lease = self._send_one(b"L", version, b"")
+        self._ledger.note_leave(version)
+        return lease
 
-    def move_past_leave(self, version):
+    def _positions(self, services):
+        """They run on from each part to the next."""
+        positions = []
+        for name in map(str.encode, services):
+            first = part_number(self.key, name, self.parts) * self.size
+            positions += [first + siphash(self.key, bytes([i]) + name) % self.size
+                          for i in range(self.hash_count)]
+        return positions
+
+    def _packed_filters(self, counters):
+        """Returns the fields of each part's filter."""
+        parts = [[0] * (self.size + self.size % 2) for _ in range(self.parts)]
+        for position, count in counters.items():
+            parts[position // self.size][position % self.size] = count
+        if max(map(max, parts)) > 15:
+            raise ValueError("a counter would pass 15, so widen the filter")
+        return [struct.pack(">BH", self.hash_count, self.size)
+                + bytes(high << 4 | low for high, low in zip(part[::2], part[1::2]))
+                for part in parts]
+
+    def _move_past_leave(self, version):
         """Raises Refused if this version is a newer process's, and not that of a leave.
 
         A leave at version 0 tells which, since it's refused if the node has a summary or parts.
         """
-        self.send_signed(b"L", 0, b"")
-        self.version, self.has_joined = max(self.version, version), False
+        self._send_one(b"L", 0, b"")
+        self.version = max(self.version, version)
+        self._ledger.note_leave_by_another()
 
-    def take_back(self):
+    def _take_back(self):
         """Undoes a failed call that the registry is known to have applied.
 
         It sends no summary, which could bring back a node that has left. Counters are lowered
         first, so that every step is within the budget.
         """
-        if self.accepted_version not in self.undos:
+        undo = self._ledger.undo_for_base()
+        if undo is None:
             return
-        if not self.has_joined:
+        if not self._ledger.has_joined:
             self.leave()
             return
-        ups, downs = self.undos[self.accepted_version]
+        ups, downs = undo
         while ups or downs:
             room = max(UNDO_POSITIONS - len(downs), 0)
             rest = ups[room:], downs[UNDO_POSITIONS:]
-            self.send_positions(ups[:room], downs[:UNDO_POSITIONS], undo=rest)
-            ups, downs = self.undos[self.accepted_version] = rest
+            self._send_positions(ups[:room], downs[:UNDO_POSITIONS], undo=rest)
+            self._ledger.note_rest_of_undo(rest)
+            ups, downs = rest
 
-    def send_positions(self, ups, downs, undo):
-        change = struct.pack(">Q", self.accepted_version)
-        for positions in ups, downs:
-            change += struct.pack(f">H{len(positions)}H", len(positions), *positions)
-        return self.send_update(b"D", change, undo=undo)
-
-    def send_update(self, kind, *changes, rounds=5, undo=None):
-        """Sends a datagram for each change, all with one new version, until one is accepted.
-
-        If the last part is still left waiting, the registry has dropped earlier ones, as it does
-        when a lease ends. They're then all sent again. After the last round, this raises
-        TimeoutError. If it raises anything, and the update may yet be applied, `undo` is kept.
-        """
+    def _next_version(self):
         self.version += 1
-        if undo:
-            self.undos[self.version] = undo
-        for change in changes * rounds:
-            try:
-                reply_kind, lease = self.send_signed(kind, self.version, change)
-            except Refused as refused:
-                if refused.reason in ("unknown_node", "registry_full"):
-                    self.has_joined = False
-                # A late copy may find a place, but would meet any other refusal again.
-                if refused.reason not in ("unavailable", "registry_full"):
-                    self.undos.pop(self.version, None)
-                raise
+        return self.version
+
+    def _send_filters(self, filters, undo):
+        version = self._next_version()
+        with self._ledger.sending(version, undo):
+            if self.parts > 1:
+                return self._send_parts(version, filters)
+            return self._send_one(b"S", version, filters[0])
+
+    def _send_positions(self, ups, downs, undo):
+        fields = struct.pack(">Q", self._ledger.base)
+        for positions in ups, downs:
+            fields += struct.pack(f">H{len(positions)}H", len(positions), *positions)
+        version = self._next_version()
+        with self._ledger.sending(version, undo):
+            return self._send_one(b"D", version, fields)
+
+    def _send_parts(self, version, filters):
+        """Sends the parts in turn, until one is accepted.
+
+        If the last is still left waiting, the registry has dropped earlier ones, as it does when a
+        lease ends. They're then all sent again. After the last round, this raises TimeoutError.
+        """
+        parts = [bytes([number, self.parts]) + fields for number, fields in enumerate(filters)]
+        for fields in parts * PART_ROUNDS:
+            reply_kind, body = self._send_signed(b"P", version, fields)
             if reply_kind == b"A":
-                self.accepted_version, self.has_joined = self.version, kind != b"L"
-                if self.has_joined:
-                    self.undos = {}
-                return int.from_bytes(lease, "big") / 1000
+                return _lease_seconds(body)
         raise TimeoutError("the registry never had all of the parts at once")
 
-    def send_signed(self, kind, version, change):
-        body = text_field(self.name) + struct.pack(">Q", version) + change
+    def _send_one(self, kind, version, fields):
+        """Sends an update that's a single datagram, and so is never left waiting."""
+        _, body = self._send_signed(kind, version, fields)
+        return _lease_seconds(body)
+
+    def _send_signed(self, kind, version, fields):
+        body = text_field(self.name) + struct.pack(">Q", version) + fields
         signature = struct.pack(">Q", siphash(self.key, kind + body))
         return reply_to(self.address, kind, signature, body)

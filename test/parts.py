@@ -10,7 +10,7 @@ sys.dont_write_bytecode = True
 HERE = os.path.dirname(os.path.realpath(__file__))
 sys.path[:0] = [os.path.join(HERE, "helpers"), os.path.join(HERE, "..", "client")]
 import datagrams
-from bloom_client import Node, query, reply_to
+from bloom_client import Node, part_number, query, reply_to
 from built_server import ADDRESS, KEY, raises, refusal, retry_no_refusals, server
 
 retry_no_refusals()
@@ -84,7 +84,7 @@ def check_only_acceptance_is_success():
             assert raises(TimeoutError, lambda: node.send_summary(["dns"]))
         assert sent.call_count == 5 * 2
 
-        second_part = [name for name in map(str, range(600)) if node.positions([name])[0] >= 1024]
+        second_part = [name for name in map(str, range(600)) if part_number(KEY, name.encode(), 2) == 1]
         assert refusal(lambda: node.send_summary(second_part)) == "over_budget"
         node.send_delta(added=["web"])
         assert [query(ADDRESS, name) for name in ("mail", "web", "dns")] == [["ann"], ["ann"], []]
