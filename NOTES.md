@@ -22,9 +22,9 @@
 ## Other rules
 
 ### Leases
-- A signed update that can be read renews its node's lease if its version is above the stored one, even if it's then refused, though a service in a refused update doesn't count as added. So does the exact repeat of the last accepted update, or of a waiting part. These don't: a leave, a summary or a part that a remembered leave or the waiting set puts out of order, and a refused summary or delta that's below the waiting parts of a node that has nothing else.
+- A signed update that can be read renews its node's lease if its version is above the stored one, even if it's then refused, though a service in a refused update doesn't count as added. So does the exact repeat of the last accepted update, or of a waiting part. Nothing else does, and nor do these: a leave; a summary or a part from before a remembered leave; a part that the waiting set puts out of order; and a refused summary or delta that's below the waiting parts of a node that has nothing else.
 - A node has one lease, and one place under `--max-nodes`, from its first summary or part on. It's still listed at the very instant that its lease ends. Then its version and its waiting parts are forgotten, and its place is freed within about a second. So a late summary, or all of one's parts, can list it again, and a node that has restarted with a lower version is accepted.
-- Leases follow the wall clock, even if it's set back. A jump forward counts as a stall of that length, and so does a sync that hangs.
+- Outside an outage, leases follow the wall clock, even if it's set back. A jump forward counts as a stall of that length, and so does a sync that hangs.
 - After an outage, a node gets the lease that it was last given, whatever `--lease` is now. A restart may also bring back a node whose lease ended in the last second or so before the stop. One whose lease ended over two seconds before stays out, unless a full or slow disk had held up clearing it out.
 
 ### Parts
